@@ -1,0 +1,32 @@
+// The cost of every leg between some nodes, which are numbered from 0.
+
+// One leg may cost any Int, so legs are added up in a type that no list of them can overflow.
+pub type Total = i128
+
+pub type Costs { rows: List<List<Int>> }
+  claim every row in @rows { row.size == @rows.size }
+
+// Asks for each leg between two different items once. Staying at an item costs nothing.
+pub fn Costs.of<T, E>(items: [T], cost: fn(T, T) -> Int fails E) -> Costs fails E {
+  rows = List.filled_by(items.size, from => {
+    List.filled_by(items.size, to => if from == to { 0 } else { cost(items[from], items[to]) })
+  })
+
+  Costs { rows }
+}
+
+pub fn Costs.size(self) -> Size { @rows.size }
+
+pub inline fn Costs.leg(self, from: Int, to: Int) -> Total { @rows[from][to] }
+
+// A ring is a list of nodes that's visited in order, and then from its last node back to its first.
+pub fn Costs.ring_total(self, ring: [Int]) -> Total {
+  var previous = ring.last() else return 0
+  var total: Total = 0
+  for node in ring {
+    total += @leg(previous, node)
+    previous = node
+  }
+
+  total
+}
