@@ -19,14 +19,14 @@ pub fn Costs.size(self) -> Size { @rows.size }
 
 pub inline fn Costs.leg(self, from: Int, to: Int) -> Total { @rows[from][to] }
 
+// What it costs to visit these nodes in order.
+pub fn Costs.path_total(self, path: [Int]) -> Total {
+  var total: Total = 0
+  for at in 1..path.size { total += @leg(path[at - 1], path[at]) }
+  total
+}
+
 // A ring is a list of nodes that's visited in order, and then from its last node back to its first.
 pub fn Costs.ring_total(self, ring: [Int]) -> Total {
-  var previous = ring.last() else return 0
-  var total: Total = 0
-  for node in ring {
-    total += @leg(previous, node)
-    previous = node
-  }
-
-  total
+  if ring.is_empty() { 0 } else { @path_total(ring) + @leg(ring[ring.size - 1], ring[0]) }
 }

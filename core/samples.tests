@@ -36,3 +36,28 @@ pub fn all_orders(size: Size) -> List<List<Int>> {
 }
 
 expect all_orders(3) == [[0, 1, 2], [0, 2, 1], [1, 0, 2], [1, 2, 0], [2, 0, 1], [2, 1, 0]]
+
+// Returns every order that one Or-opt move makes, where the run stays clear of the first `head` and
+// the last `tail` places.
+pub fn all_moves(order: [Int], head: Size = 0, tail: Size = 0) -> List<List<Int>> {
+  var moved = List<List<Int>>()
+  for length in 1..=3 {
+    for from in head..=order.size - tail - length {
+      run = copy order[from..from + length]
+      rest = order[..from] + order[from + length..]
+      for to in head..=rest.size - tail {
+        moved.push(rest[..to] + run + rest[to..])
+        moved.push(rest[..to] + run.reversed() + rest[to..])
+      }
+    }
+  }
+
+  moved
+}
+
+// The same for a round trip, whose runs may wrap around the end.
+pub fn all_ring_moves(ring: [Int]) -> List<List<Int>> {
+  positions(ring.size).flat_map(turn => all_moves(ring[turn..] + ring[..turn]))
+}
+
+expect Set.of(all_moves([0, 1, 2, 3], 1, 1)) == Set.of([[0, 1, 2, 3].list(), [0, 2, 1, 3].list()])

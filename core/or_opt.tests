@@ -1,0 +1,46 @@
+import ./samples { Spread, all_ring_moves, positions, random_costs }
+
+// Only the legs of this ring are cheap.
+fn costs_favoring(best: [Int]) -> Costs {
+  Costs.of(positions(best.size), (from, to) => {
+    if best[((best.find(from) else panic("not a node")) + 1) % best.size] == to { 1 } else { 10 }
+  })
+}
+
+test "a run of up to three is moved, in either direction" {
+  var ring: List<Int> = each(
+    [4, 0, 1, 2, 3, 5, 6, 7, 8, 9, 10, 11],
+    [4, 5, 0, 1, 2, 3, 6, 7, 8, 9, 10, 11],
+    [4, 5, 6, 0, 1, 2, 3, 7, 8, 9, 10, 11],
+    [6, 5, 4, 0, 1, 2, 3, 7, 8, 9, 10, 11],
+  )
+
+  costs = costs_favoring(positions(12))
+  improve(costs, edit ring)
+  expect costs.ring_total(ring) == 12
+}
+
+test "a run that wraps around the end of the list is moved" {
+  costs = costs_favoring(positions(12))
+  var ring: List<Int> = [5, 6, 0, 1, 2, 3, 7, 8, 9, 10, 11, 4]
+  improve(costs, edit ring)
+  expect costs.ring_total(ring) == 12
+}
+
+test "a move that only ties isn't made" {
+  var ring: List<Int> = [3, 1, 0, 2, 4]
+  improve(Costs.of(ring, (_, _) => 5), edit ring)
+  expect ring == [3, 1, 0, 2, 4]
+}
+
+test "the ring keeps its nodes, gets no worse, and ends where no move helps" (seed: u64) {
+  size = each(0, 1, 2, 3, 4, 5, 9)
+  costs = random_costs(size, each(Spread.all), seed)
+  var ring = positions(size)
+  improve(costs, edit ring)
+
+  total = costs.ring_total(ring)
+  expect ring.sorted() == positions(size)
+  expect total <= costs.ring_total(positions(size))
+  expect all_ring_moves(ring).all(moved => costs.ring_total(moved) >= total)
+}
