@@ -1,0 +1,28 @@
+// Chooses the ring that Or-opt starts from.
+
+import ./costs { Costs }
+
+// Returns the nodes in their given order, unless always going to the nearest one is cheaper. So an
+// order that's already good is never thrown away for a worse one.
+pub fn starting_ring(costs: Costs) -> List<Int> {
+  given = List.filled_by(costs.size(), node => node)
+  greedy = nearest_first(costs, given)
+  if costs.ring_total(greedy) < costs.ring_total(given) { greedy } else { given }
+}
+
+// Keeps the first node, and then always goes to the nearest one that's left.
+fn nearest_first(costs: Costs, nodes: [Int]) -> List<Int> {
+  var ring = copy nodes
+  for at in 1..ring.size {
+    var nearest = at
+    for other in at + 1..ring.size {
+      if costs.leg(ring[at - 1], ring[other]) < costs.leg(ring[at - 1], ring[nearest]) {
+        nearest = other
+      }
+    }
+
+    ring.swap(at, nearest)
+  }
+
+  ring
+}

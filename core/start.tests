@@ -1,0 +1,20 @@
+fn on_a_line(places: [Int]) -> Costs { Costs.of(places, (from, to) => (from - to).abs()) }
+
+test "a scrambled order gives way to the nearest neighbors" {
+  expect starting_ring(on_a_line([0, 3, 1, 4, 2])) == [0, 2, 4, 1, 3]
+}
+
+test "the given order is kept if the nearest neighbors only tie with it, or zigzag" {
+  costs = on_a_line([0, 1, 7, 20, -8, -2])
+  expect nearest_first(costs, [0, 1, 2, 3, 4, 5]) == [0, 1, 5, 4, 2, 3]
+  expect starting_ring(costs) == [0, 1, 2, 3, 4, 5]
+
+  zigzag = on_a_line([0, 1, 5, 30, -12, -2])
+  expect zigzag.ring_total(nearest_first(zigzag, [0, 1, 2, 3, 4, 5])) > 84
+  expect starting_ring(zigzag) == [0, 1, 2, 3, 4, 5]
+}
+
+test "nearness is measured in the direction of travel" {
+  costs = Costs.of([0, 1, 2, 3], (from, to) => if to == (from + 3) % 4 { 1 } else { 9 })
+  expect starting_ring(costs) == [0, 3, 2, 1]
+}
