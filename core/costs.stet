@@ -15,6 +15,14 @@ pub fn Costs.of<T, E>(items: [T], cost: fn(T, T) -> Int fails E) -> Costs fails 
   Costs { rows }
 }
 
+pub fn Costs.of_rows(take rows: List<List<Int>>) -> Costs {
+  require rows.all(row => row.size == rows.size)
+
+  Costs { rows }
+}
+
+pub fn Costs.into_rows(take self) -> List<List<Int>> { take @rows }
+
 pub fn Costs.size(self) -> Size { @rows.size }
 
 pub inline fn Costs.leg(self, from: Int, to: Int) -> Total { @rows[from][to] }

@@ -1,6 +1,7 @@
 // Inputs that the tests share.
 
 import random
+import ./shapes { Shape }
 import ./costs { Costs }
 
 // How the costs of legs are drawn. They always differ by direction.
@@ -61,3 +62,25 @@ pub fn all_ring_moves(ring: [Int]) -> List<List<Int>> {
 }
 
 expect Set.of(all_moves([0, 1, 2, 3], 1, 1)) == Set.of([[0, 1, 2, 3].list(), [0, 2, 1, 3].list()])
+
+// What a tour costs, straight from the table.
+pub fn plain_total(table: [List<Int>], order: [Int], shape: Shape) -> i128 {
+  var total: i128 = 0
+  for at in 1..order.size { total += table[order[at - 1]][order[at]] }
+  if shape == :round_trip and order.size > 1 { total += table[order[order.size - 1]][order[0]] }
+  total
+}
+
+// How many places at the start and at the end of an order are fixed.
+pub table fixed_places(shape: Shape) -> (Size, Size) {
+  :any_ends                   => (0, 0)
+  :round_trip or :fixed_first => (1, 0)
+  :fixed_last                 => (0, 1)
+  :fixed_ends                 => (1, 1)
+}
+
+pub fn has_ends_in_place(order: [Int], shape: Shape) -> Bool {
+  (head, tail) = fixed_places(shape)
+  order.is_empty()
+    or ((head == 0 or order[0] == 0) and (tail == 0 or order.last() == order.size - 1))
+}
