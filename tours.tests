@@ -1,0 +1,121 @@
+import ./core/samples {
+  Spread, all_moves, all_orders, all_ring_moves, fixed_places, has_ends_in_place, plain_total,
+  positions, random_table,
+}
+
+fn distance(from: Int, to: Int) -> Int { (from - to).abs() }
+
+fn tour_of(table: [List<Int>], shape: Shape, exact_up_to: ExactLimit) -> Tour {
+  find(positions(table.size), (from, to) => table[from][to], shape, exact_up_to)
+}
+
+test "each shape keeps its own ends" {
+  places = [3, 9, 0, 7, 5]
+  expect find(places, distance, :round_trip)
+    == Tour { order: [0, 1, 3, 4, 2], cost: 18, guarantee: :optimal }
+  expect find(places, distance, :any_ends)
+    == Tour { order: [1, 3, 4, 0, 2], cost: 9, guarantee: :optimal }
+  expect find(places, distance, :fixed_first)
+    == Tour { order: [0, 2, 4, 3, 1], cost: 12, guarantee: :optimal }
+  expect find(places, distance, :fixed_last)
+    == Tour { order: [2, 0, 1, 3, 4], cost: 13, guarantee: :optimal }
+  expect find(places, distance, :fixed_ends)
+    == Tour { order: [0, 2, 1, 3, 4], cost: 16, guarantee: :optimal }
+}
+
+test "no items or one make a tour that costs nothing" {
+  items = ["only"].first_items(each(0, 1))
+  expect find(items, (_, _) => 7, each(Shape.all), exact_up_to: each(0, 16))
+    == Tour { order: positions(items.size), cost: 0, guarantee: :optimal }
+}
+
+test "equal items are each visited" {
+  expect find([4, 1, 4, 1], distance, :fixed_first).order == [0, 2, 1, 3]
+}
+
+test "the guarantee changes just past the limit" {
+  expect find(positions(16), distance, :fixed_ends).guarantee == :optimal
+  expect find(positions(17), distance, :fixed_ends).guarantee == :locally_optimal
+  expect find(positions(5), distance, :any_ends, exact_up_to: 5).guarantee == :optimal
+  expect find(positions(5), distance, :any_ends, exact_up_to: 4).guarantee == :locally_optimal
+}
+
+test "the cost is asked once for each leg, and never from an item to itself" {
+  var asked = List<Text>()
+  _ = find(
+    ["a", "b", "c"],
+    (from, to) => {
+      asked.push("{from}{to}")
+      1
+    },
+    each(Shape.all),
+    exact_up_to: each(0, 3),
+  )
+
+  expect asked == ["ab", "ac", "ba", "bc", "ca", "cb"]
+}
+
+data NoRoad { from: Int, to: Int }
+
+test "a failure of the cost function comes back as it is" {
+  expect find(
+    [1, 2, 3],
+    (from, to) => if from > to { fail NoRoad { from, to } } else { 1 },
+    :any_ends,
+  ) fails NoRoad { from: 2, to: 1 }
+}
+
+test "the largest Int can mark a leg to avoid" {
+  one_way = find(
+    [0, 1, 2, 3],
+    (from, to) => if to == from - 1 { 1 } else { Int.max_value() },
+    :any_ends,
+    exact_up_to: each(0, 4),
+  )
+
+  expect one_way.order == [3, 2, 1, 0] and one_way.cost == 3
+}
+
+test "a total that doesn't fit in an Int is refused, and one that just fits isn't" {
+  extreme = each(Int.min_value(), Int.max_value())
+  limit = each(0, 3)
+  expect find([0, 1], (_, _) => extreme, :any_ends, limit).cost == extreme
+  expect find([0, 1, 2], (_, _) => extreme, :any_ends, limit) fails CostOverflow {}
+}
+
+test "a small tour costs the same as the best of all orders" (seed: u64) {
+  size = each(0..=6)
+  shape = each(Shape.all)
+  table = random_table(size, each(Spread.all), seed)
+  orders = all_orders(size).filter(order => has_ends_in_place(order, shape))
+  best = orders.map(order => plain_total(table, order, shape)).min() else panic("no order fits")
+  if Int.of(best) is none {
+    expect tour_of(table, shape, 6) fails CostOverflow {}
+    return
+  }
+
+  tour = tour_of(table, shape, 6)
+  expect tour.guarantee == :optimal and orders.has(tour.order)
+  expect tour.cost == best and plain_total(table, tour.order, shape) == best
+}
+
+test "a large tour is no worse than the given order, and no move improves it" (seed: u64) {
+  size = each(2, 3, 4, 7, 12)
+  shape = each(Shape.all)
+  table = random_table(size, each(Spread.ties, :wide, :signed), seed)
+  tour = tour_of(table, shape, 0)
+
+  expect tour.guarantee == :locally_optimal
+  expect tour.order.sorted() == positions(size) and has_ends_in_place(tour.order, shape)
+  expect tour.cost == plain_total(table, tour.order, shape)
+  expect tour.cost <= plain_total(table, positions(size), shape)
+
+  (head, tail) = fixed_places(shape)
+  moves = if shape == :round_trip {
+    all_ring_moves(tour.order)
+  } else {
+    all_moves(tour.order, head, tail)
+  }
+
+  expect moves.all(moved => plain_total(table, moved, shape) >= tour.cost)
+}
