@@ -27,6 +27,14 @@ pub fn Costs.size(self) -> Size { @rows.size }
 
 pub inline fn Costs.leg(self, from: Int, to: Int) -> Total { @rows[from][to] }
 
+// The costs of going from a node to each of the nodes.
+pub inline fn Costs.row(self, from: Int) -> [Int] { @rows[from] }
+
+// Returns the costs with every leg turned around.
+pub fn Costs.transposed(self) -> Costs {
+  Costs { rows: List.filled_by(@size(), to => List.filled_by(@size(), from => @rows[from][to])) }
+}
+
 // What it costs to visit these nodes in order.
 pub fn Costs.path_total(self, path: [Int]) -> Total {
   var total: Total = 0
