@@ -1,16 +1,25 @@
 // The cost of every leg between some nodes, which are numbered from 0.
 
+import ./rules { path_cost, ring_cost }
+
 // One leg may cost any Int, so legs are added up in a type that no list of them can overflow.
 pub type Total = i128
 
-pub type Costs { rows: List<List<Int>> }
+pub type Costs { pub readonly rows: List<List<Int>> }
   claim every row in @rows { row.size == @rows.size }
 
 // Asks for each leg between two different items once. Staying at an item costs nothing.
 pub fn Costs.of<T, E>(items: [T], cost: fn(T, T) -> Int fails E) -> Costs fails E {
-  rows = List.filled_by(items.size, from => {
-    List.filled_by(items.size, to => if from == to { 0 } else { cost(items[from], items[to]) })
-  })
+  var rows = List<List<Int>>()
+  for from in 0..items.size {
+    invariant rows.size == from and every row in rows { row.size == items.size }
+
+    rows.push(List.filled_by(items.size, to => if from == to {
+      0
+    } else {
+      cost(items[from], items[to])
+    }))
+  }
 
   Costs { rows }
 }
@@ -32,17 +41,31 @@ pub inline fn Costs.row(self, from: Int) -> [Int] { @rows[from] }
 
 // Returns the costs with every leg turned around.
 pub fn Costs.transposed(self) -> Costs {
+  claim result.rows.size == @rows.size
+  claim every to in 0..@rows.size {
+    every from in 0..@rows.size { result.rows[to][from] == @rows[from][to] }
+  }
+
   Costs { rows: List.filled_by(@size(), to => List.filled_by(@size(), from => @rows[from][to])) }
 }
 
 // What it costs to visit these nodes in order.
 pub fn Costs.path_total(self, path: [Int]) -> Total {
+  claim result == path_cost(@rows, path)
+
   var total: Total = 0
-  for at in 1..path.size { total += @leg(path[at - 1], path[at]) }
+  for at in 1..path.size {
+    invariant total == path_cost(@rows, path.first_items(at))
+
+    total += @leg(path[at - 1], path[at])
+  }
+
   total
 }
 
 // A ring is a list of nodes that's visited in order, and then from its last node back to its first.
 pub fn Costs.ring_total(self, ring: [Int]) -> Total {
+  claim result == ring_cost(@rows, ring)
+
   if ring.is_empty() { 0 } else { @path_total(ring) + @leg(ring[ring.size - 1], ring[0]) }
 }
