@@ -4,7 +4,11 @@
 // Only runs at the front of the list are tried, and the list is turned to bring each node there. So
 // a run that wraps around the end is no special case.
 
+part proofs/or_opt
+
 import ./costs { Costs, Total }
+import ./proofs/rings { detour_cost }
+import ./rules { are_below, leg_cost, path_cost, ring_cost, turned }
 
 pub const longest_run = 3
 
@@ -23,22 +27,47 @@ type Gap { after: Int, detour: Total }
 
 // Makes moves until none is left that lowers the ring's cost. The ring may then start at any node.
 pub fn improve(costs: Costs, edit ring: List<Int>) {
+  proved require are_below(ring, costs.rows.size)
+  claim is_permutation(ring, old ring)
+  claim ring_cost(costs.rows, ring) <= ring_cost(costs.rows, old ring)
+  claim is_settled(costs.rows, ring)
+  claim terminates
+
   var lookup = Lookup { costs, transposed: costs.transposed(), legs: legs_of(costs, ring) }
   var idle_turns = 0
+  spec var last_moved = ring[..]
   while idle_turns < ring.size {
+    invariant identical(lookup.costs, costs) and lookup.describes(ring)
+    invariant is_permutation(ring, old ring) and are_below(ring, costs.rows.size)
+    invariant ring_cost(costs.rows, ring) <= ring_cost(costs.rows, old ring)
+    invariant 0 <= idle_turns <= ring.size and last_moved.size == ring.size
+    invariant ring == turned(last_moved, idle_turns)
+    invariant every turn in 0..idle_turns { is_front_settled(costs.rows, turned(last_moved, turn)) }
+    decreases (ring_cost(costs.rows, ring) - rings.cost_floor(ring.size), ring.size - idle_turns)
+
+    proof rings.has_a_floor(costs.rows, ring)
     if move_front(lookup, ring) is some(better) {
       ring = better
       lookup.legs = legs_of(costs, ring)
       idle_turns = 0
+      spec last_moved = ring[..]
+      proof rings.has_a_floor(costs.rows, ring)
     } else {
+      proof rings.turning_changes_nothing(costs.rows, ring, 1)
+      prove turned(ring, 1) == turned(last_moved, idle_turns + 1)
       ring.rotate_left(1)
       lookup.legs.rotate_left(1)
       idle_turns += 1
     }
   }
+
+  prove ring == last_moved
 }
 
 fn legs_of(costs: Costs, ring: [Int]) -> List<Int> {
+  proved require are_below(ring, costs.rows.size)
+  claim are_legs_of(costs.rows, ring, result)
+
   List.filled_by(
     ring.size,
     at => costs.row(ring[if at == 0 { ring.size - 1 } else { at - 1 }])[ring[at]],
@@ -47,11 +76,27 @@ fn legs_of(costs: Costs, ring: [Int]) -> List<Int> {
 
 // Returns a cheaper ring, if moving a run from the front makes one.
 fn move_front(lookup: Lookup, ring: [Int]) -> List<Int>? {
+  spec table = lookup.costs.rows
+  proved require lookup.describes(ring), are_below(ring, table.size)
+  claim if result is some(better) {
+    is_permutation(better, ring) and ring_cost(table, better) < ring_cost(table, ring)
+  } else {
+    is_front_settled(table, ring)
+  }
+
   for length in 1..min(longest_run + 1, ring.size) {
+    invariant every shorter in 1..length { is_run_settled(table, ring, shorter) }
+
     run = ring[..length]
     rest = ring[length..]
     current =
       closing_detour(lookup.costs, rest, run[0], run[length - 1]) + lookup.costs.path_total(run)
+    prove ring == run + rest
+    prove ring == rest[..0] + run + rest[0..]
+    proof rings.cost_of_insertion(table, rest, 0, run)
+    prove ring_cost(table, rest) + current == ring_cost(table, ring)
+    prove if length == 1 { run.reversed() == run }
+    prove is_permutation(run.reversed() + rest, ring)
     if insert_below(lookup, rest, run, current) is some(better) { return better }
     if length > 1 and insert_below(lookup, rest, run.reversed(), current) is some(better) {
       return better
@@ -63,20 +108,54 @@ fn move_front(lookup: Lookup, ring: [Int]) -> List<Int>? {
 
 // Puts a run into the rest of the ring where it adds the least, if that adds less than `limit`.
 fn insert_below(lookup: Lookup, rest: [Int], run: [Int], limit: Total) -> List<Int>? {
+  spec table = lookup.costs.rows
+  proved require rest.size > 0, run.size > 0, lookup.describes_end(rest)
+  proved require are_below(rest, table.size), are_below(run, table.size)
+  claim if result is some(better) {
+    is_permutation(better, run + rest) and ring_cost(table, better) < ring_cost(table, rest) + limit
+  } else {
+    no_gap_is_below(table, rest, run, ring_cost(table, rest) + limit)
+  }
+
   gap = cheapest_gap(lookup, rest, run[0], run[run.size - 1])
+  prove every after in 0..=rest.size {
+    ring_cost(table, rest[..after] + run + rest[after..])
+      >= ring_cost(table, rest) + gap.detour + path_cost(table, run)
+  } by {
+    rings.cost_of_insertion(table, rest, after, run)
+  }
+
   if gap.detour + lookup.costs.path_total(run) >= limit { return none }
+  proof rings.cost_of_insertion(table, rest, gap.after, run)
+  prove rest == rest[..gap.after] + rest[gap.after..]
   rest[..gap.after] + run + rest[gap.after..]
 }
 
 // Nearly all of the search's time is spent in this loop.
 fn cheapest_gap(lookup: Lookup, rest: [Int], first: Int, last: Int) -> Gap {
+  spec table = lookup.costs.rows
+  proved require rest.size > 0, lookup.describes_end(rest), are_below(rest, table.size)
+  proved require 0 <= first < table.size, 0 <= last < table.size
+  claim 0 <= result.after < rest.size
+  claim result.detour == detour_cost(table, rest, result.after, first, last)
+  claim every after in 0..=rest.size {
+    result.detour <= detour_cost(table, rest, after, first, last)
+  }
+
   to_first = lookup.transposed.row(first)
   from_last = lookup.costs.row(last)
   legs = lookup.legs.last_items(rest.size)
 
   var best = Gap { after: 0, detour: closing_detour(lookup.costs, rest, first, last) }
   for after in 1..rest.size {
+    invariant 0 <= best.after < rest.size
+    invariant best.detour == detour_cost(table, rest, best.after, first, last)
+    invariant every earlier in 0..after {
+      best.detour <= detour_cost(table, rest, earlier, first, last)
+    }
+
     detour = Total(to_first[rest[after - 1]]) + from_last[rest[after]] - legs[after]
+    prove detour == detour_cost(table, rest, after, first, last)
     if detour < best.detour { best = Gap { after, detour } }
   }
 

@@ -25,3 +25,8 @@ pub spec fn ring_cost(table: [List<Int>], ring: [Int]) -> Int {
     path_cost(table, ring) + leg_cost(table, ring[ring.size - 1], ring[0])
   }
 }
+
+// The same ring, listed from another of its nodes.
+pub spec fn turned(ring: [Int], turn: Int) -> [Int] {
+  if 0 <= turn <= ring.size { ring[turn..] + ring[..turn] } else { ring }
+}

@@ -1,0 +1,51 @@
+// The terms of Or-opt's claims.
+
+part of or_opt
+
+// No run can be moved to make the ring cheaper, wherever it starts.
+pub spec fn is_settled(table: [List<Int>], ring: [Int]) -> Bool {
+  every turn in 0..ring.size { is_front_settled(table, turned(ring, turn)) }
+}
+
+pub spec fn is_front_settled(table: [List<Int>], ring: [Int]) -> Bool {
+  opaque
+  every length in 1..min(longest_run + 1, ring.size) { is_run_settled(table, ring, length) }
+}
+
+pub spec fn is_run_settled(table: [List<Int>], ring: [Int], length: Int) -> Bool {
+  0 <= length <= ring.size
+    and no_gap_is_below(table, ring[length..], ring[..length], ring_cost(table, ring))
+    and no_gap_is_below(table, ring[length..], ring[..length].reversed(), ring_cost(table, ring))
+}
+
+pub spec fn no_gap_is_below(table: [List<Int>], rest: [Int], run: [Int], limit: Int) -> Bool {
+  opaque
+  every after in 0..=rest.size {
+    ring_cost(table, rest[..after] + run + rest[after..]) >= limit
+  }
+}
+
+spec fn are_legs_of(table: [List<Int>], ring: [Int], legs: [Int]) -> Bool {
+  legs.size == ring.size
+    and (ring.size == 0 or legs[0] == leg_cost(table, ring[ring.size - 1], ring[0]))
+    and every at in 1..ring.size { legs[at] == leg_cost(table, ring[at - 1], ring[at]) }
+}
+
+spec fn is_transposed(table: [List<Int>], other: [List<Int>]) -> Bool {
+  other.size == table.size and every to in 0..table.size {
+    every from in 0..table.size { leg_cost(other, to, from) == leg_cost(table, from, to) }
+  }
+}
+
+spec fn Lookup.describes(self, ring: [Int]) -> Bool {
+  is_transposed(@costs.rows, @transposed.rows) and are_legs_of(@costs.rows, ring, @legs)
+}
+
+// The lookup is right for a ring that ends with `rest`.
+spec fn Lookup.describes_end(self, rest: [Int]) -> Bool {
+  is_transposed(@costs.rows, @transposed.rows)
+    and rest.size <= @legs.size
+    and every at in 1..rest.size {
+      @legs[@legs.size - rest.size + at] == leg_cost(@costs.rows, rest[at - 1], rest[at])
+    }
+}
