@@ -3,7 +3,11 @@
 // The ring starts at node 0. The cheapest way to finish it depends only on where we are and on the
 // set of nodes that are left, so that's worked out once for each pair, smaller sets first.
 
+part proofs/held_karp
+
 import ./costs { Costs, Total }
+import ./proofs/rings
+import ./rules { are_below, is_order, leg_cost, path_cost, ring_cost }
 
 // The table for this many nodes takes about 7 GB, and each further node would double that.
 pub const max_nodes = 25
@@ -23,27 +27,50 @@ type Step { next: Int, total: Total }
 // comes first in dictionary order.
 pub fn cheapest_ring(costs: Costs) -> List<Int> {
   require 1 <= costs.size() <= max_nodes
+  claim is_order(result, costs.rows.size) and result[0] == 0
+  claim ring_cost(costs.rows, result) == least_ring_cost(costs.rows)
+  claim terminates
 
   table = finishing_costs(costs)
   var ring: List<Int> = [0], left = NodeSet(table.size - 1)
-  while left != 0 {
+  proof has_all_nodes(costs.rows.size)
+  loop {
+    invariant ring.size > 0 and ring[0] == 0 and are_below(ring, costs.rows.size)
+    invariant left < table.size and ring.count_of(0) == 1
+    invariant every node in 1..costs.rows.size { ring.count_of(node) == Int(not is_in(left, node)) }
+    invariant not is_in(left, ring[ring.size - 1])
+    invariant path_cost(costs.rows, ring) + least_to_finish(costs.rows, left, ring[ring.size - 1])
+      == least_ring_cost(costs.rows)
+    decreases left
+
     next = best_step(costs, table, left, ring[ring.size - 1]).next
+    if next == 0 {
+      proof rings.counts_make_an_order(ring, costs.rows.size)
+      return ring
+    }
+
+    proof removal(left, next)
+    proof rings.cost_of_join(costs.rows, ring, [next])
     ring.push(next)
     left = without(left, next)
   }
-
-  ring
 }
 
 // In the result, `[left][from]` is the least that it costs to go from `from` through all of `left`
 // to node 0. An entry whose `from` is in `left` means nothing, and is never read.
 fn finishing_costs(costs: Costs) -> List<List<Total>> {
   require 1 <= costs.size() <= max_nodes
+  claim result.size == 1 << (costs.rows.size - 1) and is_solved(costs.rows, result)
 
   var table = List<List<Total>>()
   for left in 0..1 << (costs.size() - 1) {
+    invariant table.size == left and is_solved(costs.rows, table)
+
     var row = List.filled(costs.size(), Total(0))
     for from in 0..costs.size() {
+      invariant row.size == costs.rows.size
+        and is_solved_up_to(costs.rows, NodeSet(left), row, from)
+
       if from == 0 or not has(NodeSet(left), from) {
         row[from] = best_step(costs, table, NodeSet(left), from).total
       }
@@ -55,12 +82,24 @@ fn finishing_costs(costs: Costs) -> List<List<Total>> {
   table
 }
 
-// The table needs a row for each set that's smaller than `left`.
+// Goes to node 0 only if no other node is left.
 fn best_step(costs: Costs, table: [List<Total>], left: NodeSet, from: Int) -> Step {
-  // The way home stands only if no node is left.
+  proved require 0 <= from < costs.rows.size <= max_nodes
+  proved require left <= table.size, is_solved(costs.rows, table)
+  claim result.total == least_to_finish(costs.rows, left, from)
+  claim is_step(costs.rows, left, from, result, costs.rows.size)
+
   var best = Step { next: 0, total: costs.leg(from, 0) }
   for next in 1..costs.size() {
+    invariant is_step(costs.rows, left, from, best, next)
+    invariant if least_by_way_of(costs.rows, left, from, next) is some(least) {
+      best.next != 0 and best.total == least
+    } else {
+      best.next == 0
+    }
+
     if not has(left, next) { continue }
+    proof removal(left, next)
     total = costs.leg(from, next) + table[without(left, next)][next]
     if best.next == 0 or total < best.total { best = Step { next, total } }
   }

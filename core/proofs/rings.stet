@@ -83,3 +83,31 @@ pub proof fn has_a_floor(table: [List<Int>], ring: [Int]) {
 
   prove every n in 1..=ring.size { path_cost(table, ring[..n]) >= cost_floor(n - 1) }
 }
+
+// An order has each number below its size once, and nothing else.
+pub proof fn counts_of_an_order(order: [Int], size: Int) {
+  require size >= 0, is_order(order, size)
+  claim order.size == size and are_below(order, size)
+  claim every node in 0..size { order.count_of(node) == 1 }
+
+  permutation_size(order, range_list(0, size))
+  prove every node in 0..size { order.count_of(node) == 1 } by {
+    count_in_range(size, node)
+    permutation_count_of(order, range_list(0, size), node)
+  }
+}
+
+pub proof fn counts_make_an_order(order: [Int], size: Int) {
+  require are_below(order, size), every node in 0..size { order.count_of(node) == 1 }
+  claim is_order(order, size)
+
+  prove every node in 0..size { range_list(0, size).count_of(node) == 1 } by {
+    count_in_range(size, node)
+  }
+}
+
+proof fn count_in_range(size: Int, node: Int) {
+  claim range_list(0, size).count_of(node) == Int(0 <= node < size)
+
+  if size > 0 { count_in_range(size - 1, node) }
+}

@@ -1,0 +1,119 @@
+// Why Held-Karp is exact. The code is proved to reach the value of its recurrence, and
+// `no_ring_is_cheaper` proves that no order beats that value.
+
+part of held_karp
+
+spec fn is_in(set: NodeSet, node: Int) -> Bool { 1 <= node < max_nodes and has(set, node) }
+
+spec fn all_nodes(size: Int) -> NodeSet {
+  if 1 <= size <= max_nodes { NodeSet((1 << (size - 1)) - 1) } else { 0 }
+}
+
+proof fn has_all_nodes(size: Int) {
+  require 1 <= size <= max_nodes
+  claim every node in 1..max_nodes { is_in(all_nodes(size), node) == (node < size) }
+}
+
+proof fn removal(set: NodeSet, node: Node) {
+  require is_in(set, node)
+  claim without(set, node) < set
+  claim every other in 1..max_nodes {
+    is_in(without(set, node), other) == (is_in(set, other) and other != node)
+  }
+}
+
+// The cheapest way to finish whose next node is below `end`, or none if `left` has no such node.
+spec fn least_by_way_of(table: [List<Int>], left: NodeSet, from: Int, end: Int) -> Int? {
+  decreases (left, max(end, 0))
+
+  if end <= 1 { return none }
+  next = end - 1
+  earlier = least_by_way_of(table, left, from, next)
+  if not is_in(left, next) { return earlier }
+  rest = least_by_way_of(table, without(left, next), next, table.size) else leg_cost(table, next, 0)
+  total = leg_cost(table, from, next) + rest
+  min(total, earlier else total)
+}
+
+spec fn least_to_finish(table: [List<Int>], left: NodeSet, from: Int) -> Int {
+  least_by_way_of(table, left, from, table.size) else leg_cost(table, from, 0)
+}
+
+pub spec fn least_ring_cost(table: [List<Int>]) -> Int {
+  least_to_finish(table, all_nodes(table.size), 0)
+}
+
+spec fn is_solved_up_to(table: [List<Int>], left: NodeSet, row: [Total], end: Int) -> Bool {
+  end <= row.size and every from in 0..end {
+    is_in(left, from) or row[from] == least_to_finish(table, left, from)
+  }
+}
+
+spec fn is_solved(table: [List<Int>], rows: [List<Total>]) -> Bool {
+  rows.size <= 1 << (max_nodes - 1) and every left in 0..rows.size {
+    is_solved_up_to(table, NodeSet(left), rows[left], table.size)
+  }
+}
+
+// The step has the cost that it says, and goes to node 0 only if no node below `end` is left.
+spec fn is_step(table: [List<Int>], left: NodeSet, from: Int, step: Step, end: Int) -> Bool {
+  if step.next == 0 {
+    step.total == leg_cost(table, from, 0) and every node in 1..end { not is_in(left, node) }
+  } else {
+    step.next < end
+      and is_in(left, step.next)
+      and step.total
+        == leg_cost(table, from, step.next)
+          + least_to_finish(table, without(left, step.next), step.next)
+  }
+}
+
+proof fn no_step_is_cheaper(table: [List<Int>], left: NodeSet, from: Int, next: Node, end: Int) {
+  require is_in(left, next), next < end
+  decreases end
+  claim least_by_way_of(table, left, from, end) is some(least)
+    and least <= leg_cost(table, from, next) + least_to_finish(table, without(left, next), next)
+
+  if next < end - 1 { no_step_is_cheaper(table, left, from, next, end - 1) }
+}
+
+proof fn no_step_is_left(table: [List<Int>], left: NodeSet, from: Int, end: Int) {
+  require every node in 1..end { not is_in(left, node) }
+  claim least_by_way_of(table, left, from, end) is none
+
+  if end > 1 { no_step_is_left(table, left, from, end - 1) }
+}
+
+// `rest` is any order of the nodes in `left`.
+proof fn no_finish_is_cheaper(table: [List<Int>], left: NodeSet, from: Int, rest: [Int]) {
+  require table.size <= max_nodes, every node in rest { 1 <= node < table.size }
+  require every node in 1..table.size { rest.count_of(node) == Int(is_in(left, node)) }
+  decreases rest.size
+  claim least_to_finish(table, left, from) <= path_cost(table, [from] + rest + [0])
+
+  rings.cost_of_join(table, [from], rest + [0])
+  prove [from] + rest + [0] == [from] + (rest + [0])
+  if rest.size == 0 {
+    no_step_is_left(table, left, from, table.size)
+  } else {
+    next = rest[0]
+    prove rest == [next] + rest[1..]
+    prove rest + [0] == [next] + rest[1..] + [0]
+    prove is_in(left, next)
+    removal(left, next)
+    no_step_is_cheaper(table, left, from, next, table.size)
+    no_finish_is_cheaper(table, without(left, next), next, rest[1..])
+  }
+}
+
+pub proof fn no_ring_is_cheaper(table: [List<Int>], ring: [Int]) {
+  require 1 <= table.size <= max_nodes, is_order(ring, table.size), ring.size > 0, ring[0] == 0
+  claim least_ring_cost(table) <= ring_cost(table, ring)
+
+  rings.counts_of_an_order(ring, table.size)
+  has_all_nodes(table.size)
+  prove ring == [0] + ring[1..]
+  prove ring[1..].count_of(0) == 0
+  no_finish_is_cheaper(table, all_nodes(table.size), 0, ring[1..])
+  rings.cost_of_join(table, ring, [0])
+}
