@@ -25,7 +25,7 @@ pub fn Costs.of<T, E>(items: [T], cost: fn(T, T) -> Int fails E) -> Costs fails 
 }
 
 pub fn Costs.of_rows(take rows: List<List<Int>>) -> Costs {
-  require rows.all(row => row.size == rows.size)
+  proved require every row in rows { row.size == rows.size }
 
   Costs { rows }
 }

@@ -3,6 +3,8 @@
 import ./costs { Costs, Total }
 import ./held_karp
 import ./or_opt
+import ./proofs/rings
+import ./rules { is_optimal, is_order, is_tour, ring_cost, tour_cost }
 import ./shapes { Shape }
 import ./start
 
@@ -17,6 +19,14 @@ pub type ExactLimit = Int where 0 <= it < held_karp.max_nodes
 pub data Plan { order: List<Int>, total: Total, guarantee: Guarantee }
 
 pub fn plan(take item_costs: Costs, shape: Shape, exact_up_to: ExactLimit) -> Plan {
+  spec table = old item_costs.rows
+  claim is_tour(result.order, table.size, shape)
+  claim result.total == tour_cost(table, result.order, shape)
+  claim (result.guarantee == :optimal) == (table.size <= max(exact_up_to, 1))
+  claim if result.guarantee == :optimal { is_optimal(table, result.order, shape) }
+  claim result.total <= tour_cost(table, range_list(0, table.size), shape)
+  claim terminates
+
   size = item_costs.size()
   if size < 2 {
     return Plan { order: List.filled(size, 0), total: 0, guarantee: :optimal }
@@ -25,6 +35,20 @@ pub fn plan(take item_costs: Costs, shape: Shape, exact_up_to: ExactLimit) -> Pl
   costs = shapes.ring_costs(item_costs, shape)
   is_exact = size <= exact_up_to
   ring = if is_exact { held_karp.cheapest_ring(costs) } else { short_ring(costs) }
+  proof shapes.ring_is_a_tour(costs.rows, table, shape, ring)
+  proof shapes.given_order_is_kept(costs.rows, table, shape)
+  proof if is_exact {
+    held_karp.no_ring_is_cheaper(costs.rows, range_list(0, costs.rows.size))
+    prove every other: List<Int> {
+      if is_tour(other, size, shape) {
+        ring_cost(costs.rows, ring) <= tour_cost(table, other, shape)
+      }
+    } by {
+      shapes.tour_is_a_ring(costs.rows, table, shape, other)
+      held_karp.no_ring_is_cheaper(costs.rows, shapes.ring_for(other, shape))
+    }
+  }
+
   Plan {
     order: shapes.order_of(ring, shape, size),
     total: costs.ring_total(ring),
@@ -34,8 +58,16 @@ pub fn plan(take item_costs: Costs, shape: Shape, exact_up_to: ExactLimit) -> Pl
 
 // Returns a ring that starts at node 0, and that no Or-opt move improves.
 fn short_ring(costs: Costs) -> List<Int> {
+  proved require costs.rows.size > 0
+  claim is_order(result, costs.rows.size) and result.size > 0 and result[0] == 0
+  claim ring_cost(costs.rows, result) <= ring_cost(costs.rows, range_list(0, costs.rows.size))
+
   var ring = start.starting_ring(costs)
+  proof rings.counts_of_an_order(ring, costs.rows.size)
   or_opt.improve(costs, edit ring)
-  ring.rotate_left(ring.find(0) else panic("a ring has every node"))
+  proof rings.counts_of_an_order(ring, costs.rows.size)
+  turn = ring.find(0) else never
+  proof rings.turning_changes_nothing(costs.rows, ring, turn)
+  ring.rotate_left(turn)
   ring
 }

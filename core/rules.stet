@@ -1,6 +1,8 @@
 // The terms that the claims are written in. They follow the spec's words, share no code with the
 // solvers, and are never compiled. In a table, `[from][to]` is the cost of a leg.
 
+import ./shapes { Shape }
+
 // Each of the numbers below `size` appears exactly once.
 pub spec fn is_order(order: [Int], size: Int) -> Bool { is_permutation(order, range_list(0, size)) }
 
@@ -29,4 +31,34 @@ pub spec fn ring_cost(table: [List<Int>], ring: [Int]) -> Int {
 // The same ring, listed from another of its nodes.
 pub spec fn turned(ring: [Int], turn: Int) -> [Int] {
   if 0 <= turn <= ring.size { ring[turn..] + ring[..turn] } else { ring }
+}
+
+pub spec fn is_first_fixed(shape: Shape) -> Bool {
+  shape is :round_trip | :fixed_first | :fixed_ends
+}
+
+pub spec fn is_last_fixed(shape: Shape) -> Bool { shape is :fixed_last | :fixed_ends }
+
+// Every item appears exactly once, and fixed ends stay put.
+pub spec fn is_tour(order: [Int], size: Int, shape: Shape) -> Bool {
+  order.size == size
+    and is_order(order, size)
+    and (if size > 0 and is_first_fixed(shape) { order[0] == 0 })
+    and (if size > 0 and is_last_fixed(shape) { order[size - 1] == size - 1 })
+}
+
+pub spec fn tour_cost(table: [List<Int>], order: [Int], shape: Shape) -> Int {
+  if shape is :round_trip and order.size > 1 {
+    ring_cost(table, order)
+  } else {
+    path_cost(table, order)
+  }
+}
+
+pub spec fn is_optimal(table: [List<Int>], order: [Int], shape: Shape) -> Bool {
+  every other: List<Int> {
+    if is_tour(other, table.size, shape) {
+      tour_cost(table, order, shape) <= tour_cost(table, other, shape)
+    }
+  }
 }

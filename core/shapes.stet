@@ -4,7 +4,14 @@
 // and coming back costs what reaching a fixed last item does. An end that's free costs nothing. The
 // other nodes are the items that may move, in their given order.
 
+part proofs/shapes
+
 import ./costs { Costs }
+import ./proofs/rings
+import ./rules {
+  are_below, is_first_fixed, is_last_fixed, is_order, is_tour, leg_cost, path_cost, ring_cost,
+  tour_cost,
+}
 
 // Whether a tour comes back to its start, and which of the given items stay at its ends.
 pub table Shape | keeps_first: Bool | keeps_last: Bool {
@@ -19,17 +26,29 @@ pub table Shape | keeps_first: Bool | keeps_last: Bool {
 // old row as it goes, since the table may be most of the program's memory.
 pub fn ring_costs(take item_costs: Costs, shape: Shape) -> Costs {
   require item_costs.size() >= 2
+  claim stands_for(result.rows, old item_costs.rows, shape)
 
   size = item_costs.size()
   var rows = item_costs.into_rows()
   if shape.keeps_last { rows.truncate(size - 1) }
   if not shape.keeps_first { rows.insert(0, List.filled(size, 0)) }
-  for at in 0..rows.size { rows[at] = ring_row(rows[at], shape) }
+  spec item_rows = rows[..]
+  for at in 0..rows.size {
+    invariant rows.size == item_rows.size
+    invariant every done in 0..at { is_ring_row(rows[done], item_rows[done], shape) }
+    invariant every later in at..rows.size { rows[later] == item_rows[later] }
+
+    rows[at] = ring_row(rows[at], shape)
+  }
+
   Costs.of_rows(rows)
 }
 
 // Turns the costs from one place to each item into the costs from there to each node.
 fn ring_row(row: [Int], shape: Shape) -> List<Int> {
+  proved require row.size >= 2
+  claim is_ring_row(result, row, shape)
+
   finish = match shape {
     :round_trip => row[0]
     :fixed_last | :fixed_ends => row[row.size - 1]
@@ -41,6 +60,9 @@ fn ring_row(row: [Int], shape: Shape) -> List<Int> {
 
 // Returns the order of `size` items that a ring stands for. The ring has to start at node 0.
 pub fn order_of(ring: [Int], shape: Shape, size: Size) -> List<Int> {
+  proved require ring.size > 0
+  claim result == order_for(ring, shape, size)
+
   var order = if shape.keeps_first { copy ring } else { ring[1..].map(node => node - 1) }
   if shape.keeps_last { order.push(size - 1) }
   order

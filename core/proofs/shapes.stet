@@ -1,0 +1,165 @@
+// Why solving the ring solves the tour. Each ring that starts at node 0 stands for one tour of the
+// same cost, and each tour has such a ring.
+
+part of shapes
+
+spec fn node_count(size: Int, shape: Shape) -> Int {
+  size + 1 - Int(is_first_fixed(shape)) - Int(is_last_fixed(shape))
+}
+
+// A node's number less its item's position.
+spec fn offset(shape: Shape) -> Int {
+  if is_first_fixed(shape) { 0 } else { 1 }
+}
+
+spec fn is_ring_row(row: [Int], item_row: [Int], shape: Shape) -> Bool {
+  item_row.size >= 2
+    and row.size == node_count(item_row.size, shape)
+    and row[0]
+      == (if shape is :round_trip {
+        item_row[0]
+      } else if is_last_fixed(shape) {
+        item_row[item_row.size - 1]
+      } else {
+        0
+      })
+    and every to in 1..row.size { row[to] == item_row[to - offset(shape)] }
+}
+
+// What a leg between two nodes should cost. A free start is item -1, whose legs cost nothing.
+spec fn node_leg(table: [List<Int>], shape: Shape, from: Int, to: Int) -> Int {
+  item = from - offset(shape)
+  if to != 0 { return leg_cost(table, item, to - offset(shape)) }
+  if shape is :round_trip { return leg_cost(table, item, 0) }
+  if is_last_fixed(shape) { leg_cost(table, item, table.size - 1) } else { 0 }
+}
+
+pub spec fn stands_for(nodes: [List<Int>], table: [List<Int>], shape: Shape) -> Bool {
+  table.size >= 2 and nodes.size == node_count(table.size, shape) and every from in 0..nodes.size {
+    every to in 0..nodes.size {
+      leg_cost(nodes, from, to) == node_leg(table, shape, from, to)
+    }
+  }
+}
+
+spec fn shifted(nodes: [Int], step: Int) -> [Int] {
+  claim result.size == nodes.size and every at in 0..nodes.size { result[at] == nodes[at] + step }
+
+  nodes.map(node => node + step)
+}
+
+proof fn count_of_shifted(nodes: [Int], step: Int, node: Int) {
+  claim shifted(nodes, step).count_of(node + step) == nodes.count_of(node)
+
+  if nodes.size > 0 {
+    last = nodes.size - 1
+    prove shifted(nodes, step) == shifted(nodes[..last], step) + [nodes[last] + step]
+    count_of_shifted(nodes[..last], step, node)
+  }
+}
+
+// The items that a ring's nodes stand for, which is all of them but a fixed last one.
+spec fn items_for(ring: [Int], shape: Shape) -> [Int] {
+  if is_first_fixed(shape) or ring.size == 0 { ring } else { shifted(ring[1..], -1) }
+}
+
+pub spec fn order_for(ring: [Int], shape: Shape, size: Int) -> [Int] {
+  if is_last_fixed(shape) { items_for(ring, shape) + [size - 1] } else { items_for(ring, shape) }
+}
+
+pub spec fn ring_for(order: [Int], shape: Shape) -> [Int] {
+  items = if is_last_fixed(shape) and order.size > 0 { order[..order.size - 1] } else { order }
+  if is_first_fixed(shape) { items } else { [0] + shifted(items, 1) }
+}
+
+// The path starts at node 0, and doesn't come back to it.
+spec fn leaves_node_zero(path: [Int], size: Int) -> Bool {
+  path.size > 0 and path[0] == 0 and every at in 1..path.size { 1 <= path[at] < size }
+}
+
+proof fn paths_cost_the_same(nodes: [List<Int>], table: [List<Int>], shape: Shape, path: [Int]) {
+  require stands_for(nodes, table, shape), leaves_node_zero(path, nodes.size)
+  decreases path.size
+  claim path_cost(nodes, path) == path_cost(table, items_for(path, shape))
+
+  if path.size > 1 {
+    last = path.size - 1
+    paths_cost_the_same(nodes, table, shape, path[..last])
+    items = items_for(path, shape)
+    prove items[..items.size - 1] == items_for(path[..last], shape)
+    prove leg_cost(nodes, path[last - 1], path[last])
+      == node_leg(table, shape, path[last - 1], path[last])
+  }
+}
+
+proof fn rings_cost_the_same(nodes: [List<Int>], table: [List<Int>], shape: Shape, ring: [Int]) {
+  require stands_for(nodes, table, shape),
+    leaves_node_zero(ring, nodes.size),
+    ring.size == nodes.size
+  claim ring_cost(nodes, ring) == tour_cost(table, order_for(ring, shape, table.size), shape)
+
+  paths_cost_the_same(nodes, table, shape, ring)
+  prove leg_cost(nodes, ring[ring.size - 1], 0) == node_leg(table, shape, ring[ring.size - 1], 0)
+  rings.cost_of_join(table, items_for(ring, shape), [table.size - 1])
+}
+
+proof fn an_order_leaves_node_zero(ring: [Int], size: Int) {
+  require size > 0, is_order(ring, size), ring.size > 0, ring[0] == 0
+  claim leaves_node_zero(ring, size)
+
+  rings.counts_of_an_order(ring, size)
+  prove ring == [0] + ring[1..]
+  prove ring[1..].count_of(0) == 0
+}
+
+pub proof fn ring_is_a_tour(nodes: [List<Int>], table: [List<Int>], shape: Shape, ring: [Int]) {
+  require stands_for(nodes, table, shape), is_order(ring, nodes.size), ring.size > 0, ring[0] == 0
+  claim is_tour(order_for(ring, shape, table.size), table.size, shape)
+  claim ring_cost(nodes, ring) == tour_cost(table, order_for(ring, shape, table.size), shape)
+
+  rings.counts_of_an_order(ring, nodes.size)
+  an_order_leaves_node_zero(ring, nodes.size)
+  rings_cost_the_same(nodes, table, shape, ring)
+  items = items_for(ring, shape)
+  prove ring == [0] + ring[1..]
+  prove are_below(items, items.size)
+  prove every item in 0..items.size { items.count_of(item) == 1 } by {
+    count_of_shifted(ring[1..], -1, item + 1)
+  }
+
+  prove items.count_of(items.size) == 0
+  rings.counts_make_an_order(order_for(ring, shape, table.size), table.size)
+}
+
+pub proof fn tour_is_a_ring(nodes: [List<Int>], table: [List<Int>], shape: Shape, order: [Int]) {
+  require stands_for(nodes, table, shape), is_tour(order, table.size, shape)
+
+  spec ring = ring_for(order, shape)
+  claim is_order(ring, nodes.size) and ring.size > 0 and ring[0] == 0
+  claim ring_cost(nodes, ring) == tour_cost(table, order, shape)
+
+  rings.counts_of_an_order(order, table.size)
+  items = order[..order.size - Int(is_last_fixed(shape))]
+  prove order == if is_last_fixed(shape) { items + [items.size] } else { items }
+  prove items.count_of(items.size) == 0
+  prove are_below(items, items.size)
+  prove every item in 0..items.size { items.count_of(item) == 1 }
+  prove every node in 0..nodes.size { ring.count_of(node) == 1 } by {
+    count_of_shifted(items, 1, node - 1)
+  }
+
+  rings.counts_make_an_order(ring, nodes.size)
+  prove items_for(ring, shape) == items
+  ring_is_a_tour(nodes, table, shape, ring)
+}
+
+// The nodes in order stand for the items in order.
+pub proof fn given_order_is_kept(nodes: [List<Int>], table: [List<Int>], shape: Shape) {
+  require stands_for(nodes, table, shape)
+  claim ring_cost(nodes, range_list(0, nodes.size))
+    == tour_cost(table, range_list(0, table.size), shape)
+
+  prove order_for(range_list(0, nodes.size), shape, table.size) == range_list(0, table.size)
+
+  rings_cost_the_same(nodes, table, shape, range_list(0, nodes.size))
+}
