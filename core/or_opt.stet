@@ -8,7 +8,7 @@ part proofs/or_opt
 
 import ./costs { Costs, Total }
 import ./proofs/rings { detour_cost }
-import ./rules { are_below, leg_cost, path_cost, ring_cost, turned }
+import ./rules { Move, are_below, leg_cost, moved, path_cost, ring_cost, turned }
 
 pub const longest_run = 3
 

@@ -4,7 +4,7 @@ import ./costs { Costs, Total }
 import ./held_karp
 import ./or_opt
 import ./proofs/rings
-import ./rules { is_optimal, is_order, is_tour, ring_cost, tour_cost }
+import ./rules { is_locally_optimal, is_optimal, is_order, is_tour, ring_cost, tour_cost }
 import ./shapes { Shape }
 import ./start
 
@@ -24,6 +24,7 @@ pub fn plan(take item_costs: Costs, shape: Shape, exact_up_to: ExactLimit) -> Pl
   claim result.total == tour_cost(table, result.order, shape)
   claim (result.guarantee == :optimal) == (table.size <= max(exact_up_to, 1))
   claim if result.guarantee == :optimal { is_optimal(table, result.order, shape) }
+  claim if result.guarantee == :locally_optimal { is_locally_optimal(table, result.order, shape) }
   claim result.total <= tour_cost(table, range_list(0, table.size), shape)
   claim terminates
 
@@ -47,6 +48,8 @@ pub fn plan(take item_costs: Costs, shape: Shape, exact_up_to: ExactLimit) -> Pl
       shapes.tour_is_a_ring(costs.rows, table, shape, other)
       held_karp.no_ring_is_cheaper(costs.rows, shapes.ring_for(other, shape))
     }
+  } else {
+    shapes.settled_ring_is_locally_optimal(costs.rows, table, shape, ring)
   }
 
   Plan {
@@ -61,6 +64,7 @@ fn short_ring(costs: Costs) -> List<Int> {
   proved require costs.rows.size > 0
   claim is_order(result, costs.rows.size) and result.size > 0 and result[0] == 0
   claim ring_cost(costs.rows, result) <= ring_cost(costs.rows, range_list(0, costs.rows.size))
+  claim or_opt.is_settled(costs.rows, result)
 
   var ring = start.starting_ring(costs)
   proof rings.counts_of_an_order(ring, costs.rows.size)
@@ -68,6 +72,7 @@ fn short_ring(costs: Costs) -> List<Int> {
   proof rings.counts_of_an_order(ring, costs.rows.size)
   turn = ring.find(0) else never
   proof rings.turning_changes_nothing(costs.rows, ring, turn)
+  proof or_opt.stays_settled(costs.rows, ring, turn)
   ring.rotate_left(turn)
   ring
 }

@@ -62,3 +62,38 @@ pub spec fn is_optimal(table: [List<Int>], order: [Int], shape: Shape) -> Bool {
     }
   }
 }
+
+// An Or-opt move takes out the run of `length` items at `from`, and puts it back after `to` of the
+// others.
+pub spec data Move { from: Int, length: Int, to: Int, is_reversed: Bool }
+
+// The run has 1 to 3 items, and the move only touches the places in `start..end`.
+pub spec fn Move.is_within(self, start: Int, end: Int) -> Bool {
+  1 <= @length <= 3 and start <= @from <= end - @length and start <= @to <= end - @length
+}
+
+pub spec fn moved(order: [Int], move: Move) -> [Int] {
+  require move.is_within(0, order.size)
+
+  run = order[move.from..move.from + move.length]
+  rest = order[..move.from] + order[move.from + move.length..]
+  rest[..move.to] + (if move.is_reversed { run.reversed() } else { run }) + rest[move.to..]
+}
+
+// No move that leaves the fixed ends in place makes the tour cheaper.
+pub spec fn no_move_helps(table: [List<Int>], order: [Int], shape: Shape) -> Bool {
+  every move: Move {
+    if move.is_within(Int(is_first_fixed(shape)), order.size - Int(is_last_fixed(shape))) {
+      tour_cost(table, order, shape) <= tour_cost(table, moved(order, move), shape)
+    }
+  }
+}
+
+// A round trip has no real first item, so its runs may include that one too.
+pub spec fn is_locally_optimal(table: [List<Int>], order: [Int], shape: Shape) -> Bool {
+  if shape is :round_trip {
+    every turn in 0..order.size { no_move_helps(table, turned(order, turn), shape) }
+  } else {
+    no_move_helps(table, order, shape)
+  }
+}

@@ -7,10 +7,11 @@
 part proofs/shapes
 
 import ./costs { Costs }
+import ./or_opt
 import ./proofs/rings
 import ./rules {
-  are_below, is_first_fixed, is_last_fixed, is_order, is_tour, leg_cost, path_cost, ring_cost,
-  tour_cost,
+  Move, are_below, is_locally_optimal, moved, no_move_helps, turned, is_first_fixed, is_last_fixed,
+  is_order, is_tour, leg_cost, path_cost, ring_cost, tour_cost,
 }
 
 // Whether a tour comes back to its start, and which of the given items stay at its ends.

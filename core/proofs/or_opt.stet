@@ -1,4 +1,4 @@
-// The terms of Or-opt's claims.
+// The terms of Or-opt's claims, and why trying the front of each turn covers every move.
 
 part of or_opt
 
@@ -48,4 +48,54 @@ spec fn Lookup.describes_end(self, rest: [Int]) -> Bool {
     and every at in 1..rest.size {
       @legs[@legs.size - rest.size + at] == leg_cost(@costs.rows, rest[at - 1], rest[at])
     }
+}
+
+pub proof fn stays_settled(table: [List<Int>], ring: [Int], turn: Int) {
+  require is_settled(table, ring), 0 <= turn < ring.size
+  claim is_settled(table, turned(ring, turn))
+
+  prove every next in 0..ring.size {
+    is_front_settled(table, turned(turned(ring, turn), next))
+  } by {
+    rings.turns_add_up(ring, turn, next)
+  }
+}
+
+pub proof fn no_move_is_cheaper(table: [List<Int>], ring: [Int], move: Move) {
+  require is_settled(table, ring), move.is_within(1, ring.size)
+  claim ring_cost(table, ring) <= ring_cost(table, moved(ring, move))
+
+  // Turn the ring to bring the run to the front. The rest is then `behind + ahead`.
+  ahead = ring[..move.from]
+  run = ring[move.from..move.from + move.length]
+  behind = ring[move.from + move.length..]
+  front = turned(ring, move.from)
+  rings.turning_changes_nothing(table, ring, move.from)
+  prove front[..move.length] == run and front[move.length..] == behind + ahead
+  prove is_front_settled(table, front)
+  prove is_run_settled(table, front, move.length) by { unfold is_front_settled(table, front) }
+
+  placed = if move.is_reversed { run.reversed() } else { run }
+  prove no_gap_is_below(table, behind + ahead, placed, ring_cost(table, ring))
+  gaps_are_shared(table, ahead, behind, placed, move.to, ring_cost(table, ring))
+}
+
+// A ring has the same gaps wherever its list starts.
+proof fn gaps_are_shared(table: [List<Int>], a: [Int], b: [Int], run: [Int], to: Int, limit: Int) {
+  require no_gap_is_below(table, b + a, run, limit), 0 <= to <= a.size + b.size
+  claim ring_cost(table, (a + b)[..to] + run + (a + b)[to..]) >= limit
+
+  unfold no_gap_is_below(table, b + a, run, limit)
+  if to <= a.size {
+    filled = a[..to] + run + a[to..]
+    prove (a + b)[..to] + run + (a + b)[to..] == filled + b
+    prove (b + a)[..b.size + to] + run + (b + a)[b.size + to..] == b + filled
+    rings.start_is_ignored(table, filled, b)
+  } else {
+    at = to - a.size
+    filled = b[..at] + run + b[at..]
+    prove (a + b)[..to] + run + (a + b)[to..] == a + filled
+    prove (b + a)[..at] + run + (b + a)[at..] == filled + a
+    rings.start_is_ignored(table, a, filled)
+  }
 }

@@ -163,3 +163,84 @@ pub proof fn given_order_is_kept(nodes: [List<Int>], table: [List<Int>], shape: 
 
   rings_cost_the_same(nodes, table, shape, range_list(0, nodes.size))
 }
+
+// Each move of a tour is a move of its ring.
+proof fn moves_match(ring: [Int], shape: Shape, size: Int, move: Move) {
+  require ring.size == node_count(size, shape), leaves_node_zero(ring, ring.size)
+  require move.is_within(Int(is_first_fixed(shape)), size - Int(is_last_fixed(shape)))
+
+  spec after = moved(ring, ring_move(move, shape))
+  claim after.size == ring.size and leaves_node_zero(after, ring.size)
+  claim order_for(after, shape, size) == moved(order_for(ring, shape, size), move)
+
+  items = items_for(ring, shape)
+  prove items_for(after, shape) == moved(items, move)
+  prove moved(items + [size - 1], move) == moved(items, move) + [size - 1]
+}
+
+spec fn ring_move(move: Move, shape: Shape) -> Move {
+  Move { ..move, from: move.from + offset(shape), to: move.to + offset(shape) }
+}
+
+pub proof fn settled_ring_is_locally_optimal(
+  nodes: [List<Int>],
+  table: [List<Int>],
+  shape: Shape,
+  ring: [Int],
+) {
+  require stands_for(nodes, table, shape), is_order(ring, nodes.size), ring.size > 0, ring[0] == 0
+  require or_opt.is_settled(nodes, ring)
+
+  spec order = order_for(ring, shape, table.size)
+  claim is_locally_optimal(table, order, shape)
+
+  rings.counts_of_an_order(ring, nodes.size)
+  if shape is :round_trip {
+    prove every turn in 0..ring.size { no_move_helps(table, turned(ring, turn), shape) } by {
+      or_opt.stays_settled(nodes, ring, turn)
+      no_move_helps_a_round_trip(nodes, table, turned(ring, turn))
+    }
+  } else {
+    an_order_leaves_node_zero(ring, nodes.size)
+    rings_cost_the_same(nodes, table, shape, ring)
+    prove every move: Move {
+      if move.is_within(Int(is_first_fixed(shape)), order.size - Int(is_last_fixed(shape))) {
+        tour_cost(table, order, shape) <= tour_cost(table, moved(order, move), shape)
+      }
+    } by {
+      moves_match(ring, shape, table.size, move)
+      or_opt.no_move_is_cheaper(nodes, ring, ring_move(move, shape))
+      rings_cost_the_same(nodes, table, shape, moved(ring, ring_move(move, shape)))
+    }
+  }
+}
+
+// A round trip's nodes are its items, so this holds for a ring that starts anywhere.
+proof fn no_move_helps_a_round_trip(nodes: [List<Int>], table: [List<Int>], ring: [Int]) {
+  require stands_for(nodes, table, :round_trip),
+    ring.size == nodes.size,
+    are_below(ring, nodes.size)
+  require or_opt.is_settled(nodes, ring)
+  claim no_move_helps(table, ring, :round_trip)
+
+  round_trips_cost_the_same(nodes, table, ring)
+  prove every move: Move {
+    if move.is_within(1, ring.size) {
+      ring_cost(table, ring) <= ring_cost(table, moved(ring, move))
+    }
+  } by {
+    or_opt.no_move_is_cheaper(nodes, ring, move)
+    round_trips_cost_the_same(nodes, table, moved(ring, move))
+  }
+}
+
+proof fn round_trips_cost_the_same(nodes: [List<Int>], table: [List<Int>], ring: [Int]) {
+  require stands_for(nodes, table, :round_trip), are_below(ring, nodes.size)
+  decreases ring.size
+  claim path_cost(nodes, ring) == path_cost(table, ring)
+  claim ring_cost(nodes, ring) == ring_cost(table, ring)
+
+  if ring.size > 1 {
+    round_trips_cost_the_same(nodes, table, ring[..ring.size - 1])
+  }
+}
