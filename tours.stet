@@ -7,6 +7,7 @@ pub module
 
 import ./core/costs { Costs }
 import ./core/planner
+import ./core/rules { cost_table, is_locally_optimal, is_optimal, is_tour, tour_cost }
 import ./core/shapes
 
 // Whether a tour comes back to its start, and which ends stay where they are in the given items.
@@ -55,6 +56,35 @@ pub fn find<T, E>(
   shape: Shape,
   exact_up_to: ExactLimit = default_exact_limit,
 ) -> Tour fails E | CostOverflow {
+  spec table = cost_table(items, cost)
+
+  // Every item appears exactly once, and fixed ends stay put.
+  claim if succeeds { is_tour(result.order, items.size, shape) }
+
+  // The cost is what the order really costs, and is no more than that of the given order.
+  claim if succeeds { result.cost == tour_cost(table, result.order, shape) }
+  claim if succeeds {
+    result.cost <= tour_cost(table, range_list(0, items.size), shape)
+  }
+
+  // Just the small inputs are called optimal, and each guarantee is true.
+  claim if succeeds {
+    (result.guarantee == :optimal) == (items.size <= max(exact_up_to, 1))
+  }
+
+  claim if succeeds and result.guarantee == :optimal { is_optimal(table, result.order, shape) }
+  claim if succeeds and result.guarantee == :locally_optimal {
+    is_locally_optimal(table, result.order, shape)
+  }
+
+  // It only reports an overflow if some tour's cost doesn't fit in an Int.
+  claim if fails CostOverflow(_) {
+    any order: List<Int> {
+      is_tour(order, items.size, shape)
+        and not (Int.min_value() <= tour_cost(table, order, shape) <= Int.max_value())
+    }
+  }
+
   plan = planner.plan(Costs.of(items, cost), shape, exact_up_to)
   total = Int.of(plan.total) else fail CostOverflow {}
   Tour { order: plan.order, cost: total, guarantee: plan.guarantee }

@@ -10,6 +10,24 @@ pub spec fn are_below(nodes: [Int], size: Int) -> Bool {
   every node in nodes { 0 <= node < size }
 }
 
+// The table of a caller's costs.
+pub spec fn cost_table<T: Exact>(items: [T], cost: fn(T, T) -> Int) -> [List<Int>] {
+  range_list(0, items.size).map(from => cost_row(items, cost, from))
+}
+
+pub spec fn cost_row<T: Exact>(items: [T], cost: fn(T, T) -> Int, from: Int) -> [Int] {
+  range_list(0, items.size).map(to => item_cost(items, cost, from, to))
+}
+
+// Staying at an item costs nothing.
+spec fn item_cost<T: Exact>(items: [T], cost: fn(T, T) -> Int, from: Int, to: Int) -> Int {
+  if from != to and 0 <= from < items.size and 0 <= to < items.size {
+    cost(items[from], items[to])
+  } else {
+    0
+  }
+}
+
 pub spec fn leg_cost(table: [List<Int>], from: Int, to: Int) -> Int {
   if 0 <= from < table.size and 0 <= to < table[from].size { table[from][to] } else { 0 }
 }
