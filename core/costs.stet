@@ -1,9 +1,14 @@
 // The cost of every leg between some nodes, which are numbered from 0.
 
-import ./rules { cost_table, path_cost, ring_cost }
+import ./rules { are_below, cost_table, path_cost, ring_cost }
 
 // One leg may cost any Int, so legs are added up in a type that no list of them can overflow.
 pub type Total = i128
+
+// The total is no further from 0 than this many legs could take it.
+pub spec fn is_sum_of_legs(total: Int, legs: Int) -> Bool {
+  -legs * (1 << 63) <= total <= legs * (1 << 63)
+}
 
 pub type Costs { pub readonly rows: List<List<Int>> }
   claim every row in @rows { row.size == @rows.size }
@@ -54,11 +59,13 @@ pub fn Costs.transposed(self) -> Costs {
 
 // What it costs to visit these nodes in order.
 pub fn Costs.path_total(self, path: [Int]) -> Total {
-  claim result == path_cost(@rows, path)
+  proved require are_below(path, @rows.size)
+  claim result == path_cost(@rows, path) and is_sum_of_legs(result, path.size)
 
   var total: Total = 0
   for at in 1..path.size {
     invariant total == path_cost(@rows, path.first_items(at))
+      and is_sum_of_legs(total, min(at, path.size))
 
     total += @leg(path[at - 1], path[at])
   }
@@ -68,6 +75,7 @@ pub fn Costs.path_total(self, path: [Int]) -> Total {
 
 // A ring is a list of nodes that's visited in order, and then from its last node back to its first.
 pub fn Costs.ring_total(self, ring: [Int]) -> Total {
+  proved require are_below(ring, @rows.size)
   claim result == ring_cost(@rows, ring)
 
   if ring.is_empty() { 0 } else { @path_total(ring) + @leg(ring[ring.size - 1], ring[0]) }

@@ -5,7 +5,7 @@
 
 part proofs/held_karp
 
-import ./costs { Costs, Total }
+import ./costs { Costs, Total, is_sum_of_legs }
 import ./proofs/rings
 import ./rules { are_below, is_order, leg_cost, path_cost, ring_cost }
 
@@ -88,10 +88,11 @@ fn best_step(costs: Costs, table: [List<Total>], left: NodeSet, from: Int) -> St
   proved require left <= table.size, is_solved(costs.rows, table)
   claim result.total == least_to_finish(costs.rows, left, from)
   claim is_step(costs.rows, left, from, result, costs.rows.size)
+  claim is_sum_of_legs(result.total, left + 1)
 
   var best = Step { next: 0, total: costs.leg(from, 0) }
   for next in 1..costs.size() {
-    invariant is_step(costs.rows, left, from, best, next)
+    invariant is_step(costs.rows, left, from, best, next) and is_sum_of_legs(best.total, left + 1)
     invariant if least_by_way_of(costs.rows, left, from, next) is some(least) {
       best.next != 0 and best.total == least
     } else {

@@ -1,7 +1,7 @@
 // Chooses the ring that Or-opt starts from.
 
 import ./costs { Costs }
-import ./rules { is_order, ring_cost }
+import ./rules { are_below, is_order, ring_cost }
 
 // Returns the nodes in their given order, unless always going to the nearest one is cheaper. So an
 // order that's already good is never thrown away for a worse one.
@@ -17,7 +17,8 @@ pub fn starting_ring(costs: Costs) -> List<Int> {
 
 // Keeps the first node, and then always goes to the nearest one that's left.
 fn nearest_first(costs: Costs, nodes: [Int]) -> List<Int> {
-  claim is_permutation(result, nodes)
+  proved require are_below(nodes, costs.rows.size)
+  claim is_permutation(result, nodes) and are_below(result, costs.rows.size)
 
   var ring = copy nodes
   for at in 1..ring.size {

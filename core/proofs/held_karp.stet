@@ -45,7 +45,8 @@ pub spec fn least_ring_cost(table: [List<Int>]) -> Int {
 
 spec fn is_solved_up_to(table: [List<Int>], left: NodeSet, row: [Total], end: Int) -> Bool {
   end <= row.size and every from in 0..end {
-    is_in(left, from) or row[from] == least_to_finish(table, left, from)
+    is_in(left, from)
+      or (row[from] == least_to_finish(table, left, from) and is_sum_of_legs(row[from], left + 1))
   }
 }
 
