@@ -63,12 +63,7 @@ pub fn Costs.path_total(self, path: [Int]) -> Total {
   claim result == path_cost(@rows, path) and is_sum_of_legs(result, path.size)
 
   var total: Total = 0
-  for at in 1..path.size {
-    invariant total == path_cost(@rows, path.first_items(at))
-      and is_sum_of_legs(total, min(at, path.size))
-
-    total += @leg(path[at - 1], path[at])
-  }
+  for at in 1..path.size { total += @leg(path[at - 1], path[at]) }
 
   total
 }

@@ -33,12 +33,9 @@ pub fn cheapest_ring(costs: Costs) -> List<Int> {
 
   table = finishing_costs(costs)
   var ring: List<Int> = [0], left = NodeSet(table.size - 1)
-  proof has_all_nodes(costs.rows.size)
   loop {
-    invariant ring.size > 0 and ring[0] == 0 and are_below(ring, costs.rows.size)
     invariant left < table.size and ring.count_of(0) == 1
     invariant every node in 1..costs.rows.size { ring.count_of(node) == Int(not is_in(left, node)) }
-    invariant not is_in(left, ring[ring.size - 1])
     invariant path_cost(costs.rows, ring) + least_to_finish(costs.rows, left, ring[ring.size - 1])
       == least_ring_cost(costs.rows)
     decreases left
@@ -50,7 +47,6 @@ pub fn cheapest_ring(costs: Costs) -> List<Int> {
     }
 
     proof removal(left, next)
-    proof rings.cost_of_join(costs.rows, ring, [next])
     ring.push(next)
     left = without(left, next)
   }
@@ -64,8 +60,6 @@ fn finishing_costs(costs: Costs) -> List<List<Total>> {
 
   var table = List<List<Total>>()
   for left in 0..1 << (costs.size() - 1) {
-    invariant table.size == left and is_solved(costs.rows, table)
-
     var row = List.filled(costs.size(), Total(0))
     for from in 0..costs.size() {
       invariant row.size == costs.rows.size

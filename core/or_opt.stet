@@ -37,12 +37,15 @@ pub fn improve(costs: Costs, edit ring: List<Int>) {
   var idle_turns = 0
   spec var last_moved = ring[..]
   while idle_turns < ring.size {
+    // The lookup keeps up with the ring.
     invariant identical(lookup.costs, costs) and lookup.describes(ring)
-    invariant is_permutation(ring, old ring) and are_below(ring, costs.rows.size)
-    invariant ring_cost(costs.rows, ring) <= ring_cost(costs.rows, old ring)
+
+    // Since the last move, the ring has only been turned, and no turn had a move to make.
     invariant 0 <= idle_turns <= ring.size and last_moved.size == ring.size
     invariant ring == turned(last_moved, idle_turns)
     invariant every turn in 0..idle_turns { is_front_settled(costs.rows, turned(last_moved, turn)) }
+
+    // Each move saves at least 1, and between moves there's at most one full circle of turns.
     decreases (ring_cost(costs.rows, ring) - rings.cost_floor(ring.size), ring.size - idle_turns)
 
     proof rings.has_a_floor(costs.rows, ring)
@@ -51,17 +54,13 @@ pub fn improve(costs: Costs, edit ring: List<Int>) {
       lookup.legs = legs_of(costs, ring)
       idle_turns = 0
       spec last_moved = ring[..]
-      proof rings.has_a_floor(costs.rows, ring)
     } else {
       proof rings.turning_changes_nothing(costs.rows, ring, 1)
-      prove turned(ring, 1) == turned(last_moved, idle_turns + 1)
       ring.rotate_left(1)
       lookup.legs.rotate_left(1)
       idle_turns += 1
     }
   }
-
-  prove ring == last_moved
 }
 
 fn legs_of(costs: Costs, ring: [Int]) -> List<Int> {
@@ -127,7 +126,6 @@ fn insert_below(lookup: Lookup, rest: [Int], run: [Int], limit: Total) -> List<I
 
   if gap.detour + lookup.costs.path_total(run) >= limit { return none }
   proof rings.cost_of_insertion(table, rest, gap.after, run)
-  prove rest == rest[..gap.after] + rest[gap.after..]
   rest[..gap.after] + run + rest[gap.after..]
 }
 
@@ -148,14 +146,12 @@ fn cheapest_gap(lookup: Lookup, rest: [Int], first: Int, last: Int) -> Gap {
 
   var best = Gap { after: 0, detour: closing_detour(lookup.costs, rest, first, last) }
   for after in 1..rest.size {
-    invariant 0 <= best.after < rest.size
     invariant best.detour == detour_cost(table, rest, best.after, first, last)
     invariant every earlier in 0..after {
       best.detour <= detour_cost(table, rest, earlier, first, last)
     }
 
     detour = Total(to_first[rest[after - 1]]) + from_last[rest[after]] - legs[after]
-    prove detour == detour_cost(table, rest, after, first, last)
     if detour < best.detour { best = Gap { after, detour } }
   }
 

@@ -45,6 +45,7 @@ pub fn plan(take item_costs: Costs, shape: Shape, exact_up_to: ExactLimit) -> Pl
         ring_cost(costs.rows, ring) <= tour_cost(table, other, shape)
       }
     } by {
+      // Any other tour is a ring of the same cost, which can't beat this one.
       shapes.tour_is_a_ring(costs.rows, table, shape, other)
       held_karp.no_ring_is_cheaper(costs.rows, shapes.ring_for(other, shape))
     }
@@ -67,9 +68,7 @@ fn short_ring(costs: Costs) -> List<Int> {
   claim or_opt.is_settled(costs.rows, result)
 
   var ring = start.starting_ring(costs)
-  proof rings.counts_of_an_order(ring, costs.rows.size)
   or_opt.improve(costs, edit ring)
-  proof rings.counts_of_an_order(ring, costs.rows.size)
   turn = ring.find(0) else never
   proof rings.turning_changes_nothing(costs.rows, ring, turn)
   proof or_opt.stays_settled(costs.rows, ring, turn)

@@ -33,14 +33,7 @@ pub fn ring_costs(take item_costs: Costs, shape: Shape) -> Costs {
   var rows = item_costs.into_rows()
   if shape.keeps_last { rows.truncate(size - 1) }
   if not shape.keeps_first { rows.insert(0, List.filled(size, 0)) }
-  spec item_rows = rows[..]
-  for at in 0..rows.size {
-    invariant rows.size == item_rows.size
-    invariant every done in 0..at { is_ring_row(rows[done], item_rows[done], shape) }
-    invariant every later in at..rows.size { rows[later] == item_rows[later] }
-
-    rows[at] = ring_row(rows[at], shape)
-  }
+  for at in 0..rows.size { rows[at] = ring_row(rows[at], shape) }
 
   Costs.of_rows(rows)
 }

@@ -93,15 +93,10 @@ proof fn no_finish_is_cheaper(table: [List<Int>], left: NodeSet, from: Int, rest
   claim least_to_finish(table, left, from) <= path_cost(table, [from] + rest + [0])
 
   rings.cost_of_join(table, [from], rest + [0])
-  prove [from] + rest + [0] == [from] + (rest + [0])
   if rest.size == 0 {
     no_step_is_left(table, left, from, table.size)
   } else {
     next = rest[0]
-    prove rest == [next] + rest[1..]
-    prove rest + [0] == [next] + rest[1..] + [0]
-    prove is_in(left, next)
-    removal(left, next)
     no_step_is_cheaper(table, left, from, next, table.size)
     no_finish_is_cheaper(table, without(left, next), next, rest[1..])
   }
@@ -113,8 +108,5 @@ pub proof fn no_ring_is_cheaper(table: [List<Int>], ring: [Int]) {
 
   rings.counts_of_an_order(ring, table.size)
   has_all_nodes(table.size)
-  prove ring == [0] + ring[1..]
-  prove ring[1..].count_of(0) == 0
   no_finish_is_cheaper(table, all_nodes(table.size), 0, ring[1..])
-  rings.cost_of_join(table, ring, [0])
 }

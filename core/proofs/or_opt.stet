@@ -72,11 +72,8 @@ pub proof fn no_move_is_cheaper(table: [List<Int>], ring: [Int], move: Move) {
   front = turned(ring, move.from)
   rings.turning_changes_nothing(table, ring, move.from)
   prove front[..move.length] == run and front[move.length..] == behind + ahead
-  prove is_front_settled(table, front)
-  prove is_run_settled(table, front, move.length) by { unfold is_front_settled(table, front) }
 
   placed = if move.is_reversed { run.reversed() } else { run }
-  prove no_gap_is_below(table, behind + ahead, placed, ring_cost(table, ring))
   gaps_are_shared(table, ahead, behind, placed, move.to, ring_cost(table, ring))
 }
 
@@ -85,17 +82,13 @@ proof fn gaps_are_shared(table: [List<Int>], a: [Int], b: [Int], run: [Int], to:
   require no_gap_is_below(table, b + a, run, limit), 0 <= to <= a.size + b.size
   claim ring_cost(table, (a + b)[..to] + run + (a + b)[to..]) >= limit
 
-  unfold no_gap_is_below(table, b + a, run, limit)
   if to <= a.size {
     filled = a[..to] + run + a[to..]
-    prove (a + b)[..to] + run + (a + b)[to..] == filled + b
     prove (b + a)[..b.size + to] + run + (b + a)[b.size + to..] == b + filled
     rings.start_is_ignored(table, filled, b)
   } else {
     at = to - a.size
     filled = b[..at] + run + b[at..]
-    prove (a + b)[..to] + run + (a + b)[to..] == a + filled
     prove (b + a)[..at] + run + (b + a)[at..] == filled + a
-    rings.start_is_ignored(table, a, filled)
   }
 }

@@ -8,8 +8,6 @@ pub proof fn cost_of_join(table: [List<Int>], a: [Int], b: [Int]) {
   claim path_cost(table, a + b)
     == path_cost(table, a) + leg_cost(table, a[a.size - 1], b[0]) + path_cost(table, b)
 
-  prove (a + b)[..a.size + b.size - 1] == a + b[..b.size - 1]
-
   if b.size > 1 { cost_of_join(table, a, b[..b.size - 1]) }
 }
 
@@ -17,20 +15,13 @@ pub proof fn cost_of_join(table: [List<Int>], a: [Int], b: [Int]) {
 pub proof fn start_is_ignored(table: [List<Int>], a: [Int], b: [Int]) {
   claim ring_cost(table, a + b) == ring_cost(table, b + a)
 
-  if a.size > 0 and b.size > 0 {
-    cost_of_join(table, a, b)
-    cost_of_join(table, b, a)
-  } else {
-    prove a + b == b + a
-  }
+  if a.size > 0 and b.size > 0 { cost_of_join(table, a, b) }
 }
 
 pub proof fn turning_changes_nothing(table: [List<Int>], ring: [Int], turn: Int) {
   require 0 <= turn <= ring.size
   claim ring_cost(table, turned(ring, turn)) == ring_cost(table, ring)
   claim is_permutation(turned(ring, turn), ring)
-
-  prove ring == ring[..turn] + ring[turn..]
 
   start_is_ignored(table, ring[..turn], ring[turn..])
 }
@@ -56,19 +47,6 @@ pub proof fn cost_of_insertion(table: [List<Int>], ring: [Int], after: Int, run:
     == ring_cost(table, ring)
       + detour_cost(table, ring, after, run[0], run[run.size - 1])
       + path_cost(table, run)
-
-  if after == 0 {
-    prove ring[..after] + run + ring[after..] == run + ring
-    cost_of_join(table, run, ring)
-  } else if after == ring.size {
-    prove ring[..after] + run + ring[after..] == ring + run
-    cost_of_join(table, ring, run)
-  } else {
-    prove ring == ring[..after] + ring[after..]
-    cost_of_join(table, ring[..after], ring[after..])
-    cost_of_join(table, ring[..after], run)
-    cost_of_join(table, ring[..after] + run, ring[after..])
-  }
 }
 
 // No ring costs less than this, so it can't get cheaper forever.
@@ -91,23 +69,11 @@ pub proof fn counts_of_an_order(order: [Int], size: Int) {
   claim every node in 0..size { order.count_of(node) == 1 }
 
   permutation_size(order, range_list(0, size))
-  prove every node in 0..size { order.count_of(node) == 1 } by {
-    count_in_range(size, node)
-    permutation_count_of(order, range_list(0, size), node)
-  }
 }
 
 pub proof fn counts_make_an_order(order: [Int], size: Int) {
   require are_below(order, size), every node in 0..size { order.count_of(node) == 1 }
   claim is_order(order, size)
 
-  prove every node in 0..size { range_list(0, size).count_of(node) == 1 } by {
-    count_in_range(size, node)
-  }
-}
-
-proof fn count_in_range(size: Int, node: Int) {
-  claim range_list(0, size).count_of(node) == Int(0 <= node < size)
-
-  if size > 0 { count_in_range(size - 1, node) }
+  prove every node in 0..size { range_list(0, size).count_of(node) == 1 }
 }

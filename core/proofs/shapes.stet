@@ -53,7 +53,6 @@ proof fn count_of_shifted(nodes: [Int], step: Int, node: Int) {
 
   if nodes.size > 0 {
     last = nodes.size - 1
-    prove shifted(nodes, step) == shifted(nodes[..last], step) + [nodes[last] + step]
     count_of_shifted(nodes[..last], step, node)
   }
 }
@@ -85,10 +84,6 @@ proof fn paths_cost_the_same(nodes: [List<Int>], table: [List<Int>], shape: Shap
   if path.size > 1 {
     last = path.size - 1
     paths_cost_the_same(nodes, table, shape, path[..last])
-    items = items_for(path, shape)
-    prove items[..items.size - 1] == items_for(path[..last], shape)
-    prove leg_cost(nodes, path[last - 1], path[last])
-      == node_leg(table, shape, path[last - 1], path[last])
   }
 }
 
@@ -99,17 +94,6 @@ proof fn rings_cost_the_same(nodes: [List<Int>], table: [List<Int>], shape: Shap
   claim ring_cost(nodes, ring) == tour_cost(table, order_for(ring, shape, table.size), shape)
 
   paths_cost_the_same(nodes, table, shape, ring)
-  prove leg_cost(nodes, ring[ring.size - 1], 0) == node_leg(table, shape, ring[ring.size - 1], 0)
-  rings.cost_of_join(table, items_for(ring, shape), [table.size - 1])
-}
-
-proof fn an_order_leaves_node_zero(ring: [Int], size: Int) {
-  require size > 0, is_order(ring, size), ring.size > 0, ring[0] == 0
-  claim leaves_node_zero(ring, size)
-
-  rings.counts_of_an_order(ring, size)
-  prove ring == [0] + ring[1..]
-  prove ring[1..].count_of(0) == 0
 }
 
 pub proof fn ring_is_a_tour(nodes: [List<Int>], table: [List<Int>], shape: Shape, ring: [Int]) {
@@ -118,16 +102,12 @@ pub proof fn ring_is_a_tour(nodes: [List<Int>], table: [List<Int>], shape: Shape
   claim ring_cost(nodes, ring) == tour_cost(table, order_for(ring, shape, table.size), shape)
 
   rings.counts_of_an_order(ring, nodes.size)
-  an_order_leaves_node_zero(ring, nodes.size)
   rings_cost_the_same(nodes, table, shape, ring)
   items = items_for(ring, shape)
-  prove ring == [0] + ring[1..]
-  prove are_below(items, items.size)
   prove every item in 0..items.size { items.count_of(item) == 1 } by {
     count_of_shifted(ring[1..], -1, item + 1)
   }
 
-  prove items.count_of(items.size) == 0
   rings.counts_make_an_order(order_for(ring, shape, table.size), table.size)
 }
 
@@ -141,14 +121,12 @@ pub proof fn tour_is_a_ring(nodes: [List<Int>], table: [List<Int>], shape: Shape
   rings.counts_of_an_order(order, table.size)
   items = order[..order.size - Int(is_last_fixed(shape))]
   prove order == if is_last_fixed(shape) { items + [items.size] } else { items }
-  prove items.count_of(items.size) == 0
   prove are_below(items, items.size)
   prove every item in 0..items.size { items.count_of(item) == 1 }
   prove every node in 0..nodes.size { ring.count_of(node) == 1 } by {
     count_of_shifted(items, 1, node - 1)
   }
 
-  rings.counts_make_an_order(ring, nodes.size)
   prove items_for(ring, shape) == items
   ring_is_a_tour(nodes, table, shape, ring)
 }
@@ -158,8 +136,6 @@ pub proof fn given_order_is_kept(nodes: [List<Int>], table: [List<Int>], shape: 
   require stands_for(nodes, table, shape)
   claim ring_cost(nodes, range_list(0, nodes.size))
     == tour_cost(table, range_list(0, table.size), shape)
-
-  prove order_for(range_list(0, nodes.size), shape, table.size) == range_list(0, table.size)
 
   rings_cost_the_same(nodes, table, shape, range_list(0, nodes.size))
 }
@@ -175,7 +151,6 @@ proof fn moves_match(ring: [Int], shape: Shape, size: Int, move: Move) {
 
   items = items_for(ring, shape)
   prove items_for(after, shape) == moved(items, move)
-  prove moved(items + [size - 1], move) == moved(items, move) + [size - 1]
 }
 
 spec fn ring_move(move: Move, shape: Shape) -> Move {
@@ -194,14 +169,12 @@ pub proof fn settled_ring_is_locally_optimal(
   spec order = order_for(ring, shape, table.size)
   claim is_locally_optimal(table, order, shape)
 
-  rings.counts_of_an_order(ring, nodes.size)
   if shape is :round_trip {
     prove every turn in 0..ring.size { no_move_helps(table, turned(ring, turn), shape) } by {
       or_opt.stays_settled(nodes, ring, turn)
       no_move_helps_a_round_trip(nodes, table, turned(ring, turn))
     }
   } else {
-    an_order_leaves_node_zero(ring, nodes.size)
     rings_cost_the_same(nodes, table, shape, ring)
     prove every move: Move {
       if move.is_within(Int(is_first_fixed(shape)), order.size - Int(is_last_fixed(shape))) {
@@ -210,7 +183,6 @@ pub proof fn settled_ring_is_locally_optimal(
     } by {
       moves_match(ring, shape, table.size, move)
       or_opt.no_move_is_cheaper(nodes, ring, ring_move(move, shape))
-      rings_cost_the_same(nodes, table, shape, moved(ring, ring_move(move, shape)))
     }
   }
 }
