@@ -119,3 +119,22 @@ test "a large tour is no worse than the given order, and no move improves it" (s
 
   expect moves.all(moved => plain_total(table, moved, shape) >= tour.cost)
 }
+
+test "a large tour is no worse than always going to the nearest item" (seed: u64) {
+  // No two legs from an item tie, so there's only one such order.
+  size = 12
+  drawn = random_table(size, :wide, seed)
+  table = drawn.map(row => positions(size).map(to => row[to] * size + to))
+  shape = each(Shape.all)
+  (_, tail) = fixed_places(shape)
+
+  var greedy: List<Int> = [0]
+  while greedy.size < size - tail {
+    left = positions(size - tail).filter(at => not greedy.has(at))
+    from = greedy[greedy.size - 1]
+    greedy.push(left.min_by(to => table[from][to]) else panic("some item is left"))
+  }
+
+  if tail == 1 { greedy.push(size - 1) }
+  expect tour_of(table, shape, 0).cost <= plain_total(table, greedy, shape)
+}

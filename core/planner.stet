@@ -65,6 +65,7 @@ fn short_ring(costs: Costs) -> List<Int> {
   proved require costs.rows.size > 0
   claim is_order(result, costs.rows.size) and result.size > 0 and result[0] == 0
   claim ring_cost(costs.rows, result) <= ring_cost(costs.rows, range_list(0, costs.rows.size))
+  claim ring_cost(costs.rows, result) <= ring_cost(costs.rows, start.starting_ring(costs))
   claim or_opt.is_settled(costs.rows, result)
 
   var ring = start.starting_ring(costs)
