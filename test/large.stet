@@ -1,0 +1,53 @@
+// Runs sizes that are too slow for the ordinary tests.
+
+import random
+import tours { Guarantee, Shape }
+
+data WrongTour { size: Int, shape: Shape }
+
+// The items are a shuffled circle of places. Each step forward costs 1, and any other leg costs
+// more, so the only best round trip goes straight around.
+fn check_circle(size: Size, shape: Shape, guarantee: Guarantee) {
+  var places = List.filled_by(size, at => at), rng = random.new(1)
+  rng.shuffle(edit places[1..size - 1])
+  tour = tours.find(places, (from, to) => (to - from).floor_mod(size), shape, exact_up_to: 19)
+
+  legs = if shape == :round_trip { size } else { size - 1 }
+  visited = tour.order.map(at => places[at])
+  is_straight = visited.all(place => visited[(place - visited[0]).floor_mod(size)] == place)
+  if visited.size != size or not is_straight or tour.cost != legs or tour.guarantee != guarantee {
+    fail WrongTour { size, shape }
+  }
+}
+
+data Point { x: Int, y: Int }
+
+// Going up costs three times what going down does.
+fn effort(from: Point, to: Point) -> Int {
+  (to.x - from.x).abs() + max(3 * (to.y - from.y), from.y - to.y)
+}
+
+// Scattered points give Or-opt many moves to make.
+fn check_scatter(size: Size) {
+  var rng = random.new(1)
+  points = List.filled_by(size, _ => Point { x: rng.below(100_000), y: rng.below(100_000) })
+  tour = tours.find(points, effort, :fixed_ends)
+
+  route = tour.order.map(at => points[at])
+  total = List.filled_by(size - 1, at => effort(route[at], route[at + 1])).sum()
+  is_complete = tour.order.sorted() == List.filled_by(size, at => at)
+
+  // No move is left, so a second search has nothing to change.
+  again = tours.find(route, effort, :fixed_ends)
+  if not is_complete or tour.cost != total or not again.order.is_sorted() {
+    fail WrongTour { size, shape: :fixed_ends }
+  }
+}
+
+fn main() {
+  check_scatter(2000)
+  for shape in Shape.all {
+    check_circle(19, shape, :optimal)
+    check_circle(2000, shape, :locally_optimal)
+  }
+}
