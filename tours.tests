@@ -97,6 +97,9 @@ test "a small tour costs the same as the best of all orders" (seed: u64) {
   tour = tour_of(table, shape, 6)
   expect tour.guarantee == :optimal and orders.has(tour.order)
   expect tour.cost == best and plain_total(table, tour.order, shape) == best
+
+  // A tie goes to the order that comes first.
+  expect orders.first_where(order => plain_total(table, order, shape) == best) == tour.order
 }
 
 test "a large tour is no worse than the given order, and no move improves it" (seed: u64) {
