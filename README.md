@@ -65,7 +65,8 @@ For every shape, every size and every table of costs:
 - The reported cost is the sum of the order's legs, and is no more than that of the order that you gave.
 - An answer is called optimal exactly when the input is small, and then no order of that shape is cheaper.
 - No Or-opt move improves any other answer, and Or-opt never makes its starting order worse.
-- `find` ends and doesn't panic, if memory lasts. It only reports an overflow if some tour's total doesn't fit in an Int.
+- `CostOverflow` comes exactly when the total of the tour that was found doesn't fit in an Int. So a small input always gets its answer if its best total fits, whatever the other legs cost.
+- `find` ends and doesn't panic, if memory lasts.
 
 The claims are on `find` in tours.stet, in the terms that core/rules.stet defines. proved.stet applies them to a cost function that looks its answers up in any table.
 

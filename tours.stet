@@ -7,7 +7,7 @@ pub module
 
 import ./core/costs { Costs }
 import ./core/planner
-import ./core/rules { cost_table, is_locally_optimal, is_optimal, is_tour, tour_cost }
+import ./core/rules { cost_table, fits_in_int, is_locally_optimal, is_optimal, is_tour, tour_cost }
 import ./core/shapes
 
 // Whether a tour comes back to its start, and which ends stay where they are in the given items.
@@ -57,6 +57,7 @@ pub fn find<T, E>(
   exact_up_to: ExactLimit = default_exact_limit,
 ) -> Tour fails E | CostOverflow {
   spec table = cost_table(items, cost)
+  spec is_small = items.size <= max(exact_up_to, 1)
 
   // Every item appears exactly once, and fixed ends stay put.
   claim if succeeds { is_tour(result.order, items.size, shape) }
@@ -68,20 +69,30 @@ pub fn find<T, E>(
   }
 
   // Just the small inputs are called optimal, and each guarantee is true.
-  claim if succeeds {
-    (result.guarantee == :optimal) == (items.size <= max(exact_up_to, 1))
-  }
-
+  claim if succeeds { (result.guarantee == :optimal) == is_small }
   claim if succeeds and result.guarantee == :optimal { is_optimal(table, result.order, shape) }
   claim if succeeds and result.guarantee == :locally_optimal {
     is_locally_optimal(table, result.order, shape)
   }
 
-  // It only reports an overflow if some tour's cost doesn't fit in an Int.
+  // It reports an overflow exactly when the total of the tour that was found doesn't fit in an Int.
+  spec found = planner.plan(Costs.of(items, cost), shape, exact_up_to).order
+  claim if succeeds { result.order == found }
+  claim (fails CostOverflow(_)) == not fits_in_int(tour_cost(table, found, shape))
+
+  // Huge legs elsewhere never cost a small input its answer, if its best total fits.
+  claim if fails CostOverflow(_) and is_small {
+    every best: List<Int> {
+      if is_tour(best, items.size, shape) and is_optimal(table, best, shape) {
+        not fits_in_int(tour_cost(table, best, shape))
+      }
+    }
+  }
+
+  // Nor any input whose given order isn't too dear, unless a tour is too far below zero.
   claim if fails CostOverflow(_) {
-    any order: List<Int> {
-      is_tour(order, items.size, shape)
-        and not (Int.min_value() <= tour_cost(table, order, shape) <= Int.max_value())
+    tour_cost(table, range_list(0, items.size), shape) > Int.max_value() or any order: List<Int> {
+      is_tour(order, items.size, shape) and tour_cost(table, order, shape) < Int.min_value()
     }
   }
 

@@ -76,11 +76,46 @@ test "the largest Int can mark a leg to avoid" {
   expect one_way.order == [3, 2, 1, 0] and one_way.cost == 3
 }
 
+test "one leg of the largest Int is avoided, even if the given order takes it" {
+  shape = each(Shape.all)
+  tour = find(
+    [0, 1, 2, 3],
+    (from, to) => if (from, to) == (1, 2) { Int.max_value() } else { 1 },
+    shape,
+    exact_up_to: each(0, 4),
+  )
+
+  expect tour.cost == if shape == :round_trip { 4 } else { 3 }
+}
+
+test "only the whole total has to fit in an Int" {
+  // The legs of the given order pass the largest Int on the way, and then come back below it.
+  huge = Int.max_value()
+  tour = find(
+    [0, 1, 2, 3],
+    (from, to) => if (from, to) == (2, 3) { -huge } else { huge },
+    :fixed_ends,
+    exact_up_to: each(0, 4),
+  )
+
+  expect tour.order == [0, 1, 2, 3] and tour.cost == huge
+}
+
 test "a total that doesn't fit in an Int is refused, and one that just fits isn't" {
   extreme = each(Int.min_value(), Int.max_value())
   limit = each(0, 3)
   expect find([0, 1], (_, _) => extreme, :any_ends, limit).cost == extreme
   expect find([0, 1, 2], (_, _) => extreme, :any_ends, limit) fails CostOverflow {}
+}
+
+test "a total that's just one too far is refused" {
+  (extreme, step) = each((Int.min_value(), -1), (Int.max_value(), 1))
+  expect find(
+    [0, 1],
+    (from, _) => [extreme, step][from],
+    :round_trip,
+    exact_up_to: each(0, 2),
+  ) fails CostOverflow {}
 }
 
 test "a small tour costs the same as the best of all orders" (seed: u64) {
@@ -105,9 +140,14 @@ test "a small tour costs the same as the best of all orders" (seed: u64) {
 test "a large tour is no worse than the given order, and no move improves it" (seed: u64) {
   size = each(2, 3, 4, 7, 12)
   shape = each(Shape.all)
-  table = random_table(size, each(Spread.ties, :wide, :signed), seed)
-  tour = tour_of(table, shape, 0)
+  table = random_table(size, each(Spread.all), seed)
+  found = planner.plan(Costs.of(positions(size), (from, to) => table[from][to]), shape, 0).order
+  if Int.of(plain_total(table, found, shape)) is none {
+    expect tour_of(table, shape, 0) fails CostOverflow {}
+    return
+  }
 
+  tour = tour_of(table, shape, 0)
   expect tour.guarantee == :locally_optimal
   expect tour.order.sorted() == positions(size) and has_ends_in_place(tour.order, shape)
   expect tour.cost == plain_total(table, tour.order, shape)

@@ -73,6 +73,8 @@ pub spec fn tour_cost(table: [List<Int>], order: [Int], shape: Shape) -> Int {
   }
 }
 
+pub spec fn fits_in_int(total: Int) -> Bool { Int.min_value() <= total <= Int.max_value() }
+
 pub spec fn is_optimal(table: [List<Int>], order: [Int], shape: Shape) -> Bool {
   every other: List<Int> {
     if is_tour(other, table.size, shape) {
