@@ -117,3 +117,28 @@ pub spec fn is_locally_optimal(table: [List<Int>], order: [Int], shape: Shape) -
     no_move_helps(table, order, shape)
   }
 }
+
+// The place in `left` of the item that's nearest to `from`. Of several, it's the first.
+pub spec fn nearest_place(table: [List<Int>], from: Int, left: [Int]) -> Int {
+  require left.size > 0
+  claim 0 <= result < left.size
+  claim every item in left {
+    leg_cost(table, from, left[result]) <= leg_cost(table, from, item)
+  }
+
+  last = left.size - 1
+  if last == 0 { return 0 }
+  best = nearest_place(table, from, left[..last])
+  if leg_cost(table, from, left[last]) < leg_cost(table, from, left[best]) { last } else { best }
+}
+
+// Visits the items in `left` by always going to the nearest one. The first of those that are left
+// takes over the visited one's place, which only matters to later ties.
+pub spec fn by_nearness(table: [List<Int>], from: Int, left: [Int]) -> [Int] {
+  decreases left.size
+  claim result.size == left.size
+
+  if left.size == 0 { return [] }
+  at = nearest_place(table, from, left)
+  [left[at]] + by_nearness(table, left[at], left.with_item_at(at, left[0])[1..])
+}

@@ -1,3 +1,5 @@
+import ./samples { Spread, positions, random_costs }
+
 fn on_a_line(places: [Int]) -> Costs { Costs.of(places, (from, to) => (from - to).abs()) }
 
 test "a scrambled order gives way to the nearest neighbors" {
@@ -17,4 +19,16 @@ test "the given order is kept if the nearest neighbors only tie with it, or zigz
 test "nearness is measured in the direction of travel" {
   costs = Costs.of([0, 1, 2, 3], (from, to) => if to == (from + 3) % 4 { 1 } else { 9 })
   expect starting_ring(costs) == [0, 3, 2, 1]
+}
+
+test "no step passes over a nearer node, even among ties and extreme costs" (seed: u64) {
+  size = each(1, 2, 3, 9)
+  costs = random_costs(size, each(Spread.all), seed)
+  ring = nearest_first(costs, positions(size))
+
+  expect ring[0] == 0 and ring.sorted() == positions(size)
+  for at in 1..size {
+    row = costs.row(ring[at - 1])
+    expect ring[at..].all(later => row[ring[at]] <= row[later])
+  }
 }
