@@ -39,7 +39,7 @@ demo/main.stet has a courier with real distances, and a paint shop whose costs d
 | Guarantee | When | Meaning |
 |-|-|-|
 | `:optimal` | At most `exact_up_to` items, or fewer than two | No order of that shape costs less. |
-| `:locally_optimal` | Otherwise | It costs no more than the order that you gave, and no Or-opt move makes it cheaper. It may miss the best order. |
+| `:locally_optimal` | Otherwise | It costs no more than the order that the search starts from, and no Or-opt move makes it cheaper. It may miss the best order. |
 
 An Or-opt move takes 1 to 3 neighbors and puts them elsewhere, in either direction. The search starts from your order or from always going to the nearest item, whichever is cheaper.
 
@@ -62,12 +62,13 @@ Each fixed end halves Held-Karp's figures, which are for `:any_ends`. Or-opt kee
 ## What's proved
 For every shape, every size and every table of costs:
 - Every item appears exactly once, and fixed ends stay put.
-- The reported cost is the sum of the order's legs, and is no more than that of the order that you gave.
+- The reported cost is the sum of the order's legs.
+- No answer costs more than the order that you gave, or than always going to the nearest item. So none is worse than the order that Or-opt starts from.
 - An answer is called optimal exactly when the input is small, and then no order of that shape is cheaper.
-- No Or-opt move improves any other answer, and Or-opt never makes its starting order worse.
+- No Or-opt move improves any other answer.
 - `CostOverflow` comes exactly when the total of the tour that was found doesn't fit in an Int. So a small input always gets its answer if its best total fits, whatever the other legs cost.
 - `find` ends and doesn't panic, if memory lasts.
 
 The claims are on `find` in tours.stet, in the terms that core/rules.stet defines. proved.stet applies them to a cost function that looks its answers up in any table.
 
-**Only tested:** that the answer is no worse than the nearest-item order, how ties are broken, how often `cost` is called, and that its failure is passed on. The tests also compare small answers with trying every order, and larger ones with trying every move.
+**Only tested:** how ties are broken, how often `cost` is called, and that its failure is passed on. The tests also compare small answers with trying every order, and larger ones with trying every move.

@@ -7,7 +7,10 @@ pub module
 
 import ./core/costs { Costs }
 import ./core/planner
-import ./core/rules { cost_table, fits_in_int, is_locally_optimal, is_optimal, is_tour, tour_cost }
+import ./core/rules {
+  cost_table, fits_in_int, is_locally_optimal, is_optimal, is_tour, nearest_item_order,
+  starting_order, tour_cost,
+}
 import ./core/shapes
 
 // Whether a tour comes back to its start, and which ends stay where they are in the given items.
@@ -20,8 +23,9 @@ pub type Shape = shapes.Shape
 
 // What's known of a tour.
 // - :optimal means that no order of the same shape costs less.
-// - :locally_optimal means that it costs no more than the given order, and that no Or-opt move
-//   makes it cheaper. Such a move puts 1 to 3 neighbors somewhere else, in either direction.
+// - :locally_optimal means that it costs no more than the given order or than always going to the
+//   nearest item, and that no Or-opt move makes it cheaper. Such a move puts 1 to 3 neighbors
+//   somewhere else, in either direction.
 pub type Guarantee = planner.Guarantee
 
 // The most items to solve exactly, from 0 to 24. Each further item doubles the time and the memory
@@ -62,8 +66,16 @@ pub fn find<T, E>(
   // Every item appears exactly once, and fixed ends stay put.
   claim if succeeds { is_tour(result.order, items.size, shape) }
 
-  // The cost is what the order really costs, and is no more than that of the given order.
+  // The cost is what the order really costs.
   claim if succeeds { result.cost == tour_cost(table, result.order, shape) }
+
+  // It's no worse than the order that a search starts from, nor than either order that it may be.
+  spec start_cost = tour_cost(table, starting_order(table, shape), shape)
+  claim if succeeds { result.cost <= start_cost }
+  claim if succeeds {
+    result.cost <= tour_cost(table, nearest_item_order(table, shape), shape)
+  }
+
   claim if succeeds {
     result.cost <= tour_cost(table, range_list(0, items.size), shape)
   }
@@ -89,9 +101,9 @@ pub fn find<T, E>(
     }
   }
 
-  // Nor any input whose given order isn't too dear, unless a tour is too far below zero.
+  // Nor any input whose starting order isn't too dear, unless a tour is too far below zero.
   claim if fails CostOverflow(_) {
-    tour_cost(table, range_list(0, items.size), shape) > Int.max_value() or any order: List<Int> {
+    start_cost > Int.max_value() or any order: List<Int> {
       is_tour(order, items.size, shape) and tour_cost(table, order, shape) < Int.min_value()
     }
   }

@@ -165,7 +165,7 @@ test "a large tour is no worse than the given order, and no move improves it" (s
 
 test "a large tour is no worse than always going to the nearest item" (seed: u64) {
   // No two legs from an item tie, so there's only one such order.
-  size = 12
+  size = each(2, 3, 12)
   drawn = random_table(size, :wide, seed)
   table = drawn.map(row => positions(size).map(to => row[to] * size + to))
   shape = each(Shape.all)
@@ -180,4 +180,8 @@ test "a large tour is no worse than always going to the nearest item" (seed: u64
 
   if tail == 1 { greedy.push(size - 1) }
   expect tour_of(table, shape, 0).cost <= plain_total(table, greedy, shape)
+}
+
+test "a large tour whose orders all tie stays as it was given" {
+  expect find(positions(9), (_, _) => 5, each(Shape.all), exact_up_to: 0).order == positions(9)
 }

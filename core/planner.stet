@@ -4,14 +4,16 @@ import ./costs { Costs, Total }
 import ./held_karp
 import ./or_opt
 import ./proofs/rings
-import ./rules { is_locally_optimal, is_optimal, is_order, is_tour, ring_cost, tour_cost }
+import ./rules {
+  is_locally_optimal, is_optimal, is_order, is_tour, ring_cost, starting_order, tour_cost,
+}
 import ./shapes { Shape }
 import ./start
 
 // What's known of an answer.
 pub type Guarantee =
   | optimal          // No order of the same shape costs less.
-  | locally_optimal  // No Or-opt move makes it cheaper, and it's no worse than the given order.
+  | locally_optimal  // No Or-opt move makes it cheaper, and it's no worse than its start.
 
 // A path with free ends needs one more node than it has items.
 pub type ExactLimit = Int where 0 <= it < held_karp.max_nodes
@@ -26,6 +28,7 @@ pub fn plan(take item_costs: Costs, shape: Shape, exact_up_to: ExactLimit) -> Pl
   claim if result.guarantee == :optimal { is_optimal(table, result.order, shape) }
   claim if result.guarantee == :locally_optimal { is_locally_optimal(table, result.order, shape) }
   claim result.total <= tour_cost(table, range_list(0, table.size), shape)
+  claim result.total <= tour_cost(table, starting_order(table, shape), shape)
   claim terminates
 
   size = item_costs.size()
@@ -38,8 +41,11 @@ pub fn plan(take item_costs: Costs, shape: Shape, exact_up_to: ExactLimit) -> Pl
   ring = if is_exact { held_karp.cheapest_ring(costs) } else { short_ring(costs) }
   proof shapes.ring_is_a_tour(costs.rows, table, shape, ring)
   proof shapes.given_order_is_kept(costs.rows, table, shape)
+  proof shapes.nearest_order_is_kept(costs.rows, table, shape)
   proof if is_exact {
     held_karp.no_ring_is_cheaper(costs.rows, range_list(0, costs.rows.size))
+    start.nearest_ring_is_an_order(costs.rows)
+    held_karp.no_ring_is_cheaper(costs.rows, start.nearest_ring(costs.rows))
     prove every other: List<Int> {
       if is_tour(other, size, shape) {
         ring_cost(costs.rows, ring) <= tour_cost(table, other, shape)
@@ -66,6 +72,7 @@ fn short_ring(costs: Costs) -> List<Int> {
   claim is_order(result, costs.rows.size) and result.size > 0 and result[0] == 0
   claim ring_cost(costs.rows, result) <= ring_cost(costs.rows, range_list(0, costs.rows.size))
   claim ring_cost(costs.rows, result) <= ring_cost(costs.rows, start.starting_ring(costs))
+  claim ring_cost(costs.rows, result) <= ring_cost(costs.rows, start.nearest_ring(costs.rows))
   claim or_opt.is_settled(costs.rows, result)
 
   var ring = start.starting_ring(costs)

@@ -118,6 +118,23 @@ pub spec fn is_locally_optimal(table: [List<Int>], order: [Int], shape: Shape) -
   }
 }
 
+// The order that a search starts from: the given one, unless the nearest-item order is cheaper.
+pub spec fn starting_order(table: [List<Int>], shape: Shape) -> [Int] {
+  given = range_list(0, table.size)
+  nearest = nearest_item_order(table, shape)
+  if tour_cost(table, nearest, shape) < tour_cost(table, given, shape) { nearest } else { given }
+}
+
+// Starts at the first item and always goes to the nearest one, but leaves a fixed last item alone.
+pub spec fn nearest_item_order(table: [List<Int>], shape: Shape) -> [Int] {
+  if table.size < 2 { return range_list(0, table.size) }
+  if is_last_fixed(shape) {
+    [0] + by_nearness(table, 0, range_list(1, table.size - 1)) + [table.size - 1]
+  } else {
+    [0] + by_nearness(table, 0, range_list(1, table.size))
+  }
+}
+
 // The place in `left` of the item that's nearest to `from`. Of several, it's the first.
 pub spec fn nearest_place(table: [List<Int>], from: Int, left: [Int]) -> Int {
   require left.size > 0

@@ -11,8 +11,10 @@ import ./or_opt
 import ./proofs/rings
 import ./rules {
   Move, are_below, is_locally_optimal, moved, no_move_helps, turned, is_first_fixed, is_last_fixed,
-  is_order, is_tour, leg_cost, path_cost, ring_cost, tour_cost,
+  is_order, is_tour, leg_cost, path_cost, ring_cost, tour_cost, by_nearness, nearest_item_order,
+  nearest_place,
 }
+import ./start
 
 // Whether a tour comes back to its start, and which of the given items stay at its ends.
 pub table Shape | keeps_first: Bool | keeps_last: Bool {

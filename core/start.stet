@@ -1,5 +1,7 @@
 // Chooses the ring that Or-opt starts from.
 
+part proofs/start
+
 import ./costs { Costs }
 import ./rules { are_below, by_nearness, is_order, nearest_place, ring_cost }
 

@@ -140,6 +140,82 @@ pub proof fn given_order_is_kept(nodes: [List<Int>], table: [List<Int>], shape: 
   rings_cost_the_same(nodes, table, shape, range_list(0, nodes.size))
 }
 
+// Going to the nearest node stands for going to the nearest item.
+pub proof fn nearest_order_is_kept(nodes: [List<Int>], table: [List<Int>], shape: Shape) {
+  require stands_for(nodes, table, shape)
+  claim ring_cost(nodes, start.nearest_ring(nodes))
+    == tour_cost(table, nearest_item_order(table, shape), shape)
+
+  ring = start.nearest_ring(nodes)
+  others = range_list(1, nodes.size)
+  nearness_matches(nodes, table, shape, 0, others)
+  rings_cost_the_same(nodes, table, shape, ring)
+  end = table.size - Int(is_last_fixed(shape))
+  if is_first_fixed(shape) {
+    prove shifted(others, 0) == range_list(1, end)
+    prove items_for(ring, shape) == [0] + by_nearness(table, 0, range_list(1, end))
+  } else {
+    // Every item is equally near to a free start, so the first one is taken.
+    items = range_list(0, end)
+    prove shifted(others, -1) == items
+    prove every n in 1..=end { nearest_place(table, -1, items[..n]) == 0 }
+    prove nearest_place(table, -1, items) == 0
+    prove items.with_item_at(0, items[0])[1..] == range_list(1, end)
+    prove ring[1..] == by_nearness(nodes, 0, others)
+    prove items_for(ring, shape) == [0] + by_nearness(table, 0, range_list(1, end))
+  }
+
+  prove order_for(ring, shape, table.size) == nearest_item_order(table, shape)
+}
+
+proof fn nearness_matches(
+  nodes: [List<Int>],
+  table: [List<Int>],
+  shape: Shape,
+  from: Int,
+  left: [Int],
+) {
+  require stands_for(nodes, table, shape), 0 <= from < nodes.size
+  require every node in left { 1 <= node < nodes.size }
+  decreases left.size
+
+  spec step = -offset(shape)
+  spec path = by_nearness(nodes, from, left)
+  claim every node in path { 1 <= node < nodes.size }
+  claim shifted(path, step) == by_nearness(table, from + step, shifted(left, step))
+
+  if left.size > 0 {
+    at = nearest_place(nodes, from, left)
+    items = shifted(left, step)
+    same_place_is_nearest(nodes, table, shape, from, left)
+    rest = left.with_item_at(at, left[0])[1..]
+    nearness_matches(nodes, table, shape, left[at], rest)
+    prove shifted(rest, step) == items.with_item_at(at, items[0])[1..]
+    prove shifted(path, step) == [items[at]] + shifted(by_nearness(nodes, left[at], rest), step)
+  }
+}
+
+proof fn same_place_is_nearest(
+  nodes: [List<Int>],
+  table: [List<Int>],
+  shape: Shape,
+  from: Int,
+  left: [Int],
+) {
+  require stands_for(nodes, table, shape), 0 <= from < nodes.size, left.size > 0
+  require every node in left { 1 <= node < nodes.size }
+  decreases left.size
+
+  spec step = -offset(shape)
+  claim nearest_place(nodes, from, left) == nearest_place(table, from + step, shifted(left, step))
+
+  last = left.size - 1
+  if last > 0 {
+    same_place_is_nearest(nodes, table, shape, from, left[..last])
+    prove shifted(left[..last], step) == shifted(left, step)[..last]
+  }
+}
+
 // Each move of a tour is a move of its ring.
 proof fn moves_match(ring: [Int], shape: Shape, size: Int, move: Move) {
   require ring.size == node_count(size, shape), leaves_node_zero(ring, ring.size)
