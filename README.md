@@ -67,8 +67,9 @@ For every shape, every size and every table of costs:
 - An answer is called optimal exactly when the input is small, and then no order of that shape is cheaper.
 - No Or-opt move improves any other answer.
 - `CostOverflow` comes exactly when the total of the tour that was found doesn't fit in an Int. So a small input always gets its answer if its best total fits, whatever the other legs cost.
+- If `cost` fails for any leg, `find` fails with one of those failures. It has no other way to fail.
 - `find` ends and doesn't panic, if memory lasts.
 
-The claims are on `find` in tours.stet, in the terms that core/rules.stet defines. proved.stet applies them to a cost function that looks its answers up in any table.
+The claims are on `find` in tours.stet, in the terms that core/rules.stet defines. proved.stet applies them to a cost function that looks its answers up in any table, and to one that fails where its table has gaps.
 
-**Only tested:** how ties are broken, how often `cost` is called, and that its failure is passed on. The tests also compare small answers with trying every order, and larger ones with trying every move.
+**Only tested:** how ties are broken, and how often `cost` is called. The tests also compare small answers with trying every order, and larger ones with trying every move.

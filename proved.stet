@@ -1,5 +1,5 @@
 // A function that takes a closure is only proved for the closures that it's given. So this gives
-// `find` one that can stand for any costs, and its claims are then proved for all of them.
+// `find` ones that can stand for any costs, and its claims are then proved for all of them.
 
 import ./tours { ExactLimit, Shape, Tour }
 
@@ -10,4 +10,35 @@ pub fn find_by_table(table: [List<Int>], shape: Shape, exact_up_to: ExactLimit) 
 
   positions = List.filled_by(table.size, at => at)
   tours.find(positions, (from, to) => table[from][to], shape, exact_up_to)
+}
+
+pub data MissingLeg { from: Int, to: Int }
+
+// The same for a cost function that may fail, which this one does where its table has a gap.
+pub fn find_by_partial_table(table: [List<Int?>], shape: Shape, exact_up_to: ExactLimit) -> Tour {
+  require table.all(row => row.size == table.size)
+  claim terminates
+  claim never panics
+
+  // A failure comes back as it is, and a position is never asked about itself.
+  claim if fails MissingLeg(leg) { is_gap(table, leg.from, leg.to) }
+
+  // No failure is passed over.
+  claim every from in 0..table.size {
+    every to in 0..table.size {
+      if is_gap(table, from, to) { fails MissingLeg(_) }
+    }
+  }
+
+  positions = List.filled_by(table.size, at => at)
+  tours.find(
+    positions,
+    (from, to) => table[from][to] else fail MissingLeg { from, to },
+    shape,
+    exact_up_to,
+  )
+}
+
+spec fn is_gap(table: [List<Int?>], from: Int, to: Int) -> Bool {
+  from != to and 0 <= from < table.size and 0 <= to < table[from].size and table[from][to] is none
 }

@@ -8,8 +8,8 @@ pub module
 import ./core/costs { Costs }
 import ./core/planner
 import ./core/rules {
-  cost_table, fits_in_int, is_locally_optimal, is_optimal, is_tour, nearest_item_order,
-  starting_order, tour_cost,
+  cost_table, fits_in_int, has_every_leg, is_locally_optimal, is_optimal, is_tour,
+  nearest_item_order, starting_order, tour_cost,
 }
 import ./core/shapes
 
@@ -87,13 +87,22 @@ pub fn find<T, E>(
     is_locally_optimal(table, result.order, shape)
   }
 
-  // It reports an overflow exactly when the total of the tour that was found doesn't fit in an Int.
-  spec found = planner.plan(Costs.of(items, cost), shape, exact_up_to).order
-  claim if succeeds { result.order == found }
-  claim (fails CostOverflow(_)) == not fits_in_int(tour_cost(table, found, shape))
+  // No failure of `cost` is passed over.
+  spec has_costs = has_every_leg(items, cost)
+  claim if succeeds { has_costs }
+
+  // Otherwise it fails exactly when the total of the tour that was found doesn't fit in an Int.
+  claim if has_costs {
+    found = planner.plan(Costs.of(items, cost), shape, exact_up_to).order
+    if fits_in_int(tour_cost(table, found, shape)) {
+      succeeds and result.order == found
+    } else {
+      fails CostOverflow(_)
+    }
+  }
 
   // Huge legs elsewhere never cost a small input its answer, if its best total fits.
-  claim if fails CostOverflow(_) and is_small {
+  claim if fails and has_costs and is_small {
     every best: List<Int> {
       if is_tour(best, items.size, shape) and is_optimal(table, best, shape) {
         not fits_in_int(tour_cost(table, best, shape))
@@ -102,7 +111,7 @@ pub fn find<T, E>(
   }
 
   // Nor any input whose starting order isn't too dear, unless a tour is too far below zero.
-  claim if fails CostOverflow(_) {
+  claim if fails and has_costs {
     start_cost > Int.max_value() or any order: List<Int> {
       is_tour(order, items.size, shape) and tour_cost(table, order, shape) < Int.min_value()
     }

@@ -1,6 +1,6 @@
 // The cost of every leg between some nodes, which are numbered from 0.
 
-import ./rules { are_below, cost_table, path_cost, ring_cost }
+import ./rules { are_below, cost_row, cost_table, has_every_leg, path_cost, ring_cost }
 
 // One leg may cost any Int, so legs are added up in a type that no list of them can overflow.
 pub type Total = i128
@@ -15,18 +15,23 @@ pub type Costs { pub readonly rows: List<List<Int>> }
 
 // Asks for each leg between two different items once. Staying at an item costs nothing.
 pub fn Costs.of<T, E>(items: [T], cost: fn(T, T) -> Int fails E) -> Costs fails E {
+  claim succeeds == has_every_leg(items, cost)
   claim if succeeds { result.rows.size == items.size }
   claim if succeeds { result.rows == cost_table(items, cost) }
 
   var rows = List<List<Int>>()
   for from in 0..items.size {
     invariant rows.size == from and every row in rows { row.size == items.size }
+    invariant every done in 0..from { rows[done] == cost_row(items, cost, done) }
 
     rows.push(List.filled_by(items.size, to => if from == to {
       0
     } else {
       cost(items[from], items[to])
     }))
+
+    prove every to in 0..items.size { rows[from][to] == cost_row(items, cost, from)[to] }
+    prove rows[from] == cost_row(items, cost, from)
   }
 
   Costs { rows }

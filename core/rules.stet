@@ -10,21 +10,33 @@ pub spec fn are_below(nodes: [Int], size: Int) -> Bool {
   every node in nodes { 0 <= node < size }
 }
 
-// The table of a caller's costs.
-pub spec fn cost_table<T: Exact>(items: [T], cost: fn(T, T) -> Int) -> [List<Int>] {
+// The table of a caller's costs. It only means something if `has_every_leg`.
+pub spec fn cost_table<T: Exact, E>(items: [T], cost: fn(T, T) -> Int fails E) -> [List<Int>] {
   range_list(0, items.size).map(from => cost_row(items, cost, from))
 }
 
-pub spec fn cost_row<T: Exact>(items: [T], cost: fn(T, T) -> Int, from: Int) -> [Int] {
+pub spec fn cost_row<T: Exact, E>(items: [T], cost: fn(T, T) -> Int fails E, from: Int) -> [Int] {
   range_list(0, items.size).map(to => item_cost(items, cost, from, to))
 }
 
 // Staying at an item costs nothing.
-spec fn item_cost<T: Exact>(items: [T], cost: fn(T, T) -> Int, from: Int, to: Int) -> Int {
+spec fn item_cost<T: Exact, E>(
+  items: [T],
+  cost: fn(T, T) -> Int fails E,
+  from: Int,
+  to: Int,
+) -> Int {
   if from != to and 0 <= from < items.size and 0 <= to < items.size {
-    cost(items[from], items[to])
+    cost(items[from], items[to]) catch _ { 0 }
   } else {
     0
+  }
+}
+
+// The cost function fails for no leg between two different positions.
+pub spec fn has_every_leg<T: Exact, E>(items: [T], cost: fn(T, T) -> Int fails E) -> Bool {
+  every from in 0..items.size {
+    every to in 0..items.size { from == to or cost(items[from], items[to]) succeeds }
   }
 }
 
