@@ -146,6 +146,7 @@ fn cheapest_gap(lookup: Lookup, rest: [Int], first: Int, last: Int) -> Gap {
 
   var best = Gap { after: 0, detour: closing_detour(lookup.costs, rest, first, last) }
   for after in 1..rest.size {
+    // The best gap so far has the detour that it says, and no earlier one has a smaller.
     invariant best.detour == detour_cost(table, rest, best.after, first, last)
     invariant every earlier in 0..after {
       best.detour <= detour_cost(table, rest, earlier, first, last)

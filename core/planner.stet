@@ -43,6 +43,7 @@ pub fn plan(take item_costs: Costs, shape: Shape, exact_up_to: ExactLimit) -> Pl
   proof shapes.given_order_is_kept(costs.rows, table, shape)
   proof shapes.nearest_order_is_kept(costs.rows, table, shape)
   proof if is_exact {
+    // An exact answer has no start, but is no worse than either ring that a search may start from.
     held_karp.no_ring_is_cheaper(costs.rows, range_list(0, costs.rows.size))
     start.nearest_ring_is_an_order(costs.rows)
     held_karp.no_ring_is_cheaper(costs.rows, start.nearest_ring(costs.rows))

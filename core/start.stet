@@ -27,7 +27,6 @@ pub fn starting_ring(costs: Costs) -> List<Int> {
 
   given = List.filled_by(costs.size(), node => node)
   prove given == in_order
-  prove given[1..] == range_list(1, table.size)
   greedy = nearest_first(costs, given)
   if costs.ring_total(greedy) < costs.ring_total(given) { greedy } else { given }
 }
@@ -53,10 +52,7 @@ fn nearest_first(costs: Costs, nodes: [Int]) -> List<Int> {
       }
     }
 
-    spec before = ring[..]
     ring.swap(at, nearest)
-    prove ring[at + 1..] == before[at..].with_item_at(nearest - at, before[at])[1..]
-    prove ring[..at + 1] == before[..at] + [before[nearest]]
   }
 
   ring

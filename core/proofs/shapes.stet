@@ -150,22 +150,15 @@ pub proof fn nearest_order_is_kept(nodes: [List<Int>], table: [List<Int>], shape
   others = range_list(1, nodes.size)
   nearness_matches(nodes, table, shape, 0, others)
   rings_cost_the_same(nodes, table, shape, ring)
-  end = table.size - Int(is_last_fixed(shape))
-  if is_first_fixed(shape) {
-    prove shifted(others, 0) == range_list(1, end)
-    prove items_for(ring, shape) == [0] + by_nearness(table, 0, range_list(1, end))
-  } else {
+  if not is_first_fixed(shape) {
     // Every item is equally near to a free start, so the first one is taken.
+    end = table.size - Int(is_last_fixed(shape))
     items = range_list(0, end)
     prove shifted(others, -1) == items
     prove every n in 1..=end { nearest_place(table, -1, items[..n]) == 0 }
     prove nearest_place(table, -1, items) == 0
     prove items.with_item_at(0, items[0])[1..] == range_list(1, end)
-    prove ring[1..] == by_nearness(nodes, 0, others)
-    prove items_for(ring, shape) == [0] + by_nearness(table, 0, range_list(1, end))
   }
-
-  prove order_for(ring, shape, table.size) == nearest_item_order(table, shape)
 }
 
 proof fn nearness_matches(
@@ -186,12 +179,9 @@ proof fn nearness_matches(
 
   if left.size > 0 {
     at = nearest_place(nodes, from, left)
-    items = shifted(left, step)
     same_place_is_nearest(nodes, table, shape, from, left)
     rest = left.with_item_at(at, left[0])[1..]
     nearness_matches(nodes, table, shape, left[at], rest)
-    prove shifted(rest, step) == items.with_item_at(at, items[0])[1..]
-    prove shifted(path, step) == [items[at]] + shifted(by_nearness(nodes, left[at], rest), step)
   }
 }
 
@@ -212,7 +202,6 @@ proof fn same_place_is_nearest(
   last = left.size - 1
   if last > 0 {
     same_place_is_nearest(nodes, table, shape, from, left[..last])
-    prove shifted(left[..last], step) == shifted(left, step)[..last]
   }
 }
 

@@ -18,6 +18,5 @@ proof fn nearness_keeps_the_nodes(table: [List<Int>], from: Int, left: [Int]) {
     at = nearest_place(table, from, left)
     rest = left.with_item_at(at, left[0])[1..]
     nearness_keeps_the_nodes(table, left[at], rest)
-    prove is_permutation([left[at]] + rest, left)
   }
 }
