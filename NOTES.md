@@ -11,13 +11,14 @@
 4. If the answer is called optimal, no other order is cheaper. Every small input gets such an answer.
 5. An answer is never worse than the order that the search started from, or the one that I gave.
 6. No single Or-opt move makes a large answer cheaper.
-7. I always get an answer or a plain failure, whatever the costs are: ties, negative or huge.
+7. I always get an answer or a plain failure, whatever the costs are: ties, negative or huge. Unless my cost function fails, the only failure is that the total of the tour that was found doesn't fit in an Int.
 
 ## Other rules
 - The same input always gives the same tour.
 - Of several optimal orders, the one whose positions come first in dictionary order is returned. So a given order that's already optimal is kept.
 - Or-opt makes no move that only ties, and starts from the given order if the nearest-item order only ties with it.
-- The nearest-item order starts at the first item. Where the start is free, it's still the first item.
+- The nearest-item order starts at the first item. Where the start is free, it's still the first item. A fixed last item is left for last.
+- Of equally near items, that order takes the first of those that are left, which begin in their given order. The one at their front then moves to the taken one's place.
 - No items, or one, make a tour that costs 0. `cost` is never asked about a position and itself.
 - Items are told apart by position, so equal items are each visited.
-- No leg is ever forbidden. A huge cost, even the largest Int, only steers the tour away from it.
+- No leg is ever forbidden. A huge cost, even the largest Int, only steers the tour away from it. A large tour may still take that leg, and then overflow.

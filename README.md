@@ -43,7 +43,7 @@ demo/main.stet has a courier with real distances, and a paint shop whose costs d
 
 An Or-opt move takes 1 to 3 neighbors and puts them elsewhere, in either direction. The search starts from your order or from always going to the nearest item, whichever is cheaper.
 
-**Costs are Ints,** so there's no rounding in the guarantees. Round a real cost to a unit that's fine enough, such as meters or seconds. A cost may be negative, and may differ by direction. `cost` is called once in each direction for each pair of positions, and if it fails, `find` passes its failure on. The only other failure is `CostOverflow`, when the total of the tour that was found doesn't fit in an Int.
+**Costs are Ints,** so there's no rounding in the guarantees. Round a real cost to a unit that's fine enough, such as meters or seconds. A cost may be negative, and may differ by direction. `cost` is called once in each direction for each pair of positions, and if it fails, `find` passes its failure on. The only other failure is `CostOverflow`, when the total of the tour that was found doesn't fit in an Int. Or-opt may miss the only way around some huge legs, so a large input can overflow even though another order would fit.
 
 ## Time and memory
 These were measured with bench/main.stet, on random points and one core.
@@ -63,13 +63,15 @@ Each fixed end halves Held-Karp's figures, which are for `:any_ends`. Or-opt kee
 For every shape, every size and every table of costs:
 - Every item appears exactly once, and fixed ends stay put.
 - The reported cost is the sum of the order's legs.
-- No answer costs more than the order that you gave, or than always going to the nearest item. So none is worse than the order that Or-opt starts from.
+- No answer costs more than the order that you gave, or than the nearest-item order. So none is worse than the order that Or-opt starts from, which is the cheaper of those two.
 - An answer is called optimal exactly when the input is small, and then no order of that shape is cheaper.
 - No Or-opt move improves any other answer.
-- `CostOverflow` comes exactly when the total of the tour that was found doesn't fit in an Int. So a small input always gets its answer if its best total fits, whatever the other legs cost.
-- If `cost` fails for any leg, `find` fails with one of those failures. It has no other way to fail.
+- If `cost` fails for any leg, `find` fails with one of those failures.
+- Otherwise it fails, with `CostOverflow`, exactly when the total of the tour that was found doesn't fit in an Int. So a small input gets its answer if its best total fits, whatever the other legs cost. And any input gets one if its starting order costs at most the largest Int, and no tour costs less than the smallest.
 - `find` ends and doesn't panic, if memory lasts.
 
-The claims are on `find` in tours.stet, in the terms that core/rules.stet defines. proved.stet applies them to a cost function that looks its answers up in any table, and to one that fails where its table has gaps.
+The claims are on `find` in tours.stet, in the terms that core/rules.stet defines. proved.stet applies them to a cost function that looks its answers up in any table, and to one that fails where its table has gaps. It adds that `find` ends, doesn't panic, and passes a failure on unchanged.
 
-**Only tested:** how ties are broken, and how often `cost` is called. The tests also compare small answers with trying every order, and larger ones with trying every move.
+**Where the proofs stop:** they take `cost` to end without a panic, and to depend only on its two items. They say nothing about time or memory, or how close a large answer comes to the best. Where several items are equally near, the nearest-item order is the one that the search builds, and an order that breaks those ties differently may be cheaper than the answer.
+
+**Only tested:** which of several optimal orders is returned, that Or-opt makes no move that only ties, that `cost` is called just once for each leg, and the limit's default and range. The tests also compare small answers with trying every order, and larger ones with trying every move.

@@ -40,6 +40,11 @@ test "the guarantee changes just past the limit" {
   expect find(positions(5), distance, :any_ends, exact_up_to: 4).guarantee == :locally_optimal
 }
 
+test "the limit can be set from 0 to 24" {
+  expect [-1, 0, 24, 25].map(limit => ExactLimit.of(limit) is not none)
+    == [false, true, true, false]
+}
+
 test "the cost is asked once for each leg, and never from an item to itself" {
   var asked = List<Text>()
   _ = find(
@@ -86,6 +91,18 @@ test "one leg of the largest Int is avoided, even if the given order takes it" {
   )
 
   expect tour.cost == if shape == :round_trip { 4 } else { 3 }
+}
+
+test "Or-opt may miss the only way around the huge legs, unless it's given that way" {
+  roads = [(0, 2), (0, 3), (1, 2), (2, 0), (2, 4), (3, 4), (4, 1), (4, 2), (4, 3)]
+  table = List.filled_by(5, from => {
+    List.filled_by(5, to => if roads.has((from, to)) { 1 } else { Int.max_value() })
+  })
+
+  best = tour_of(table, :round_trip, 5)
+  expect best.order == [0, 3, 4, 1, 2] and best.cost == 5
+  expect tour_of(table, :round_trip, 0) fails CostOverflow {}
+  expect find(best.order, (from, to) => table[from][to], :round_trip, exact_up_to: 0).cost == 5
 }
 
 test "only the whole total has to fit in an Int" {
