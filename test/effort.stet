@@ -4,39 +4,58 @@
 import random
 import tours { Shape }
 
-data TooSlow { shape: Shape, search_ms: Int, confirm_ms: Int }
-
 data Point { x: Int, y: Int }
 
-// At this size, random points take about 5 times as long as confirming, and the hardest costs 20.
+// After the first two, the nearest item is a poor guide, and each move tends to open up one more.
+type Goal = near | one_way | far_apart | unlike | small_products | balanced_pairs
+
+const side = 10_000_000
+
+fn cost(goal: Goal, from: Point, to: Point) -> Int {
+  match goal {
+    :near => distance(from, to)
+    :one_way => distance(from, to) + 3 * max(to.y - from.y, 0)
+    :far_apart => -distance(from, to)
+    :unlike => side * side / (1 + (from.x - to.x).abs())
+    :small_products => from.x * to.x
+    :balanced_pairs => (from.x + to.x - side).pow(2)
+  }
+}
+
+fn distance(from: Point, to: Point) -> Int {
+  ((from.x - to.x).pow(2) + (from.y - to.y).pow(2)).isqrt()
+}
+
+// At this size, ordinary distances take up to 10 times as long as confirming, and the hardest 40.
 const size = 2000
-const most_times_as_long = 45
+const most_times_as_long = 80
 
 // A busy machine can spoil one measurement, but a slow search is slow every time.
 const attempts = 3
 
-// Each point should be as far as possible from the one before it.
-fn nearness(from: Point, to: Point) -> Int {
-  -((from.x - to.x).pow(2) + (from.y - to.y).pow(2)).isqrt()
+fn is_quick(points: [Point], goal: Goal, shape: Shape) -> Bool {
+  start = Clock.monotonic()
+  tour = tours.find(points, (from, to) => cost(goal, from, to), shape)
+  found = Clock.monotonic()
+  _ = tours.find(tour.order.map(at => points[at]), (from, to) => cost(goal, from, to), shape)
+  (search, confirm) = (found - start, Clock.monotonic() - found)
+
+  Log.line("{goal.name}, {shape.name}: {search.ms()} ms to search, {confirm.ms()} ms to confirm")
+  search <= confirm * most_times_as_long
 }
 
-fn check(points: [Point], shape: Shape) {
-  for attempt in 1..=attempts {
-    start = Clock.monotonic()
-    tour = tours.find(points, nearness, shape)
-    found = Clock.monotonic()
-    _ = tours.find(tour.order.map(at => points[at]), nearness, shape)
-    (search, confirm) = (found - start, Clock.monotonic() - found)
-
-    if search <= confirm * most_times_as_long { return }
-    if attempt == attempts {
-      fail TooSlow { shape, search_ms: search.ms(), confirm_ms: confirm.ms() }
-    }
-  }
-}
+data TooSlow { goals: List<Goal> }
 
 fn main() {
-  var rng = random.new(1)
-  points = List.filled_by(size, _ => Point { x: rng.below(10_000_000), y: rng.below(10_000_000) })
-  check(points, :round_trip)
+  var rng = random.new(1), slow = List<Goal>()
+  points = List.filled_by(size, _ => Point { x: rng.below(side), y: rng.below(side) })
+  for at, goal in Goal.all {
+    // Every shape becomes a ring for the same search, so the goals can share the shapes out.
+    shape = Shape.all[(at + 3) % Shape.all.size]
+    var failures = 0
+    while failures < attempts and not is_quick(points, goal, shape) { failures += 1 }
+    if failures == attempts { slow.push(goal) }
+  }
+
+  if not slow.is_empty() { fail TooSlow { goals: slow } }
 }
