@@ -3,6 +3,10 @@
 //
 // Only runs at the front of the list are tried, and the list is turned to bring each node there. So
 // a run that wraps around the end is no special case.
+//
+// Only a full circle of turns without a move shows that the search is over. But one move often
+// opens up just one more beside it, and a full circle for each link of such a chain would take
+// cubic time. So between circles, the search follows those chains.
 
 part proofs/or_opt
 
@@ -52,6 +56,7 @@ pub fn improve(costs: Costs, edit ring: List<Int>) {
     if move_front(lookup, ring) is some(better) {
       ring = better
       lookup.legs = legs_of(costs, ring)
+      follow_chains(edit lookup, edit ring)
       idle_turns = 0
       spec last_moved = ring[..]
     } else {
@@ -63,14 +68,57 @@ pub fn improve(costs: Costs, edit ring: List<Int>) {
   }
 }
 
+// Tries the runs that start at each node, and tries them again only if a move changes a leg that
+// they touch. That may miss a move into a new gap far away, which the next circle finds.
+fn follow_chains(edit lookup: Lookup, edit ring: List<Int>) {
+  spec table = old lookup.costs.rows
+  proved require lookup.describes(ring), are_below(ring, table.size)
+  claim identical(lookup.costs, old lookup.costs) and lookup.describes(ring)
+  claim is_permutation(ring, old ring) and ring_cost(table, ring) <= ring_cost(table, old ring)
+
+  var is_due = List.filled(lookup.costs.size(), true)
+  while ring.find_where(node => is_due[node]) is some(turn) {
+    invariant identical(lookup.costs, old lookup.costs) and lookup.describes(ring)
+    invariant is_permutation(ring, old ring)
+      and ring_cost(table, ring) <= ring_cost(table, old ring)
+    invariant are_below(ring, table.size) and is_due.size == table.size
+    decreases (ring_cost(table, ring) - rings.cost_floor(ring.size), is_due.count_of(true))
+
+    proof rings.has_a_floor(table, ring)
+    proof rings.turning_changes_nothing(table, ring, turn)
+    ring.rotate_left(turn)
+    lookup.legs.rotate_left(turn)
+    if move_front(lookup, ring) is some(better) {
+      mark_changed_runs(edit is_due, ring, better)
+      ring = better
+      lookup.legs = legs_of(lookup.costs, ring)
+    } else {
+      is_due[ring[0]] = false
+    }
+  }
+}
+
+// Marks the first node of each run that's reached, crossed or left by a leg that only `after` has.
+fn mark_changed_runs(edit is_due: [Bool], before: [Int], after: [Int]) {
+  proved require are_below(before, is_due.size), are_below(after, is_due.size)
+
+  var came_from = List.filled(is_due.size, 0)
+  for at, node in before { came_from[node] = node_before(before, at) }
+  for at, node in after {
+    if came_from[node] == node_before(after, at) { continue }
+    for back in 0..=longest_run { is_due[after[(at - back).floor_mod(after.size)]] = true }
+  }
+}
+
+inline fn node_before(ring: [Int], at: Int) -> Int {
+  ring[if at == 0 { ring.size - 1 } else { at - 1 }]
+}
+
 fn legs_of(costs: Costs, ring: [Int]) -> List<Int> {
   proved require are_below(ring, costs.rows.size)
   claim are_legs_of(costs.rows, ring, result)
 
-  List.filled_by(
-    ring.size,
-    at => costs.row(ring[if at == 0 { ring.size - 1 } else { at - 1 }])[ring[at]],
-  )
+  List.filled_by(ring.size, at => costs.row(node_before(ring, at))[ring[at]])
 }
 
 // Returns a cheaper ring, if moving a run from the front makes one.

@@ -44,3 +44,10 @@ test "the ring keeps its nodes, gets no worse, and ends where no move helps" (se
   expect total <= costs.ring_total(positions(size))
   expect all_ring_moves(ring).all(moved => costs.ring_total(moved) >= total)
 }
+
+test "a move marks just the runs that touch a new leg" {
+  // Node 0 moves to between 7 and 8, so the new legs reach 1, 0 and 8.
+  var is_due = List.filled(14, false)
+  mark_changed_runs(edit is_due, positions(14), [1, 2, 3, 4, 5, 6, 7, 0, 8, 9, 10, 11, 12, 13])
+  expect positions(14).filter(node => is_due[node]) == [0, 1, 5, 6, 7, 8, 11, 12, 13]
+}
