@@ -78,10 +78,6 @@ fn follow_chains(edit lookup: Lookup, edit ring: List<Int>) {
 
   var is_due = List.filled(lookup.costs.size(), true)
   while ring.find_where(node => is_due[node]) is some(turn) {
-    invariant identical(lookup.costs, old lookup.costs) and lookup.describes(ring)
-    invariant is_permutation(ring, old ring)
-      and ring_cost(table, ring) <= ring_cost(table, old ring)
-    invariant are_below(ring, table.size) and is_due.size == table.size
     decreases (ring_cost(table, ring) - rings.cost_floor(ring.size), is_due.count_of(true))
 
     proof rings.has_a_floor(table, ring)

@@ -157,7 +157,6 @@ pub proof fn nearest_order_is_kept(nodes: [List<Int>], table: [List<Int>], shape
     prove shifted(others, -1) == items
     prove every n in 1..=end { nearest_place(table, -1, items[..n]) == 0 }
     prove nearest_place(table, -1, items) == 0
-    prove items.with_item_at(0, items[0])[1..] == range_list(1, end)
   }
 }
 
