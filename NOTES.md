@@ -1,6 +1,9 @@
 # Notes
 
 ## Open questions about the spec
+- **Should a large tour have to find its way around huge legs?** The spec lets it miss the best order, so we don't promise that. But a paint shop that gives "going lighter" the largest Int, and every other change 5, gets its order for 16 shuffled jobs and nearly always `CostOverflow` for 17, although sorting them works. A third starting order, which inserts each item where it adds least, should cover that shop. No quick method covers every table.
+- **Should `cost` be asked about legs that the shape can't use,** such as one out of a fixed last item? We ask about them all, so a failure there fails the call. Skipping them would let such a call succeed.
+- **Should a large input have a limit on its size or time?** The spec gives none, so we have none, and 40,000 items need 26 GB. Stopping early would break the promise that no move improves the answer.
 - **Which moves count as Or-opt?** The spec says "relocates short runs of items". We take the widest usual reading: a run of 1 to 3 neighbors, put back anywhere else, in the same or the opposite direction. In a round trip, a run may include the first item or wrap around the end. An answer that none of these improves also meets any narrower reading.
 - **May an open path have no fixed end?** The spec names "either or both ends fixed". We offer a path with neither as well, since a factory often doesn't care which job comes first.
 

@@ -53,7 +53,8 @@ CostOverflow is Shown {
 // otherwise one that Or-opt can't improve.
 //
 // `cost(from, to)` may be any Int, and may differ by direction. It's called once in each direction
-// for each pair of positions, and its answers are kept, at 8 bytes each. If it fails, so does this.
+// for each pair of positions, even for a leg that the shape can't use. If it fails, so does this.
+// Or-opt keeps each answer twice, which takes 16 bytes.
 pub fn find<T, E>(
   items: [T],
   cost: fn(T, T) -> Int fails E,
