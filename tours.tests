@@ -93,16 +93,49 @@ test "one leg of the largest Int is avoided, even if the given order takes it" {
   expect tour.cost == if shape == :round_trip { 4 } else { 3 }
 }
 
-test "Or-opt may miss the only way around the huge legs, unless it's given that way" {
-  roads = [(0, 2), (0, 3), (1, 2), (2, 0), (2, 4), (3, 4), (4, 1), (4, 2), (4, 3)]
-  table = List.filled_by(5, from => {
-    List.filled_by(5, to => if roads.has((from, to)) { 1 } else { Int.max_value() })
-  })
+// A paint shop's change to the same or a darker shade costs 5.
+fn paint(shades: [Int], going_lighter: Int, shape: Shape) -> Tour {
+  find(shades, (from, to) => if to >= from { 5 } else { going_lighter }, shape)
+}
 
-  best = tour_of(table, :round_trip, 5)
-  expect best.order == [0, 3, 4, 1, 2] and best.cost == 5
-  expect tour_of(table, :round_trip, 0) fails CostOverflow {}
-  expect find(best.order, (from, to) => table[from][to], :round_trip, exact_up_to: 0).cost == 5
+const shuffled_shades: List<Int> = [0, 7, 14, 4, 11, 1, 8, 15, 5, 12, 2, 9, 16, 6, 13, 3, 10]
+const light_to_dark: List<Int> = [0, 5, 10, 15, 3, 8, 13, 1, 6, 11, 16, 4, 9, 14, 2, 7, 12]
+
+test "seventeen paint jobs go from light to dark" {
+  expect paint(shuffled_shades, each(Int.max_value(), 1000), :any_ends)
+    == Tour { order: light_to_dark, cost: 80, guarantee: :locally_optimal }
+}
+
+test "a round trip of paint jobs goes lighter just once" {
+  expect paint(shuffled_shades, Int.max_value(), :round_trip) fails CostOverflow {}
+  expect paint(shuffled_shades, 1000, :round_trip)
+    == Tour { order: light_to_dark, cost: 1080, guarantee: :locally_optimal }
+}
+
+test "paint jobs of one shade stay in their given order" {
+  tour = paint(List.filled_by(18, at => at % 3), Int.max_value(), each(:any_ends, :fixed_ends))
+  expect tour.order == [0, 3, 6, 9, 12, 15, 1, 4, 7, 10, 13, 16, 2, 5, 8, 11, 14, 17]
+  expect tour.cost == 85
+}
+
+test "two hundred paint jobs go from light to dark" {
+  shades = List.filled_by(200, at => 77 * at % 200)
+  tour = paint(shades, Int.max_value(), :fixed_first)
+  expect tour.order.map(at => shades[at]) == positions(200) and tour.cost == 995
+}
+
+// The roads cost 1, and every other leg costs the largest Int.
+fn road_table(size: Size, roads: [(Int, Int)]) -> List<List<Int>> {
+  List.filled_by(size, from => {
+    List.filled_by(size, to => if roads.has((from, to)) { 1 } else { Int.max_value() })
+  })
+}
+
+test "insertion finds a way around huge legs that going to the nearest item misses" {
+  table = road_table(5, [(0, 2), (0, 3), (1, 2), (2, 0), (2, 4), (3, 4), (4, 1), (4, 2), (4, 3)])
+  tour = tour_of(table, :round_trip, each(0, 5))
+  expect tour.order == [0, 3, 4, 1, 2] and tour.cost == 5
+  expect find(tour.order, (from, to) => table[from][to], :round_trip, exact_up_to: 0).cost == 5
 }
 
 test "only the whole total has to fit in an Int" {
