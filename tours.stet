@@ -8,7 +8,7 @@ pub module
 import ./core/costs { Costs }
 import ./core/planner
 import ./core/rules {
-  cost_table, fits_in_int, has_every_leg, is_locally_optimal, is_optimal, is_tour,
+  cost_table, fits_in_int, has_every_leg, insertion_order, is_locally_optimal, is_optimal, is_tour,
   nearest_item_order, starting_order, tour_cost,
 }
 import ./core/shapes
@@ -70,11 +70,15 @@ pub fn find<T, E>(
   // The cost is what the order really costs.
   claim if succeeds { result.cost == tour_cost(table, result.order, shape) }
 
-  // It's no worse than the order that a search starts from, nor than either order that it may be.
+  // It's no worse than the order that a search starts from, nor than any order that it may be.
   spec start_cost = tour_cost(table, starting_order(table, shape), shape)
   claim if succeeds { result.cost <= start_cost }
   claim if succeeds {
     result.cost <= tour_cost(table, nearest_item_order(table, shape), shape)
+  }
+
+  claim if succeeds {
+    result.cost <= tour_cost(table, insertion_order(table, shape), shape)
   }
 
   claim if succeeds {

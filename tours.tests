@@ -1,6 +1,7 @@
+import random
 import ./core/samples {
-  Spread, all_moves, all_orders, all_ring_moves, fixed_places, has_ends_in_place, plain_total,
-  positions, random_table,
+  Spread, all_moves, all_orders, all_ring_moves, fixed_places, has_ends_in_place,
+  plain_insertion_order, plain_total, positions, random_table,
 }
 
 fn distance(from: Int, to: Int) -> Int { (from - to).abs() }
@@ -230,6 +231,33 @@ test "a large tour is no worse than always going to the nearest item" (seed: u64
 
   if tail == 1 { greedy.push(size - 1) }
   expect tour_of(table, shape, 0).cost <= plain_total(table, greedy, shape)
+}
+
+test "a large tour is no worse than the insertion order" (seed: u64) {
+  shape = each(Shape.all)
+  table = random_table(each(2, 3, 12), each(:ties, :wide, :signed), seed)
+  expect tour_of(table, shape, 0).cost
+    <= plain_total(table, plain_insertion_order(table, shape), shape)
+}
+
+test "an open path takes no huge leg if any two items have an ordinary one" (seed: u64) {
+  size = each(3, 6, 20)
+  shape = each<Shape>(:any_ends, :fixed_first, :fixed_last, :fixed_ends)
+  (head, tail) = fixed_places(shape)
+
+  // One direction of each pair is huge, but never the one that a fixed end needs.
+  var table = random_table(size, :wide, seed), rng = random.new(seed)
+  for later in 0..size {
+    for earlier in 0..later {
+      if earlier < head or later >= size - tail or rng.below(2) == 0 {
+        table[later][earlier] = Int.max_value()
+      } else {
+        table[earlier][later] = Int.max_value()
+      }
+    }
+  }
+
+  expect tour_of(table, shape, 0).cost < 1000 * size
 }
 
 test "a large tour whose orders all tie stays as it was given" {

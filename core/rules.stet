@@ -130,11 +130,15 @@ pub spec fn is_locally_optimal(table: [List<Int>], order: [Int], shape: Shape) -
   }
 }
 
-// The order that a search starts from: the given one, unless the nearest-item order is cheaper.
+// The order that a search starts from: the cheapest of these three, and the first if they tie.
 pub spec fn starting_order(table: [List<Int>], shape: Shape) -> [Int] {
   given = range_list(0, table.size)
   nearest = nearest_item_order(table, shape)
-  if tour_cost(table, nearest, shape) < tour_cost(table, given, shape) { nearest } else { given }
+  cheaper(table, shape, cheaper(table, shape, given, nearest), insertion_order(table, shape))
+}
+
+spec fn cheaper(table: [List<Int>], shape: Shape, first: [Int], second: [Int]) -> [Int] {
+  if tour_cost(table, second, shape) < tour_cost(table, first, shape) { second } else { first }
 }
 
 // Starts at the first item and always goes to the nearest one, but leaves a fixed last item alone.
@@ -170,4 +174,51 @@ pub spec fn by_nearness(table: [List<Int>], from: Int, left: [Int]) -> [Int] {
   if left.size == 0 { return [] }
   at = nearest_place(table, from, left)
   [left[at]] + by_nearness(table, left[at], left.with_item_at(at, left[0])[1..])
+}
+
+// Begins with just the fixed ends, and puts each other item in turn where the order costs least.
+pub spec fn insertion_order(table: [List<Int>], shape: Shape) -> [Int] {
+  if table.size < 2 { return range_list(0, table.size) }
+  by_insertion(table, shape, table.size - Int(is_last_fixed(shape)))
+}
+
+// The insertion order so far, which has the fixed ends and the items before `end`.
+pub spec fn by_insertion(table: [List<Int>], shape: Shape, end: Int) -> [Int] {
+  require end >= Int(is_first_fixed(shape))
+  decreases end
+  claim result.size == end + Int(is_last_fixed(shape))
+
+  if end == Int(is_first_fixed(shape)) {
+    return range_list(0, end) + if is_last_fixed(shape) { [table.size - 1] } else { [] }
+  }
+
+  item = end - 1
+  order = by_insertion(table, shape, item)
+  last = order.size - Int(is_last_fixed(shape))
+  inserted(order, cheapest_place(table, shape, order, item, last), item)
+}
+
+pub spec fn inserted(order: [Int], at: Int, item: Int) -> [Int] {
+  require 0 <= at <= order.size
+
+  order[..at] + [item] + order[at..]
+}
+
+// Where an item makes the order cost least, of the places up to `last` that aren't ahead of a fixed
+// first item. Of several, it's the last.
+pub spec fn cheapest_place(
+  table: [List<Int>],
+  shape: Shape,
+  order: [Int],
+  item: Int,
+  last: Int,
+) -> Int {
+  require Int(is_first_fixed(shape)) <= last <= order.size
+  decreases last
+  claim Int(is_first_fixed(shape)) <= result <= last
+
+  if last == Int(is_first_fixed(shape)) { return last }
+  best = cheapest_place(table, shape, order, item, last - 1)
+  cost_at_best = tour_cost(table, inserted(order, best, item), shape)
+  if tour_cost(table, inserted(order, last, item), shape) <= cost_at_best { last } else { best }
 }

@@ -84,3 +84,17 @@ pub fn has_ends_in_place(order: [Int], shape: Shape) -> Bool {
   order.is_empty()
     or ((head == 0 or order[0] == 0) and (tail == 0 or order.last() == order.size - 1))
 }
+
+// The insertion order of at least two items, found by adding up the whole order for every place.
+pub fn plain_insertion_order(table: [List<Int>], shape: Shape) -> List<Int> {
+  (head, tail) = fixed_places(shape)
+  items = positions(table.size)
+  var order = items.first_items(head) + items.last_items(tail)
+  for item in head..table.size - tail {
+    choices = positions(order.size - tail + 1)[head..].map(at => order[..at] + [item] + order[at..])
+    order = choices.reversed().min_by(choice => plain_total(table, choice, shape))
+      else panic("there's always a place")
+  }
+
+  order
+}
