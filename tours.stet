@@ -23,9 +23,9 @@ pub type Shape = shapes.Shape
 
 // What's known of a tour.
 // - :optimal means that no order of the same shape costs less.
-// - :locally_optimal means that it costs no more than the given order or than always going to the
-//   nearest item, and that no Or-opt move makes it cheaper. Such a move puts 1 to 3 neighbors
-//   somewhere else, in either direction.
+// - :locally_optimal means that it costs no more than the given order, than always going to the
+//   nearest item, or than inserting each item in turn where it adds least, and that no Or-opt move
+//   makes it cheaper. Such a move puts 1 to 3 neighbors somewhere else, in either direction.
 pub type Guarantee = planner.Guarantee
 
 // The most items to solve exactly, from 0 to 24. Each further item doubles the time and the memory

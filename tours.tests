@@ -139,6 +139,15 @@ test "insertion finds a way around huge legs that going to the nearest item miss
   expect find(tour.order, (from, to) => table[from][to], :round_trip, exact_up_to: 0).cost == 5
 }
 
+test "Or-opt may miss the only way around the huge legs, unless it's given that way" {
+  // Some pairs, such as 0 and 2, have no road in either direction.
+  table = road_table(4, [(0, 1), (0, 3), (1, 0), (1, 3), (2, 1)])
+  best = tour_of(table, :any_ends, 4)
+  expect best.order == [2, 1, 0, 3] and best.cost == 3
+  expect tour_of(table, :any_ends, 0) fails CostOverflow {}
+  expect find(best.order, (from, to) => table[from][to], :any_ends, exact_up_to: 0).cost == 3
+}
+
 test "only the whole total has to fit in an Int" {
   // The legs of the given order pass the largest Int on the way, and then come back below it.
   huge = Int.max_value()

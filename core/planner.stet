@@ -42,11 +42,14 @@ pub fn plan(take item_costs: Costs, shape: Shape, exact_up_to: ExactLimit) -> Pl
   proof shapes.ring_is_a_tour(costs.rows, table, shape, ring)
   proof shapes.given_order_is_kept(costs.rows, table, shape)
   proof shapes.nearest_order_is_kept(costs.rows, table, shape)
+  proof shapes.insertion_order_is_kept(costs.rows, table, shape)
   proof if is_exact {
-    // An exact answer has no start, but is no worse than either ring that a search may start from.
+    // An exact answer has no start, but is no worse than any ring that a search may start from.
     held_karp.no_ring_is_cheaper(costs.rows, range_list(0, costs.rows.size))
     start.nearest_ring_is_an_order(costs.rows)
     held_karp.no_ring_is_cheaper(costs.rows, start.nearest_ring(costs.rows))
+    start.insertion_keeps_the_nodes(costs.rows, costs.rows.size)
+    held_karp.no_ring_is_cheaper(costs.rows, start.insertion_ring(costs.rows))
     prove every other: List<Int> {
       if is_tour(other, size, shape) {
         ring_cost(costs.rows, ring) <= tour_cost(table, other, shape)
@@ -74,6 +77,7 @@ fn short_ring(costs: Costs) -> List<Int> {
   claim ring_cost(costs.rows, result) <= ring_cost(costs.rows, range_list(0, costs.rows.size))
   claim ring_cost(costs.rows, result) <= ring_cost(costs.rows, start.starting_ring(costs))
   claim ring_cost(costs.rows, result) <= ring_cost(costs.rows, start.nearest_ring(costs.rows))
+  claim ring_cost(costs.rows, result) <= ring_cost(costs.rows, start.insertion_ring(costs.rows))
   claim or_opt.is_settled(costs.rows, result)
 
   var ring = start.starting_ring(costs)

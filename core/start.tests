@@ -1,4 +1,5 @@
-import ./samples { Spread, positions, random_costs }
+import ./samples { Spread, plain_insertion_order, positions, random_costs }
+import ./shapes { Shape }
 
 fn on_a_line(places: [Int]) -> Costs { Costs.of(places, (from, to) => (from - to).abs()) }
 
@@ -31,4 +32,19 @@ test "no step passes over a nearer node, even among ties and extreme costs" (see
     row = costs.row(ring[at - 1])
     expect ring[at..].all(later => row[ring[at]] <= row[later])
   }
+}
+
+test "the insertion ring of any shape stands for the plain insertion order" (seed: u64) {
+  size = each(2, 3, 9)
+  shape = each(Shape.all)
+  costs = random_costs(size, each(Spread.all), seed)
+  expect shapes.order_of(insert_each(shapes.ring_costs(costs, shape)), shape, size)
+    == plain_insertion_order(costs.rows, shape)
+}
+
+test "the start is the cheapest of the three rings, and the first if they tie" (seed: u64) {
+  size = each(1, 4, 6)
+  costs = random_costs(size, each(Spread.all), seed)
+  choices = [positions(size), nearest_first(costs, positions(size)), insert_each(costs)]
+  expect choices.min_by(ring => costs.ring_total(ring)) == starting_ring(costs)
 }

@@ -90,7 +90,7 @@ proof fn paths_cost_the_same(nodes: [List<Int>], table: [List<Int>], shape: Shap
 proof fn rings_cost_the_same(nodes: [List<Int>], table: [List<Int>], shape: Shape, ring: [Int]) {
   require stands_for(nodes, table, shape),
     leaves_node_zero(ring, nodes.size),
-    ring.size == nodes.size
+    ring.size == nodes.size or ring.size > 1
   claim ring_cost(nodes, ring) == tour_cost(table, order_for(ring, shape, table.size), shape)
 
   paths_cost_the_same(nodes, table, shape, ring)
@@ -202,6 +202,81 @@ proof fn same_place_is_nearest(
   if last > 0 {
     same_place_is_nearest(nodes, table, shape, from, left[..last])
   }
+}
+
+// Inserting each node stands for inserting each item.
+pub proof fn insertion_order_is_kept(nodes: [List<Int>], table: [List<Int>], shape: Shape) {
+  require stands_for(nodes, table, shape)
+  claim ring_cost(nodes, start.insertion_ring(nodes))
+    == tour_cost(table, insertion_order(table, shape), shape)
+
+  insertions_match(nodes, table, shape, nodes.size)
+  rings_cost_the_same(nodes, table, shape, start.insertion_ring(nodes))
+}
+
+proof fn insertions_match(nodes: [List<Int>], table: [List<Int>], shape: Shape, end: Int) {
+  require stands_for(nodes, table, shape), 1 <= end <= nodes.size
+  decreases end
+
+  spec ring = by_insertion(nodes, :round_trip, end)
+  claim leaves_node_zero(ring, nodes.size)
+  claim order_for(ring, shape, table.size) == by_insertion(table, shape, end - offset(shape))
+
+  if end > 1 {
+    node = end - 1
+    before = by_insertion(nodes, :round_trip, node)
+    insertions_match(nodes, table, shape, node)
+    same_place_is_cheapest(nodes, table, shape, before, node, node)
+    at = cheapest_place(nodes, :round_trip, before, node, node)
+    one_insertion_matches(nodes, table, shape, before, at, node)
+  }
+}
+
+proof fn same_place_is_cheapest(
+  nodes: [List<Int>],
+  table: [List<Int>],
+  shape: Shape,
+  ring: [Int],
+  node: Int,
+  last: Int,
+) {
+  require stands_for(nodes, table, shape), leaves_node_zero(ring, nodes.size)
+  require 1 <= node < nodes.size, 1 <= last <= ring.size
+  decreases last
+
+  spec step = -offset(shape)
+  claim cheapest_place(nodes, :round_trip, ring, node, last) + step
+    == cheapest_place(table, shape, order_for(ring, shape, table.size), node + step, last + step)
+
+  if last > 1 {
+    same_place_is_cheapest(nodes, table, shape, ring, node, last - 1)
+    best = cheapest_place(nodes, :round_trip, ring, node, last - 1)
+    one_insertion_matches(nodes, table, shape, ring, best, node)
+    one_insertion_matches(nodes, table, shape, ring, last, node)
+  }
+}
+
+proof fn one_insertion_matches(
+  nodes: [List<Int>],
+  table: [List<Int>],
+  shape: Shape,
+  ring: [Int],
+  at: Int,
+  node: Int,
+) {
+  require stands_for(nodes, table, shape), leaves_node_zero(ring, nodes.size)
+  require 1 <= node < nodes.size, 1 <= at <= ring.size
+
+  spec grown = inserted(ring, at, node)
+  spec order =
+    inserted(order_for(ring, shape, table.size), at - offset(shape), node - offset(shape))
+  claim leaves_node_zero(grown, nodes.size)
+  claim order_for(grown, shape, table.size) == order
+  claim ring_cost(nodes, grown) == tour_cost(table, order, shape)
+
+  prove items_for(inserted(ring, at, node), shape)
+    == inserted(items_for(ring, shape), at - offset(shape), node - offset(shape))
+  rings_cost_the_same(nodes, table, shape, inserted(ring, at, node))
 }
 
 // Each move of a tour is a move of its ring.

@@ -1,4 +1,4 @@
-// Why the nearest-node ring visits every node once, even where it's never worked out.
+// Why the rings that a search may start from visit every node once, even if they aren't worked out.
 
 part of start
 
@@ -18,5 +18,17 @@ proof fn nearness_keeps_the_nodes(table: [List<Int>], from: Int, left: [Int]) {
     at = nearest_place(table, from, left)
     rest = left.with_item_at(at, left[0])[1..]
     nearness_keeps_the_nodes(table, left[at], rest)
+  }
+}
+
+pub proof fn insertion_keeps_the_nodes(table: [List<Int>], end: Int) {
+  require end >= 1
+  decreases end
+  claim is_order(by_insertion(table, :round_trip, end), end)
+  claim by_insertion(table, :round_trip, end)[0] == 0
+
+  if end > 1 {
+    insertion_keeps_the_nodes(table, end - 1)
+    prove range_list(0, end) == range_list(0, end - 1) + [end - 1]
   }
 }
