@@ -46,19 +46,34 @@ test "the limit can be set from 0 to 24" {
     == [false, true, true, false]
 }
 
-test "the cost is asked once for each leg, and never from an item to itself" {
-  var asked = List<Text>()
-  _ = find(
-    ["a", "b", "c"],
-    (from, to) => {
-      asked.push("{from}{to}")
-      1
-    },
-    each(Shape.all),
-    exact_up_to: each(0, 3),
-  )
+// Returns the legs that `find` asks about, in the sequence that it asks.
+fn asked_legs(size: Size, shape: Shape, exact_up_to: ExactLimit) -> List<(Int, Int)> {
+  var asked = List<(Int, Int)>()
+  _ = find(positions(size), (from, to) => {
+    asked.push((from, to))
+    1
+  }, shape, exact_up_to)
 
-  expect asked == ["ab", "ac", "ba", "bc", "ca", "cb"]
+  asked
+}
+
+test "the cost is asked once for each leg, and never from an item to itself" {
+  expect asked_legs(3, each(:round_trip, :any_ends), each(0, 3))
+    == [(0, 1), (0, 2), (1, 0), (1, 2), (2, 0), (2, 1)]
+}
+
+test "fixed ends leave fewer legs to ask about" {
+  limit = each(0, 16)
+  expect asked_legs(4, each(:round_trip, :any_ends), limit).size == 12
+  expect asked_legs(4, each(:fixed_first, :fixed_last), limit).size == 9
+  expect asked_legs(4, :fixed_ends, limit) == [(0, 1), (0, 2), (1, 2), (1, 3), (2, 1), (2, 3)]
+}
+
+test "two items with a fixed end have just one leg" {
+  shape = each<Shape>(:fixed_first, :fixed_last, :fixed_ends)
+  limit = each(0, 16)
+  expect asked_legs(2, shape, limit) == [(0, 1)]
+  expect find([0, 1], (from, _) => 7 + from, shape, limit).cost == 7
 }
 
 data NoRoad { from: Int, to: Int }
@@ -69,6 +84,36 @@ test "a failure of the cost function comes back as it is" {
     (from, to) => if from > to { fail NoRoad { from, to } } else { 1 },
     :any_ends,
   ) fails NoRoad { from: 2, to: 1 }
+}
+
+const stops: List<Int> = [0, 6, 2, 9]
+
+// The courier's table has nothing back to the depot, out of home, or straight from one to the
+// other.
+fn road_time(from: Int, to: Int) -> Int {
+  if to == 0 or from == 9 or (from, to) == (0, 9) { fail NoRoad { from, to } }
+  distance(from, to)
+}
+
+test "a courier needs no times for legs that no route takes" {
+  expect find(stops, road_time, :fixed_ends)
+    == Tour { order: [0, 2, 1, 3], cost: 9, guarantee: :optimal }
+  expect find(stops, road_time, :fixed_ends, exact_up_to: 0)
+    == Tour { order: [0, 2, 1, 3], cost: 9, guarantee: :locally_optimal }
+}
+
+test "the other shapes do need some of those times" {
+  shape = each<Shape>(:round_trip, :any_ends, :fixed_first, :fixed_last)
+  expect find(stops, road_time, shape, each(0, 16)) fails NoRoad { from: 0, to: 9 }
+}
+
+test "a leg that some route takes is needed, even if the best route doesn't take it" {
+  expect find(
+    stops,
+    (from, to) => if (from, to) == (6, 2) { fail NoRoad { from, to } } else { road_time(from, to) },
+    :fixed_ends,
+    each(0, 16),
+  ) fails NoRoad { from: 6, to: 2 }
 }
 
 test "the largest Int can mark a leg to avoid" {
