@@ -1,6 +1,7 @@
 // A function that takes a closure is only proved for the closures that it's given. So this gives
 // `find` ones that can stand for any costs, and its claims are then proved for all of them.
 
+import ./core/rules { is_usable }
 import ./tours { ExactLimit, Shape, Tour }
 
 pub fn find_by_table(table: [List<Int>], shape: Shape, exact_up_to: ExactLimit) -> Tour {
@@ -20,13 +21,13 @@ pub fn find_by_partial_table(table: [List<Int?>], shape: Shape, exact_up_to: Exa
   claim terminates
   claim never panics
 
-  // A failure comes back as it is, and a position is never asked about itself.
-  claim if fails MissingLeg(leg) { is_gap(table, leg.from, leg.to) }
+  // A failure comes back as it is, and only ever from a usable leg.
+  claim if fails MissingLeg(leg) { is_gap(table, shape, leg.from, leg.to) }
 
   // No failure is passed over.
   claim every from in 0..table.size {
     every to in 0..table.size {
-      if is_gap(table, from, to) { fails MissingLeg(_) }
+      if is_gap(table, shape, from, to) { fails MissingLeg(_) }
     }
   }
 
@@ -39,6 +40,25 @@ pub fn find_by_partial_table(table: [List<Int?>], shape: Shape, exact_up_to: Exa
   )
 }
 
-spec fn is_gap(table: [List<Int?>], from: Int, to: Int) -> Bool {
-  from != to and 0 <= from < table.size and 0 <= to < table[from].size and table[from][to] is none
+// This cost function panics at a gap. Its table may have one at every leg that isn't usable, so
+// none of those is ever asked about.
+pub fn find_by_usable_legs(table: [List<Int?>], shape: Shape, exact_up_to: ExactLimit) -> Tour {
+  require table.all(row => row.size == table.size)
+  proved require every from in 0..table.size {
+    every to in 0..table.size { not is_gap(table, shape, from, to) }
+  }
+
+  claim never panics
+
+  positions = List.filled_by(table.size, at => at)
+  tours.find(
+    positions,
+    (from, to) => table[from][to] else panic("no tour takes this leg"),
+    shape,
+    exact_up_to,
+  )
+}
+
+spec fn is_gap(table: [List<Int?>], shape: Shape, from: Int, to: Int) -> Bool {
+  is_usable(from, to, table.size, shape) and to < table[from].size and table[from][to] is none
 }

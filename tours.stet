@@ -93,7 +93,7 @@ pub fn find<T, E>(
   }
 
   // No failure of `cost` is passed over.
-  spec has_costs = has_every_leg(items, cost)
+  spec has_costs = has_every_leg(items, cost, shape)
   claim if succeeds { has_costs }
 
   // Otherwise it fails exactly when the total of the tour that was found doesn't fit in an Int.

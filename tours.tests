@@ -62,6 +62,18 @@ test "the cost is asked once for each leg, and never from an item to itself" {
     == [(0, 1), (0, 2), (1, 0), (1, 2), (2, 0), (2, 1)]
 }
 
+test "it's asked about just the legs that some order takes, row by row" {
+  size = each(0..=5)
+  shape = each(Shape.all)
+  var taken = Set<(Int, Int)>()
+  for order in all_orders(size).filter(order => has_ends_in_place(order, shape)) {
+    for at in 1..size { taken.add((order[at - 1], order[at])) }
+    if shape == :round_trip and size > 1 { taken.add((order[size - 1], order[0])) }
+  }
+
+  expect asked_legs(size, shape, each(0, 16)) == taken.keys().sorted()
+}
+
 test "fixed ends leave fewer legs to ask about" {
   limit = each(0, 16)
   expect asked_legs(4, each(:round_trip, :any_ends), limit).size == 12

@@ -15,7 +15,7 @@ pub type Costs { pub readonly rows: List<List<Int>> }
 
 // Asks for each leg between two different items once. Staying at an item costs nothing.
 pub fn Costs.of<T, E>(items: [T], cost: fn(T, T) -> Int fails E) -> Costs fails E {
-  claim succeeds == has_every_leg(items, cost)
+  claim succeeds == has_every_leg(items, cost, :any_ends)
   claim if succeeds { result.rows.size == items.size }
   claim if succeeds { result.rows == cost_table(items, cost) }
 

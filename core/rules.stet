@@ -33,11 +33,37 @@ spec fn item_cost<T: Exact, E>(
   }
 }
 
-// The cost function fails for no leg between two different positions.
-pub spec fn has_every_leg<T: Exact, E>(items: [T], cost: fn(T, T) -> Int fails E) -> Bool {
+// The cost function fails for no leg that's usable.
+pub spec fn has_every_leg<T: Exact, E>(
+  items: [T],
+  cost: fn(T, T) -> Int fails E,
+  shape: Shape,
+) -> Bool {
   every from in 0..items.size {
-    every to in 0..items.size { from == to or cost(items[from], items[to]) succeeds }
+    every to in 0..items.size {
+      if is_usable(from, to, items.size, shape) { cost(items[from], items[to]) succeeds }
+    }
   }
+}
+
+// The legs that `cost` is asked about. proofs/legs.stet shows that they're just the ones that some
+// tour takes.
+pub spec fn is_usable(from: Int, to: Int, size: Int, shape: Shape) -> Bool {
+  0 <= from < size
+    and 0 <= to < size
+    and from != to
+    and not (to == 0 and shape is :fixed_first | :fixed_ends)
+    and not (from == size - 1 and shape is :fixed_last | :fixed_ends)
+    and not (from == 0 and to == size - 1 and shape is :fixed_ends and size > 2)
+}
+
+// The order goes straight from one item to the other, if only on a round trip's way back.
+pub spec fn takes_leg(order: [Int], shape: Shape, from: Int, to: Int) -> Bool {
+  (any at in 1..order.size { order[at - 1] == from and order[at] == to })
+    or (shape is :round_trip
+      and order.size > 1
+      and order[order.size - 1] == from
+      and order[0] == to)
 }
 
 pub spec fn leg_cost(table: [List<Int>], from: Int, to: Int) -> Int {
