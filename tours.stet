@@ -52,16 +52,16 @@ CostOverflow is Shown {
 // Returns a short tour of the items: the best one if there are at most `exact_up_to` of them, and
 // otherwise one that Or-opt can't improve.
 //
-// `cost(from, to)` may be any Int, and may differ by direction. It's called once in each direction
-// for each pair of positions, even for a leg that the shape can't use. If it fails, so does this.
-// Or-opt keeps each answer twice, which takes 16 bytes.
+// `cost(from, to)` may be any Int, and may differ by direction. It's called once for each leg that
+// some order of this shape takes, and for no other. If it fails, so does this. Or-opt keeps 16
+// bytes for each leg.
 pub fn find<T, E>(
   items: [T],
   cost: fn(T, T) -> Int fails E,
   shape: Shape,
   exact_up_to: ExactLimit = default_exact_limit,
 ) -> Tour fails E | CostOverflow {
-  spec table = cost_table(items, cost)
+  spec table = cost_table(items, cost, shape)
   spec is_small = items.size <= max(exact_up_to, 1)
 
   // Every item appears exactly once, and fixed ends stay put.
@@ -98,7 +98,7 @@ pub fn find<T, E>(
 
   // Otherwise it fails exactly when the total of the tour that was found doesn't fit in an Int.
   claim if has_costs {
-    found = planner.plan(Costs.of(items, cost), shape, exact_up_to).order
+    found = planner.plan(Costs.of(items, cost, shape), shape, exact_up_to).order
     if fits_in_int(tour_cost(table, found, shape)) {
       succeeds and result.order == found
     } else {
@@ -122,7 +122,7 @@ pub fn find<T, E>(
     }
   }
 
-  plan = planner.plan(Costs.of(items, cost), shape, exact_up_to)
+  plan = planner.plan(Costs.of(items, cost, shape), shape, exact_up_to)
   total = Int.of(plan.total) else fail CostOverflow {}
   Tour { order: plan.order, cost: total, guarantee: plan.guarantee }
 }

@@ -1,6 +1,7 @@
 // The cost of every leg between some nodes, which are numbered from 0.
 
 import ./rules { are_below, cost_row, cost_table, has_every_leg, path_cost, ring_cost }
+import ./shapes { Shape }
 
 // One leg may cost any Int, so legs are added up in a type that no list of them can overflow.
 pub type Total = i128
@@ -13,25 +14,25 @@ pub spec fn is_sum_of_legs(total: Int, legs: Int) -> Bool {
 pub type Costs { pub readonly rows: List<List<Int>> }
   claim every row in @rows { row.size == @rows.size }
 
-// Asks for each leg between two different items once. Staying at an item costs nothing.
-pub fn Costs.of<T, E>(items: [T], cost: fn(T, T) -> Int fails E) -> Costs fails E {
-  claim succeeds == has_every_leg(items, cost, :any_ends)
+// Asks once for each leg that a tour of this shape can take. The others are left at 0.
+pub fn Costs.of<T, E>(items: [T], cost: fn(T, T) -> Int fails E, shape: Shape) -> Costs fails E {
+  claim succeeds == has_every_leg(items, cost, shape)
   claim if succeeds { result.rows.size == items.size }
-  claim if succeeds { result.rows == cost_table(items, cost) }
+  claim if succeeds { result.rows == cost_table(items, cost, shape) }
 
   var rows = List<List<Int>>()
   for from in 0..items.size {
     invariant rows.size == from and every row in rows { row.size == items.size }
-    invariant every done in 0..from { rows[done] == cost_row(items, cost, done) }
+    invariant every done in 0..from { rows[done] == cost_row(items, cost, shape, done) }
 
-    rows.push(List.filled_by(items.size, to => if from == to {
-      0
-    } else {
+    rows.push(List.filled_by(items.size, to => if shape.can_take(from, to, items.size) {
       cost(items[from], items[to])
+    } else {
+      0
     }))
 
-    prove every to in 0..items.size { rows[from][to] == cost_row(items, cost, from)[to] }
-    prove rows[from] == cost_row(items, cost, from)
+    prove every to in 0..items.size { rows[from][to] == cost_row(items, cost, shape, from)[to] }
+    prove rows[from] == cost_row(items, cost, shape, from)
   }
 
   Costs { rows }

@@ -1,16 +1,16 @@
 test "a ring's total follows the direction of travel, and includes the way back" {
-  costs = Costs.of([1, 2, 3], (from, to) => 10 * from + to * to)
+  costs = Costs.of([1, 2, 3], (from, to) => 10 * from + to * to, :round_trip)
   expect costs.ring_total([0, 1]) == 14 + 21
   expect costs.ring_total([0, 1, 2]) == 14 + 29 + 31
   expect costs.leg(2, 1) == 34
 }
 
 test "a ring with no legs costs nothing" {
-  costs = Costs.of(["a", "b"], (_, _) => 7)
+  costs = Costs.of(["a", "b"], (_, _) => 7, :round_trip)
   expect costs.ring_total([]) == 0 and costs.ring_total([1]) == 0
 }
 
 test "a total may be larger than any Int" {
-  costs = Costs.of(["a", "b"], (_, _) => Int.max_value())
+  costs = Costs.of(["a", "b"], (_, _) => Int.max_value(), :round_trip)
   expect costs.ring_total([0, 1]) == 2 * Total(Int.max_value())
 }

@@ -1,7 +1,8 @@
 import ./samples { all_orders, random_costs, Spread }
 
 test "a one-way street is followed in its direction" {
-  costs = Costs.of([0, 1, 2, 3], (from, to) => if to == (from + 3) % 4 { 1 } else { 9 })
+  costs =
+    Costs.of([0, 1, 2, 3], (from, to) => if to == (from + 3) % 4 { 1 } else { 9 }, :round_trip)
   expect cheapest_ring(costs) == [0, 3, 2, 1]
 }
 

@@ -4,7 +4,7 @@ import ./samples { Spread, all_ring_moves, positions, random_costs }
 fn costs_favoring(best: [Int]) -> Costs {
   Costs.of(positions(best.size), (from, to) => {
     if best[((best.find(from) else panic("not a node")) + 1) % best.size] == to { 1 } else { 10 }
-  })
+  }, :round_trip)
 }
 
 test "a run of up to three is moved, in either direction" {
@@ -29,7 +29,7 @@ test "a run that wraps around the end of the list is moved" {
 
 test "a move that only ties isn't made" {
   var ring: List<Int> = [3, 1, 0, 2, 4]
-  improve(Costs.of(ring, (_, _) => 5), edit ring)
+  improve(Costs.of(ring, (_, _) => 5, :round_trip), edit ring)
   expect ring == [3, 1, 0, 2, 4]
 }
 

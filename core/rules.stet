@@ -11,22 +11,32 @@ pub spec fn are_below(nodes: [Int], size: Int) -> Bool {
 }
 
 // The table of a caller's costs. It only means something if `has_every_leg`.
-pub spec fn cost_table<T: Exact, E>(items: [T], cost: fn(T, T) -> Int fails E) -> [List<Int>] {
-  range_list(0, items.size).map(from => cost_row(items, cost, from))
+pub spec fn cost_table<T: Exact, E>(
+  items: [T],
+  cost: fn(T, T) -> Int fails E,
+  shape: Shape,
+) -> [List<Int>] {
+  range_list(0, items.size).map(from => cost_row(items, cost, shape, from))
 }
 
-pub spec fn cost_row<T: Exact, E>(items: [T], cost: fn(T, T) -> Int fails E, from: Int) -> [Int] {
-  range_list(0, items.size).map(to => item_cost(items, cost, from, to))
+pub spec fn cost_row<T: Exact, E>(
+  items: [T],
+  cost: fn(T, T) -> Int fails E,
+  shape: Shape,
+  from: Int,
+) -> [Int] {
+  range_list(0, items.size).map(to => item_cost(items, cost, shape, from, to))
 }
 
-// Staying at an item costs nothing.
+// A leg that isn't usable counts as 0, since `cost` needn't even return for it.
 spec fn item_cost<T: Exact, E>(
   items: [T],
   cost: fn(T, T) -> Int fails E,
+  shape: Shape,
   from: Int,
   to: Int,
 ) -> Int {
-  if from != to and 0 <= from < items.size and 0 <= to < items.size {
+  if is_usable(from, to, items.size, shape) {
     cost(items[from], items[to]) catch _ { 0 }
   } else {
     0

@@ -19,7 +19,7 @@ pub fn random_table(size: Size, spread: Spread, seed: u64) -> List<List<Int>> {
 
 pub fn random_costs(size: Size, spread: Spread, seed: u64) -> Costs {
   table = random_table(size, spread, seed)
-  Costs.of(positions(size), (from, to) => table[from][to])
+  Costs.of(positions(size), (from, to) => table[from][to], :round_trip)
 }
 
 pub fn positions(size: Size) -> List<Int> { List.filled_by(size, at => at) }

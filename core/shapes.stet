@@ -25,6 +25,16 @@ pub table Shape | keeps_first: Bool | keeps_last: Bool {
   fixed_ends    | true              | true
 }
 
+// Whether some tour of `size` items goes straight from one of these positions to the other.
+pub inline fn Shape.can_take(self, from: Int, to: Int, size: Size) -> Bool {
+  from != to and match self {
+    :round_trip | :any_ends => true
+    :fixed_first => to != 0
+    :fixed_last => from != size - 1
+    :fixed_ends => to != 0 and from != size - 1 and (size == 2 or from != 0 or to != size - 1)
+  }
+}
+
 // Returns the costs between the ring's nodes, given those between at least two items. It frees each
 // old row as it goes, since the table may be most of the program's memory.
 pub fn ring_costs(take item_costs: Costs, shape: Shape) -> Costs {

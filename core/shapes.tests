@@ -4,7 +4,7 @@ test "the rings stand for just the orders that fit the shape, at the same costs"
   size = each(2..=4)
   shape = each(Shape.all)
   table = random_table(size, :signed, seed)
-  costs = ring_costs(Costs.of(positions(size), (from, to) => table[from][to]), shape)
+  costs = ring_costs(Costs.of(positions(size), (from, to) => table[from][to], shape), shape)
 
   rings = all_orders(costs.size()).filter(ring => ring[0] == 0)
   orders = all_orders(size).filter(order => has_ends_in_place(order, shape))

@@ -1,7 +1,9 @@
 import ./samples { Spread, plain_insertion_order, positions, random_costs }
 import ./shapes { Shape }
 
-fn on_a_line(places: [Int]) -> Costs { Costs.of(places, (from, to) => (from - to).abs()) }
+fn on_a_line(places: [Int]) -> Costs {
+  Costs.of(places, (from, to) => (from - to).abs(), :round_trip)
+}
 
 test "a scrambled order gives way to the nearest neighbors" {
   expect starting_ring(on_a_line([0, 3, 1, 4, 2])) == [0, 2, 4, 1, 3]
@@ -18,7 +20,8 @@ test "the given order is kept if the nearest neighbors only tie with it, or zigz
 }
 
 test "nearness is measured in the direction of travel" {
-  costs = Costs.of([0, 1, 2, 3], (from, to) => if to == (from + 3) % 4 { 1 } else { 9 })
+  costs =
+    Costs.of([0, 1, 2, 3], (from, to) => if to == (from + 3) % 4 { 1 } else { 9 }, :round_trip)
   expect starting_ring(costs) == [0, 3, 2, 1]
 }
 
