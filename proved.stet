@@ -1,7 +1,7 @@
 // A function that takes a closure is only proved for the closures that it's given. So this gives
 // `find` ones that can stand for any costs, and its claims are then proved for all of them.
 
-import ./core/rules { is_usable }
+import ./core/rules { cost_table, has_ordinary_legs, is_usable }
 import ./tours { ExactLimit, Shape, Tour }
 
 pub fn find_by_table(table: [List<Int>], shape: Shape, exact_up_to: ExactLimit) -> Tour {
@@ -11,6 +11,18 @@ pub fn find_by_table(table: [List<Int>], shape: Shape, exact_up_to: ExactLimit) 
 
   positions = List.filled_by(table.size, at => at)
   tours.find(positions, (from, to) => table[from][to], shape, exact_up_to)
+}
+
+// However many jobs a paint shop has, it gets an order, and never pays for going lighter.
+pub fn paint_jobs(shades: [Int]) -> Tour {
+  claim succeeds and result.cost <= 10 * shades.size
+
+  prove has_ordinary_legs(cost_table(shades, changeover, :any_ends), :any_ends, 5)
+  tours.find(shades, changeover, :any_ends)
+}
+
+fn changeover(from: Int, to: Int) -> Int {
+  if to >= from { 5 } else { Int.max_value() }
 }
 
 pub data MissingLeg { from: Int, to: Int }

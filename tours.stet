@@ -7,9 +7,10 @@ pub module
 
 import ./core/costs { Costs }
 import ./core/planner
+import ./core/proofs/huge_legs
 import ./core/rules {
-  cost_table, fits_in_int, has_every_leg, insertion_order, is_locally_optimal, is_optimal, is_tour,
-  nearest_item_order, starting_order, tour_cost,
+  cost_table, fits_in_int, has_every_leg, has_ordinary_legs, insertion_order, is_locally_optimal,
+  is_optimal, is_tour, nearest_item_order, starting_order, tour_cost,
 }
 import ./core/shapes
 
@@ -122,7 +123,17 @@ pub fn find<T, E>(
     }
   }
 
+  // An open path gets around huge legs if any two items have an ordinary one.
+  claim if has_costs and shape is not :round_trip {
+    every most: Int {
+      if has_ordinary_legs(table, shape, most) and fits_in_int(2 * most * items.size) {
+        succeeds and result.cost <= 2 * most * items.size
+      }
+    }
+  }
+
   plan = planner.plan(Costs.of(items, cost, shape), shape, exact_up_to)
+  proof huge_legs.short_paths_avoid_them(cost_table(items, cost, shape), shape, plan.order)
   total = Int.of(plan.total) else fail CostOverflow {}
   Tour { order: plan.order, cost: total, guarantee: plan.guarantee }
 }

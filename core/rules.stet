@@ -258,3 +258,17 @@ pub spec fn cheapest_place(
   cost_at_best = tour_cost(table, inserted(order, best, item), shape)
   if tour_cost(table, inserted(order, last, item), shape) <= cost_at_best { last } else { best }
 }
+
+// No leg costs less than 0, and any two items that may be neighbors have a usable leg between them,
+// in one direction or the other, that costs at most `most`.
+pub spec fn has_ordinary_legs(table: [List<Int>], shape: Shape, most: Int) -> Bool {
+  most >= 0 and every a in 0..table.size {
+    every b in 0..table.size {
+      leg_cost(table, a, b) >= 0
+        and (if is_usable(a, b, table.size, shape) {
+          leg_cost(table, a, b) <= most
+            or (is_usable(b, a, table.size, shape) and leg_cost(table, b, a) <= most)
+        })
+    }
+  }
+}
