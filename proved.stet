@@ -1,13 +1,25 @@
 // A function that takes a closure is only proved for the closures that it's given. So this gives
 // `find` ones that can stand for any costs, and its claims are then proved for all of them.
 
-import ./core/rules { cost_table, has_ordinary_legs, is_usable }
+import ./core/proofs/legs
+import ./core/rules { cost_table, has_ordinary_legs, is_usable, takes_leg }
 import ./tours { ExactLimit, Shape, Tour }
 
 pub fn find_by_table(table: [List<Int>], shape: Shape, exact_up_to: ExactLimit) -> Tour {
   require table.all(row => row.size == table.size)
   claim terminates
   claim never panics
+
+  // The answer takes no leg that wasn't asked about, so its total has no made-up 0 in it.
+  claim if succeeds {
+    every from: Int {
+      every to: Int {
+        if takes_leg(result.order, shape, from, to) { is_usable(from, to, table.size, shape) }
+      }
+    }
+  } by {
+    legs.tours_take_only_usable_legs(result.order, table.size, shape, from, to)
+  }
 
   positions = List.filled_by(table.size, at => at)
   tours.find(positions, (from, to) => table[from][to], shape, exact_up_to)
