@@ -44,10 +44,22 @@ fn check_scatter(size: Size) {
   }
 }
 
+// Only one order of these jobs never goes lighter, and any other overflows.
+fn check_paint(size: Size, shape: Shape) {
+  var shades = List.filled_by(size, at => at), rng = random.new(1)
+  rng.shuffle(edit shades[1..size - 1])
+  tour = tours.find(shades, (from, to) => if to >= from { 5 } else { Int.max_value() }, shape)
+
+  if not tour.order.map(at => shades[at]).is_sorted() or tour.cost != 5 * (size - 1) {
+    fail WrongTour { size, shape }
+  }
+}
+
 fn main() {
   check_scatter(2000)
   for shape in Shape.all {
     check_circle(19, shape, :optimal)
     check_circle(2000, shape, :locally_optimal)
+    if shape != :round_trip { check_paint(2000, shape) }
   }
 }
