@@ -41,11 +41,25 @@ demo/main.stet has a courier with real distances, and a paint shop whose costs d
 | `:optimal` | At most `exact_up_to` items, or fewer than two | No order of that shape costs less. |
 | `:locally_optimal` | Otherwise | It costs no more than the order that the search starts from, and no Or-opt move makes it cheaper. It may miss the best order. |
 
-An Or-opt move takes 1 to 3 neighbors and puts them elsewhere, in either direction. The search starts from your order or from always going to the nearest item, whichever is cheaper.
+An Or-opt move takes 1 to 3 neighbors and puts them elsewhere, in either direction. The search starts from the cheapest of three orders, and from the first of them if they tie:
+1. Your own.
+2. The nearest-item order, which always goes to the nearest item that's left.
+3. The insertion order, which begins with just the fixed ends, or a round trip's first item. It takes the other items in their given order, and puts each where the order so far then costs least, or at the last such place.
 
-**Costs are Ints,** so there's no rounding in the guarantees. Round a real cost to a unit that's fine enough, such as meters or seconds. A cost may be negative, and may differ by direction. `cost` is called once in each direction for each pair of positions, even for a leg that the shape can't use, and if it fails, `find` passes its failure on. The only other failure is `CostOverflow`, when the total of the tour that was found doesn't fit in an Int.
+**Costs are Ints,** so there's no rounding in the guarantees. Round a real cost to a unit that's fine enough, such as meters or seconds. A cost may be negative, and may differ by direction.
 
-**A huge cost doesn't forbid a leg.** Or-opt may miss the way around such legs, so a large input can take one, or overflow, even though another order would fit. That's likely once most legs are huge, or if they allow only one order, as when paint may only get darker. If you know an order that avoids them, give the items in that order.
+**`cost` is called once for each leg that some order of your shape takes,** even if the best one doesn't. If it fails, `find` passes its failure on. The only other failure is `CostOverflow`, when the total of the tour that was found doesn't fit in an Int. `cost` is never asked about:
+- a leg into the first item, with `:fixed_first` or `:fixed_ends`;
+- a leg out of the last item, with `:fixed_last` or `:fixed_ends`;
+- the leg from the first item straight to the last, with `:fixed_ends` and more than two items.
+
+## Huge legs
+A huge cost, such as the largest Int, steers a tour away from a leg, but doesn't forbid it. Say that no cost is negative, and that one huge leg costs more than two ordinary ones for every item. Then you can count on an answer with no huge leg in these cases:
+- The input is small, and some order avoids them.
+- One of the three starting orders avoids them. So if you know such an order, give the items in it.
+- The shape is an open path, and any two items have an ordinary leg between them in at least one direction. That has to be the direction away from a fixed first item, and toward a fixed last one. A paint shop that may only go darker is such a case, however many jobs it has, so long as a fixed first job is a lightest one and a fixed last job is a darkest.
+
+Otherwise a large tour may still take a huge leg, or overflow, even though another order would fit. That can happen on a round trip, or when some pairs are huge in both directions, as on a map with few roads. tours.tests has an example with four items.
 
 ## Time and memory
 These were measured with bench/main.stet, on random points and one core.
@@ -65,15 +79,17 @@ Each fixed end halves Held-Karp's figures, which are for `:any_ends`. Or-opt's t
 For every shape, every size and every table of costs:
 - Every item appears exactly once, and fixed ends stay put.
 - The reported cost is the sum of the order's legs.
-- No answer costs more than the order that you gave, or than the nearest-item order. So none is worse than the order that Or-opt starts from, which is the cheaper of those two.
+- No answer costs more than the order that you gave, the nearest-item order or the insertion order. So none is worse than the order that Or-opt starts from, which is the cheapest of those.
 - An answer is called optimal exactly when the input is small, and then no order of that shape is cheaper.
 - No Or-opt move improves any other answer.
-- If `cost` fails for any leg, `find` fails with one of those failures.
+- `cost` is never asked about a leg that no order of the shape takes.
+- If `cost` fails for any other leg, `find` fails with one of those failures.
 - Otherwise it fails, with `CostOverflow`, exactly when the total of the tour that was found doesn't fit in an Int. So a small input gets its answer if its best total fits, whatever the other legs cost. And any input gets one if its starting order costs at most the largest Int, and no tour costs less than the smallest.
+- If no cost is negative, and any two items that can be neighbors have a leg of at most c between them that the shape can take, then an open path of n items costs at most 2 × c × n. It doesn't overflow if that number fits in an Int.
 - `find` ends and doesn't panic, if memory lasts. But passing an `exact_up_to` outside 0 to 24 panics at your call, so check a number from outside with `ExactLimit.of`.
 
-The claims are on `find` in tours.stet, in the terms that core/rules.stet defines. proved.stet applies them to a cost function that looks its answers up in any table, and to one that fails where its table has gaps. It adds that `find` ends, doesn't panic, and passes a failure on unchanged.
+The claims are on `find` in tours.stet, in the terms that core/rules.stet defines. proved.stet applies them to a cost function that looks its answers up in any table, to one that fails where its table has gaps, to one that panics on every leg that no order takes, and to the paint shop. It adds that `find` ends, doesn't panic, and passes a failure on unchanged.
 
-**Where the proofs stop:** they take `cost` to end without a panic, and to depend only on its two items. They say nothing about time or memory, or how close a large answer comes to the best. Where several items are equally near, the nearest-item order is the one that the search builds, and an order that breaks those ties differently may be cheaper than the answer. A program that says `must not panic` can't call `find`, though one that says `claim never panics` can.
+**Where the proofs stop:** they take `cost` to end without a panic when it's asked, and to depend only on its two items. They say nothing about time or memory, or how close a large answer comes to the best. Where several items are equally near, the nearest-item order is the one that the search builds, and an order that breaks those ties differently may be cheaper than the answer. A program that says `must not panic` can't call `find`, though one that says `claim never panics` can.
 
-**Only tested:** which of several optimal orders is returned, that Or-opt makes no move that only ties, that `cost` is called just once for each leg, the limit's default and range, and that Or-opt's time stays reasonable for several kinds of cost. The tests also compare small answers with trying every order, and larger ones with trying every move.
+**Only tested:** which of several optimal orders is returned, that Or-opt makes no move that only ties, that `cost` is called just once for each leg and in which sequence, the limit's default and range, and that Or-opt's time stays reasonable for several kinds of cost. The tests also compare small answers with trying every order, and larger ones with trying every move.
