@@ -78,11 +78,7 @@ fn insert_each(costs: Costs) -> List<Int> {
   claim result == insertion_ring(costs.rows) and are_below(result, costs.rows.size)
 
   var ring: List<Int> = [0]
-  for node in 1..costs.size() {
-    invariant ring == by_insertion(costs.rows, :round_trip, node) and are_below(ring, node)
-
-    ring.insert(best_place(costs, ring, node), node)
-  }
+  for node in 1..costs.size() { ring.insert(best_place(costs, ring, node), node) }
 
   ring
 }

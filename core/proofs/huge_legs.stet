@@ -5,11 +5,10 @@
 // place is no worse.
 
 import ../rules {
-  are_below, by_insertion, cheapest_place, has_ordinary_legs, inserted, insertion_order,
-  is_first_fixed, is_last_fixed, is_tour, leg_cost, path_cost, tour_cost,
+  by_insertion, cheapest_place, has_ordinary_legs, inserted, insertion_order, is_first_fixed,
+  is_last_fixed, is_tour, leg_cost, path_cost, tour_cost,
 }
 import ../shapes { Shape }
-import ./rings
 
 pub proof fn short_paths_avoid_them(table: [List<Int>], shape: Shape, order: [Int]) {
   require is_tour(order, table.size, shape)
@@ -19,8 +18,6 @@ pub proof fn short_paths_avoid_them(table: [List<Int>], shape: Shape, order: [In
       0 <= tour_cost(table, order, shape) <= 2 * most * table.size
     }
   } by {
-    rings.counts_of_an_order(order, table.size)
-    no_path_is_negative(table, shape, most, order)
     insertion_avoids_them(table, shape, most)
   }
 }
@@ -31,16 +28,6 @@ proof fn insertion_avoids_them(table: [List<Int>], shape: Shape, most: Int) {
 
   if table.size >= 2 {
     each_item_adds_little(table, shape, most, table.size - Int(is_last_fixed(shape)))
-  }
-}
-
-proof fn no_path_is_negative(table: [List<Int>], shape: Shape, most: Int, order: [Int]) {
-  require has_ordinary_legs(table, shape, most), are_below(order, table.size)
-  decreases order.size
-  claim path_cost(table, order) >= 0
-
-  if order.size > 1 {
-    no_path_is_negative(table, shape, most, order[..order.size - 1])
   }
 }
 
@@ -76,9 +63,6 @@ proof fn each_item_adds_little(table: [List<Int>], shape: Shape, most: Int, end:
     ordinary_place_adds_little(table, shape, most, before, item, Int(is_first_fixed(shape)))
     no_place_is_cheaper(table, shape, before, item, item, at)
     cost_of_inserting(table, before, at, item)
-    prove path_cost(table, by_insertion(table, shape, end))
-      <= path_cost(table, inserted(before, at, item))
-    prove 2 * most * end == 2 * most * item + 2 * most
   }
 }
 
@@ -144,7 +128,4 @@ proof fn cost_of_inserting(table: [List<Int>], path: [Int], at: Int, item: Int) 
       + (if at > 0 { leg_cost(table, path[at - 1], item) } else { 0 })
       + (if at < path.size { leg_cost(table, item, path[at]) } else { 0 })
       - (if 0 < at < path.size { leg_cost(table, path[at - 1], path[at]) } else { 0 })
-
-  if at < path.size { rings.cost_of_join(table, path[..at] + [item], path[at..]) }
-  if 0 < at < path.size { rings.cost_of_join(table, path[..at], path[at..]) }
 }

@@ -1,9 +1,8 @@
 // Why the usable legs are the right ones to ask about: each tour takes only those, and each of
 // them is taken by some tour.
 
-import ../rules { is_first_fixed, is_last_fixed, is_order, is_tour, is_usable, takes_leg }
+import ../rules { is_first_fixed, is_last_fixed, is_tour, is_usable, takes_leg }
 import ../shapes { Shape }
-import ./rings
 
 pub proof fn tours_take_only_usable_legs(
   order: [Int],
@@ -14,8 +13,6 @@ pub proof fn tours_take_only_usable_legs(
 ) {
   require is_tour(order, size, shape), takes_leg(order, shape, from, to)
   claim is_usable(from, to, size, shape)
-
-  no_item_repeats(order, size)
 }
 
 pub proof fn some_tour_takes_each_usable_leg(size: Int, shape: Shape, from: Int, to: Int) {
@@ -45,21 +42,4 @@ spec fn swapped(order: [Int], a: Int, b: Int) -> [Int] {
   claim is_permutation(result, order)
 
   order.with_item_at(a, order[b]).with_item_at(b, order[a])
-}
-
-proof fn no_item_repeats(order: [Int], size: Int) {
-  require size >= 0, is_order(order, size)
-  claim every at in 0..order.size { 0 <= order[at] < size }
-  claim every later in 0..order.size {
-    every earlier in 0..later { order[earlier] != order[later] }
-  }
-
-  rings.counts_of_an_order(order, size)
-  prove every later in 0..order.size {
-    every earlier in 0..later { order[earlier] != order[later] }
-  } by {
-    prove order == order[..later] + order[later..]
-    prove order[later..].count_of(order[later]) >= 1
-    prove order[..later].count_of(order[later]) == 0
-  }
 }

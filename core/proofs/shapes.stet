@@ -274,8 +274,6 @@ proof fn one_insertion_matches(
   claim order_for(grown, shape, table.size) == order
   claim ring_cost(nodes, grown) == tour_cost(table, order, shape)
 
-  prove items_for(inserted(ring, at, node), shape)
-    == inserted(items_for(ring, shape), at - offset(shape), node - offset(shape))
   rings_cost_the_same(nodes, table, shape, inserted(ring, at, node))
 }
 

@@ -27,8 +27,5 @@ pub proof fn insertion_keeps_the_nodes(table: [List<Int>], end: Int) {
   claim is_order(by_insertion(table, :round_trip, end), end)
   claim by_insertion(table, :round_trip, end)[0] == 0
 
-  if end > 1 {
-    insertion_keeps_the_nodes(table, end - 1)
-    prove range_list(0, end) == range_list(0, end - 1) + [end - 1]
-  }
+  if end > 1 { insertion_keeps_the_nodes(table, end - 1) }
 }
