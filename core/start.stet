@@ -26,6 +26,7 @@ pub fn starting_ring(costs: Costs) -> List<Int> {
   spec in_order = range_list(0, table.size)
   proved require table.size > 0
   claim is_order(result, table.size)
+  claim ring_cost(table, result) <= ring_cost(table, in_order)
   claim result == cheaper_ring(
     table,
     cheaper_ring(table, in_order, nearest_ring(table)),
