@@ -3,6 +3,7 @@
 import random
 import ./shapes { Shape }
 import ./costs { Costs }
+import ./precedence { Pair }
 
 // How the costs of legs are drawn. They always differ by direction.
 pub type Spread = ties | wide | signed | extreme
@@ -97,4 +98,30 @@ pub fn plain_insertion_order(table: [List<Int>], shape: Shape) -> List<Int> {
   }
 
   order
+}
+
+pub fn pairs_of(ends: [(Int, Int)]) -> List<Pair> {
+  ends.map(((earlier, later)) => Pair { earlier, later })
+}
+
+pub fn keeps_all(order: [Int], pairs: [Pair]) -> Bool {
+  pairs.all(pair => order.find(pair.later) is some(at) and order[..at].has(pair.earlier))
+}
+
+// Returns every order of this shape that keeps the pairs, in dictionary order.
+pub fn kept_orders(size: Size, shape: Shape, pairs: [Pair]) -> List<List<Int>> {
+  all_orders(size).filter(order => has_ends_in_place(order, shape) and keeps_all(order, pairs))
+}
+
+// Draws up to twice as many pairs as there are items, all of which some order of this shape keeps.
+pub fn random_pairs(size: Size, shape: Shape, seed: u64) -> List<Pair> {
+  if size < 2 { return [] }
+  (head, tail) = fixed_places(shape)
+  var order = positions(size), rng = random.new(~seed)
+  rng.shuffle(edit order[head..size - tail])
+  count = rng.below(1 + rng.below(2 * size + 1))
+  List.filled_by(count, _ => {
+    (a, b) = (rng.below(size), rng.below(size - 1))
+    Pair { earlier: order[min(a, b)], later: order[if b < a { a } else { b + 1 }] }
+  })
 }
