@@ -29,7 +29,7 @@ pub fn find_by_table(table: [List<Int>], shape: Shape, exact_up_to: ExactLimit) 
 pub fn paint_jobs(shades: [Int]) -> Tour {
   claim succeeds and result.cost <= 10 * shades.size
 
-  prove has_ordinary_legs(cost_table(shades, changeover, :any_ends), :any_ends, 5)
+  prove has_ordinary_legs(cost_table(shades, changeover, :any_ends, []), :any_ends, 5)
   tours.find(shades, changeover, :any_ends)
 }
 

@@ -62,7 +62,7 @@ pub fn find<T, E>(
   shape: Shape,
   exact_up_to: ExactLimit = default_exact_limit,
 ) -> Tour fails E | CostOverflow {
-  spec table = cost_table(items, cost, shape)
+  spec table = cost_table(items, cost, shape, [])
   spec is_small = items.size <= max(exact_up_to, 1)
 
   // Every item appears exactly once, and fixed ends stay put.
@@ -94,7 +94,7 @@ pub fn find<T, E>(
   }
 
   // No failure of `cost` is passed over.
-  spec has_costs = has_every_leg(items, cost, shape)
+  spec has_costs = has_every_leg(items, cost, shape, [])
   claim if succeeds { has_costs }
 
   // Otherwise it fails exactly when the total of the tour that was found doesn't fit in an Int.
@@ -133,7 +133,7 @@ pub fn find<T, E>(
   }
 
   plan = planner.plan(Costs.of(items, cost, shape), shape, exact_up_to)
-  proof huge_legs.short_paths_avoid_them(cost_table(items, cost, shape), shape, plan.order)
+  proof huge_legs.short_paths_avoid_them(cost_table(items, cost, shape, []), shape, plan.order)
   total = Int.of(plan.total) else fail CostOverflow {}
   Tour { order: plan.order, cost: total, guarantee: plan.guarantee }
 }

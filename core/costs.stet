@@ -1,5 +1,7 @@
 // The cost of every leg between some nodes, which are numbered from 0.
 
+import ./precedence { Pair }
+import ./reach { Reach }
 import ./rules { are_below, cost_row, cost_table, has_every_leg, path_cost, ring_cost }
 import ./shapes { Shape }
 
@@ -14,25 +16,35 @@ pub spec fn is_sum_of_legs(total: Int, legs: Int) -> Bool {
 pub type Costs { pub readonly rows: List<List<Int>> }
   claim every row in @rows { row.size == @rows.size }
 
-// Asks once for each leg that a tour of this shape can take. The others are left at 0.
-pub fn Costs.of<T, E>(items: [T], cost: fn(T, T) -> Int fails E, shape: Shape) -> Costs fails E {
-  claim succeeds == has_every_leg(items, cost, shape)
+// Asks once for each leg that a tour of this shape can take while it keeps the pairs. The others
+// are left at 0. If there are any pairs, `mended` has to be such a tour.
+pub fn Costs.of<T, E>(
+  items: [T],
+  cost: fn(T, T) -> Int fails E,
+  shape: Shape,
+  pairs: [Pair] = [],
+  mended: [Int] = [],
+) -> Costs fails E {
+  claim succeeds == has_every_leg(items, cost, shape, pairs)
   claim if succeeds { result.rows.size == items.size }
-  claim if succeeds { result.rows == cost_table(items, cost, shape) }
+  claim if succeeds { result.rows == cost_table(items, cost, shape, pairs) }
 
+  reach: Reach? = if pairs.is_empty() { none } else { Reach.of(shape, pairs, mended) }
   var rows = List<List<Int>>()
   for from in 0..items.size {
     invariant rows.size == from and every row in rows { row.size == items.size }
-    invariant every done in 0..from { rows[done] == cost_row(items, cost, shape, done) }
+    invariant every done in 0..from { rows[done] == cost_row(items, cost, shape, pairs, done) }
 
-    rows.push(List.filled_by(items.size, to => if shape.can_take(from, to, items.size) {
-      cost(items[from], items[to])
-    } else {
-      0
+    rows.push(List.filled_by(items.size, to => {
+      can_take = reach?.can_take(from, to) else shape.can_take(from, to, items.size)
+      if can_take { cost(items[from], items[to]) } else { 0 }
     }))
 
-    prove every to in 0..items.size { rows[from][to] == cost_row(items, cost, shape, from)[to] }
-    prove rows[from] == cost_row(items, cost, shape, from)
+    prove every to in 0..items.size {
+      rows[from][to] == cost_row(items, cost, shape, pairs, from)[to]
+    }
+
+    prove rows[from] == cost_row(items, cost, shape, pairs, from)
   }
 
   Costs { rows }

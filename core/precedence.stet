@@ -8,10 +8,7 @@ Pair is Shown {
 }
 
 // The pairs, listed under each of their two nodes.
-pub type Precedence {
-  pub readonly earlier: List<List<Int>>,
-  pub readonly later: List<List<Int>>,
-}
+pub type Precedence { pub readonly earlier: List<List<Int>>, pub readonly later: List<List<Int>> }
 
 pub fn Precedence.of(size: Size, pairs: [Pair]) -> Precedence {
   var earlier = List.filled(size, List<Int>()), later = List.filled(size, List<Int>())

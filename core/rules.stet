@@ -1,6 +1,7 @@
 // The terms that the claims are written in. They follow the spec's words, share no code with the
 // solvers, and are never compiled. In a table, `[from][to]` is the cost of a leg.
 
+import ./precedence { Pair }
 import ./shapes { Shape }
 
 // Each of the numbers below `size` appears exactly once.
@@ -15,49 +16,66 @@ pub spec fn cost_table<T: Exact, E>(
   items: [T],
   cost: fn(T, T) -> Int fails E,
   shape: Shape,
+  pairs: [Pair],
 ) -> [List<Int>] {
-  range_list(0, items.size).map(from => cost_row(items, cost, shape, from))
+  range_list(0, items.size).map(from => cost_row(items, cost, shape, pairs, from))
 }
 
 pub spec fn cost_row<T: Exact, E>(
   items: [T],
   cost: fn(T, T) -> Int fails E,
   shape: Shape,
+  pairs: [Pair],
   from: Int,
 ) -> [Int] {
-  range_list(0, items.size).map(to => item_cost(items, cost, shape, from, to))
+  range_list(0, items.size).map(to => item_cost(items, cost, shape, pairs, from, to))
 }
 
-// A leg that isn't usable counts as 0, since `cost` needn't even return for it.
+// A leg that isn't needed counts as 0, since `cost` needn't even return for it.
 spec fn item_cost<T: Exact, E>(
   items: [T],
   cost: fn(T, T) -> Int fails E,
   shape: Shape,
+  pairs: [Pair],
   from: Int,
   to: Int,
 ) -> Int {
-  if is_usable(from, to, items.size, shape) {
+  if is_needed(from, to, items.size, shape, pairs) {
     cost(items[from], items[to]) catch _ { 0 }
   } else {
     0
   }
 }
 
-// The cost function fails for no leg that's usable.
+// The cost function fails for no leg that's needed.
 pub spec fn has_every_leg<T: Exact, E>(
   items: [T],
   cost: fn(T, T) -> Int fails E,
   shape: Shape,
+  pairs: [Pair],
 ) -> Bool {
   every from in 0..items.size {
     every to in 0..items.size {
-      if is_usable(from, to, items.size, shape) { cost(items[from], items[to]) succeeds }
+      if is_needed(from, to, items.size, shape, pairs) { cost(items[from], items[to]) succeeds }
     }
   }
 }
 
-// The legs that `cost` is asked about. proofs/legs.stet shows that they're just the ones that some
-// tour takes.
+// The legs that `cost` is asked about.
+pub spec fn is_needed(from: Int, to: Int, size: Int, shape: Shape, pairs: [Pair]) -> Bool {
+  is_usable(from, to, size, shape) and (pairs.size == 0 or is_taken(from, to, size, shape, pairs))
+}
+
+// Some tour keeps the pairs and takes this leg.
+pub spec fn is_taken(from: Int, to: Int, size: Int, shape: Shape, pairs: [Pair]) -> Bool {
+  opaque
+  any order: List<Int> {
+    is_tour(order, size, shape) and keeps(order, pairs) and takes_leg(order, shape, from, to)
+  }
+}
+
+// The legs that the shape allows. proofs/legs.stet shows that they're just the ones that some tour
+// takes.
 pub spec fn is_usable(from: Int, to: Int, size: Int, shape: Shape) -> Bool {
   0 <= from < size
     and 0 <= to < size
@@ -111,6 +129,18 @@ pub spec fn is_tour(order: [Int], size: Int, shape: Shape) -> Bool {
     and is_order(order, size)
     and (if size > 0 and is_first_fixed(shape) { order[0] == 0 })
     and (if size > 0 and is_last_fixed(shape) { order[size - 1] == size - 1 })
+}
+
+// One of the pairs puts `earlier` before `later`.
+pub spec fn is_pair(pairs: [Pair], earlier: Int, later: Int) -> Bool {
+  any pair in pairs { pair.earlier == earlier and pair.later == later }
+}
+
+// No item is listed ahead of one that has to come before it, or has to come before itself.
+pub spec fn keeps(order: [Int], pairs: [Pair]) -> Bool {
+  every at in 0..order.size {
+    every ahead in 0..=at { not is_pair(pairs, order[at], order[ahead]) }
+  }
 }
 
 pub spec fn tour_cost(table: [List<Int>], order: [Int], shape: Shape) -> Int {

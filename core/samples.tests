@@ -125,3 +125,14 @@ pub fn random_pairs(size: Size, shape: Shape, seed: u64) -> List<Pair> {
     Pair { earlier: order[min(a, b)], later: order[if b < a { a } else { b + 1 }] }
   })
 }
+
+// Returns the legs that any of these orders takes, row by row.
+pub fn legs_taken(orders: [List<Int>], shape: Shape) -> List<(Int, Int)> {
+  var taken = Set<(Int, Int)>()
+  for order in orders {
+    for at in 1..order.size { taken.add((order[at - 1], order[at])) }
+    if shape == :round_trip and order.size > 1 { taken.add((order[order.size - 1], order[0])) }
+  }
+
+  taken.keys().sorted()
+}
