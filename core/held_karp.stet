@@ -1,13 +1,15 @@
 // Finds the cheapest ring exactly, by Held and Karp's dynamic program.
 //
 // The ring starts at node 0. The cheapest way to finish it depends only on where we are and on the
-// set of nodes that are left, so that's worked out once for each pair, smaller sets first.
+// set of nodes that are left, so that's worked out once for each of those, smaller sets first. A
+// step may only go to a node that waits for none of those that are left.
 
 part proofs/held_karp
 
 import ./costs { Costs, Total, is_sum_of_legs }
+import ./precedence { Pair, Precedence }
 import ./proofs/rings
-import ./rules { are_below, is_order, leg_cost, path_cost, ring_cost }
+import ./rules { are_below, is_order, is_pair, keeps, leg_cost, path_cost, ring_cost }
 
 // The table for this many nodes takes about 7 GB, and each further node would double that.
 pub const max_nodes = 25
@@ -23,24 +25,33 @@ inline fn without(set: NodeSet, node: Node) -> NodeSet { set & ~(u64(1) << (node
 // Where to go next, and what the rest of the ring then costs, including that leg.
 type Step { next: Int, total: Total }
 
-// Returns a cheapest ring through all the nodes, starting at node 0. Of several, it's the one that
-// comes first in dictionary order.
-pub fn cheapest_ring(costs: Costs) -> List<Int> {
+// Returns a cheapest ring through all the nodes that starts at node 0 and keeps the pairs. Of
+// several, it's the one that comes first in dictionary order.
+pub fn cheapest_ring(costs: Costs, precedence: Precedence) -> List<Int> {
   require 1 <= costs.size() <= max_nodes
-  claim is_order(result, costs.rows.size) and result[0] == 0
-  claim ring_cost(costs.rows, result) == least_ring_cost(costs.rows)
+  claim is_order(result, costs.rows.size) and result[0] == 0 and keeps(result, precedence.pairs)
+  claim ring_cost(costs.rows, result) == least_ring_cost(costs.rows, precedence.pairs)
   claim terminates
 
-  table = finishing_costs(costs)
+  pairs = distinct_pairs(precedence)
+  table = finishing_costs(costs, pairs)
   var ring: List<Int> = [0], left = NodeSet(table.size - 1)
   loop {
     invariant left < table.size and ring.count_of(0) == 1
     invariant every node in 1..costs.rows.size { ring.count_of(node) == Int(not is_in(left, node)) }
-    invariant path_cost(costs.rows, ring) + least_to_finish(costs.rows, left, ring[ring.size - 1])
-      == least_ring_cost(costs.rows)
+    invariant path_cost(costs.rows, ring)
+        + least_to_finish(costs.rows, precedence.pairs, left, ring[ring.size - 1])
+      == least_ring_cost(costs.rows, precedence.pairs)
     decreases left
 
-    next = best_step(costs, table, left, ring[ring.size - 1]).next
+    next = best_step(
+      costs,
+      table,
+      left,
+      ready_nodes(pairs, left),
+      ring[ring.size - 1],
+      proof_only(pairs),
+    ).next
     if next == 0 {
       proof rings.counts_make_an_order(ring, costs.rows.size)
       return ring
@@ -52,21 +63,42 @@ pub fn cheapest_ring(costs: Costs) -> List<Int> {
   }
 }
 
+// There are only a few of these, however often the caller repeated them.
+fn distinct_pairs(precedence: Precedence) -> List<Pair> {
+  var pairs = List<Pair>()
+  for earlier, laters in precedence.later {
+    for later in laters { pairs.push_unique(Pair { earlier, later }) }
+  }
+
+  pairs
+}
+
+// The nodes in `left` that no pair puts after another of them.
+fn ready_nodes(pairs: [Pair], left: NodeSet) -> NodeSet {
+  var ready = left
+  for pair in pairs {
+    if has(left, pair.earlier) { ready = without(ready, pair.later) }
+  }
+
+  ready
+}
+
 // In the result, `[left][from]` is the least that it costs to go from `from` through all of `left`
 // to node 0. An entry whose `from` is in `left` means nothing, and is never read.
-fn finishing_costs(costs: Costs) -> List<List<Total>> {
+fn finishing_costs(costs: Costs, pairs: [Pair]) -> List<List<Total>> {
   require 1 <= costs.size() <= max_nodes
-  claim result.size == 1 << (costs.rows.size - 1) and is_solved(costs.rows, result)
+  claim result.size == 1 << (costs.rows.size - 1) and is_solved(costs.rows, pairs, result)
 
   var table = List<List<Total>>()
   for left in 0..1 << (costs.size() - 1) {
+    ready = ready_nodes(pairs, NodeSet(left))
     var row = List.filled(costs.size(), Total(0))
     for from in 0..costs.size() {
       invariant row.size == costs.rows.size
-        and is_solved_up_to(costs.rows, NodeSet(left), row, from)
+        and is_solved_up_to(costs.rows, pairs, NodeSet(left), row, from)
 
       if from == 0 or not has(NodeSet(left), from) {
-        row[from] = best_step(costs, table, NodeSet(left), from).total
+        row[from] = best_step(costs, table, NodeSet(left), ready, from, proof_only(pairs)).total
       }
     }
 
@@ -76,24 +108,36 @@ fn finishing_costs(costs: Costs) -> List<List<Total>> {
   table
 }
 
-// Goes to node 0 only if no other node is left.
-fn best_step(costs: Costs, table: [List<Total>], left: NodeSet, from: Int) -> Step {
+// Goes to node 0 only if no other node is ready.
+fn best_step(
+  costs: Costs,
+  table: [List<Total>],
+  left: NodeSet,
+  ready: NodeSet,
+  from: Int,
+  pairs: ProofOnly<List<Pair>>,
+) -> Step {
   proved require 0 <= from < costs.rows.size <= max_nodes
-  proved require left <= table.size, is_solved(costs.rows, table)
-  claim result.total == least_to_finish(costs.rows, left, from)
-  claim is_step(costs.rows, left, from, result, costs.rows.size)
+  proved require left <= table.size, is_solved(costs.rows, pairs, table)
+  proved require every node in 1..max_nodes {
+    is_in(ready, node) == may_come_next(pairs, left, node)
+  }
+
+  claim result.total == least_to_finish(costs.rows, pairs, left, from)
+  claim is_step(costs.rows, pairs, left, from, result, costs.rows.size)
   claim is_sum_of_legs(result.total, left + 1)
 
   var best = Step { next: 0, total: costs.leg(from, 0) }
   for next in 1..costs.size() {
-    invariant is_step(costs.rows, left, from, best, next) and is_sum_of_legs(best.total, left + 1)
-    invariant if least_by_way_of(costs.rows, left, from, next) is some(least) {
+    invariant is_step(costs.rows, pairs, left, from, best, next)
+      and is_sum_of_legs(best.total, left + 1)
+    invariant if least_by_way_of(costs.rows, pairs, left, from, next) is some(least) {
       best.next != 0 and best.total == least
     } else {
       best.next == 0
     }
 
-    if not has(left, next) { continue }
+    if not has(ready, next) { continue }
     proof removal(left, next)
     total = costs.leg(from, next) + table[without(left, next)][next]
     if best.next == 0 or total < best.total { best = Step { next, total } }

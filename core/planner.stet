@@ -3,6 +3,7 @@
 import ./costs { Costs, Total }
 import ./held_karp
 import ./or_opt
+import ./precedence { Precedence }
 import ./proofs/rings
 import ./rules {
   is_locally_optimal, is_optimal, is_order, is_tour, ring_cost, starting_order, tour_cost,
@@ -37,19 +38,20 @@ pub fn plan(take item_costs: Costs, shape: Shape, exact_up_to: ExactLimit) -> Pl
   }
 
   costs = shapes.ring_costs(item_costs, shape)
+  precedence = Precedence.of(costs.size(), [])
   is_exact = size <= exact_up_to
-  ring = if is_exact { held_karp.cheapest_ring(costs) } else { short_ring(costs) }
+  ring = if is_exact { held_karp.cheapest_ring(costs, precedence) } else { short_ring(costs) }
   proof shapes.ring_is_a_tour(costs.rows, table, shape, ring)
   proof shapes.given_order_is_kept(costs.rows, table, shape)
   proof shapes.nearest_order_is_kept(costs.rows, table, shape)
   proof shapes.insertion_order_is_kept(costs.rows, table, shape)
   proof if is_exact {
     // An exact answer has no start, but is no worse than any ring that a search may start from.
-    held_karp.no_ring_is_cheaper(costs.rows, range_list(0, costs.rows.size))
+    held_karp.no_ring_is_cheaper(costs.rows, precedence.pairs, range_list(0, costs.rows.size))
     start.nearest_ring_is_an_order(costs.rows)
-    held_karp.no_ring_is_cheaper(costs.rows, start.nearest_ring(costs.rows))
+    held_karp.no_ring_is_cheaper(costs.rows, precedence.pairs, start.nearest_ring(costs.rows))
     start.insertion_keeps_the_nodes(costs.rows, costs.rows.size)
-    held_karp.no_ring_is_cheaper(costs.rows, start.insertion_ring(costs.rows))
+    held_karp.no_ring_is_cheaper(costs.rows, precedence.pairs, start.insertion_ring(costs.rows))
     prove every other: List<Int> {
       if is_tour(other, size, shape) {
         ring_cost(costs.rows, ring) <= tour_cost(table, other, shape)
@@ -57,7 +59,7 @@ pub fn plan(take item_costs: Costs, shape: Shape, exact_up_to: ExactLimit) -> Pl
     } by {
       // Any other tour is a ring of the same cost, which can't beat this one.
       shapes.tour_is_a_ring(costs.rows, table, shape, other)
-      held_karp.no_ring_is_cheaper(costs.rows, shapes.ring_for(other, shape))
+      held_karp.no_ring_is_cheaper(costs.rows, precedence.pairs, shapes.ring_for(other, shape))
     }
   } else {
     shapes.settled_ring_is_locally_optimal(costs.rows, table, shape, ring)

@@ -8,7 +8,11 @@ Pair is Shown {
 }
 
 // The pairs, listed under each of their two nodes.
-pub type Precedence { pub readonly earlier: List<List<Int>>, pub readonly later: List<List<Int>> }
+pub type Precedence {
+  pub readonly earlier: List<List<Int>>,
+  pub readonly later: List<List<Int>>,
+  pub readonly pairs: ProofOnly<List<Pair>>,
+}
 
 pub fn Precedence.of(size: Size, pairs: [Pair]) -> Precedence {
   var earlier = List.filled(size, List<Int>()), later = List.filled(size, List<Int>())
@@ -17,7 +21,7 @@ pub fn Precedence.of(size: Size, pairs: [Pair]) -> Precedence {
     later[pair.earlier].push(pair.later)
   }
 
-  Precedence { earlier, later }
+  Precedence { earlier, later, pairs: proof_only(pairs) }
 }
 
 pub fn Precedence.size(self) -> Size { @later.size }

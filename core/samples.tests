@@ -3,7 +3,7 @@
 import random
 import ./shapes { Shape }
 import ./costs { Costs }
-import ./precedence { Pair }
+import ./precedence { Pair, Precedence }
 
 // How the costs of legs are drawn. They always differ by direction.
 pub type Spread = ties | wide | signed | extreme
@@ -125,6 +125,13 @@ pub fn random_pairs(size: Size, shape: Shape, seed: u64) -> List<Pair> {
     Pair { earlier: order[min(a, b)], later: order[if b < a { a } else { b + 1 }] }
   })
 }
+
+// The same for a ring, whose node 0 is in no pair.
+pub fn random_ring_pairs(size: Size, seed: u64) -> List<Pair> {
+  random_pairs(size, :round_trip, seed).filter(pair => pair.earlier != 0)
+}
+
+pub fn no_pairs(size: Size) -> Precedence { Precedence.of(size, []) }
 
 // Returns the legs that any of these orders takes, row by row.
 pub fn legs_taken(orders: [List<Int>], shape: Shape) -> List<(Int, Int)> {

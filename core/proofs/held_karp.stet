@@ -5,6 +5,11 @@ part of held_karp
 
 spec fn is_in(set: NodeSet, node: Int) -> Bool { 1 <= node < max_nodes and has(set, node) }
 
+spec fn may_come_next(pairs: [Pair], left: NodeSet, node: Int) -> Bool {
+  is_in(left, node)
+    and every other in 1..max_nodes { not (is_in(left, other) and is_pair(pairs, other, node)) }
+}
+
 spec fn all_nodes(size: Int) -> NodeSet {
   if 1 <= size <= max_nodes { NodeSet((1 << (size - 1)) - 1) } else { 0 }
 }
@@ -23,90 +28,129 @@ proof fn removal(set: NodeSet, node: Node) {
 }
 
 // The cheapest way to finish whose next node is below `end`, or none if `left` has no such node.
-spec fn least_by_way_of(table: [List<Int>], left: NodeSet, from: Int, end: Int) -> Int? {
+spec fn least_by_way_of(
+  table: [List<Int>],
+  pairs: [Pair],
+  left: NodeSet,
+  from: Int,
+  end: Int,
+) -> Int? {
   decreases (left, max(end, 0))
 
   if end <= 1 { return none }
   next = end - 1
-  earlier = least_by_way_of(table, left, from, next)
-  if not is_in(left, next) { return earlier }
-  rest = least_by_way_of(table, without(left, next), next, table.size) else leg_cost(table, next, 0)
+  earlier = least_by_way_of(table, pairs, left, from, next)
+  if not may_come_next(pairs, left, next) { return earlier }
+  rest = least_by_way_of(table, pairs, without(left, next), next, table.size)
+    else leg_cost(table, next, 0)
   total = leg_cost(table, from, next) + rest
   min(total, earlier else total)
 }
 
-spec fn least_to_finish(table: [List<Int>], left: NodeSet, from: Int) -> Int {
-  least_by_way_of(table, left, from, table.size) else leg_cost(table, from, 0)
+spec fn least_to_finish(table: [List<Int>], pairs: [Pair], left: NodeSet, from: Int) -> Int {
+  least_by_way_of(table, pairs, left, from, table.size) else leg_cost(table, from, 0)
 }
 
-pub spec fn least_ring_cost(table: [List<Int>]) -> Int {
-  least_to_finish(table, all_nodes(table.size), 0)
+pub spec fn least_ring_cost(table: [List<Int>], pairs: [Pair]) -> Int {
+  least_to_finish(table, pairs, all_nodes(table.size), 0)
 }
 
-spec fn is_solved_up_to(table: [List<Int>], left: NodeSet, row: [Total], end: Int) -> Bool {
+spec fn is_solved_up_to(
+  table: [List<Int>],
+  pairs: [Pair],
+  left: NodeSet,
+  row: [Total],
+  end: Int,
+) -> Bool {
   end <= row.size and every from in 0..end {
     is_in(left, from)
-      or (row[from] == least_to_finish(table, left, from) and is_sum_of_legs(row[from], left + 1))
+      or (row[from] == least_to_finish(table, pairs, left, from)
+        and is_sum_of_legs(row[from], left + 1))
   }
 }
 
-spec fn is_solved(table: [List<Int>], rows: [List<Total>]) -> Bool {
+spec fn is_solved(table: [List<Int>], pairs: [Pair], rows: [List<Total>]) -> Bool {
   rows.size <= 1 << (max_nodes - 1) and every left in 0..rows.size {
-    is_solved_up_to(table, NodeSet(left), rows[left], table.size)
+    is_solved_up_to(table, pairs, NodeSet(left), rows[left], table.size)
   }
 }
 
-// The step has the cost that it says, and goes to node 0 only if no node below `end` is left.
-spec fn is_step(table: [List<Int>], left: NodeSet, from: Int, step: Step, end: Int) -> Bool {
+// The step has the cost that it says, and goes to node 0 only if no node below `end` may come
+// next.
+spec fn is_step(
+  table: [List<Int>],
+  pairs: [Pair],
+  left: NodeSet,
+  from: Int,
+  step: Step,
+  end: Int,
+) -> Bool {
   if step.next == 0 {
-    step.total == leg_cost(table, from, 0) and every node in 1..end { not is_in(left, node) }
+    step.total == leg_cost(table, from, 0)
+      and every node in 1..end { not may_come_next(pairs, left, node) }
   } else {
     step.next < end
-      and is_in(left, step.next)
+      and may_come_next(pairs, left, step.next)
       and step.total
         == leg_cost(table, from, step.next)
-          + least_to_finish(table, without(left, step.next), step.next)
+          + least_to_finish(table, pairs, without(left, step.next), step.next)
   }
 }
 
-proof fn no_step_is_cheaper(table: [List<Int>], left: NodeSet, from: Int, next: Node, end: Int) {
-  require is_in(left, next), next < end
+proof fn no_step_is_cheaper(
+  table: [List<Int>],
+  pairs: [Pair],
+  left: NodeSet,
+  from: Int,
+  next: Node,
+  end: Int,
+) {
+  require may_come_next(pairs, left, next), next < end
   decreases end
-  claim least_by_way_of(table, left, from, end) is some(least)
-    and least <= leg_cost(table, from, next) + least_to_finish(table, without(left, next), next)
+  claim least_by_way_of(table, pairs, left, from, end) is some(least)
+    and least
+      <= leg_cost(table, from, next) + least_to_finish(table, pairs, without(left, next), next)
 
-  if next < end - 1 { no_step_is_cheaper(table, left, from, next, end - 1) }
+  if next < end - 1 { no_step_is_cheaper(table, pairs, left, from, next, end - 1) }
 }
 
-proof fn no_step_is_left(table: [List<Int>], left: NodeSet, from: Int, end: Int) {
-  require every node in 1..end { not is_in(left, node) }
-  claim least_by_way_of(table, left, from, end) is none
+proof fn no_step_is_left(table: [List<Int>], pairs: [Pair], left: NodeSet, from: Int, end: Int) {
+  require every node in 1..end { not may_come_next(pairs, left, node) }
+  claim least_by_way_of(table, pairs, left, from, end) is none
 
-  if end > 1 { no_step_is_left(table, left, from, end - 1) }
+  if end > 1 { no_step_is_left(table, pairs, left, from, end - 1) }
 }
 
-// `rest` is any order of the nodes in `left`.
-proof fn no_finish_is_cheaper(table: [List<Int>], left: NodeSet, from: Int, rest: [Int]) {
+// `rest` is any order of the nodes in `left` that keeps the pairs.
+proof fn no_finish_is_cheaper(
+  table: [List<Int>],
+  pairs: [Pair],
+  left: NodeSet,
+  from: Int,
+  rest: [Int],
+) {
   require table.size <= max_nodes, every node in rest { 1 <= node < table.size }
   require every node in 1..table.size { rest.count_of(node) == Int(is_in(left, node)) }
+  require keeps(rest, pairs)
   decreases rest.size
-  claim least_to_finish(table, left, from) <= path_cost(table, [from] + rest + [0])
+  claim least_to_finish(table, pairs, left, from) <= path_cost(table, [from] + rest + [0])
 
   rings.cost_of_join(table, [from], rest + [0])
   if rest.size == 0 {
-    no_step_is_left(table, left, from, table.size)
+    no_step_is_left(table, pairs, left, from, table.size)
   } else {
     next = rest[0]
-    no_step_is_cheaper(table, left, from, next, table.size)
-    no_finish_is_cheaper(table, without(left, next), next, rest[1..])
+    no_step_is_cheaper(table, pairs, left, from, next, table.size)
+    no_finish_is_cheaper(table, pairs, without(left, next), next, rest[1..])
   }
 }
 
-pub proof fn no_ring_is_cheaper(table: [List<Int>], ring: [Int]) {
+pub proof fn no_ring_is_cheaper(table: [List<Int>], pairs: [Pair], ring: [Int]) {
   require 1 <= table.size <= max_nodes, is_order(ring, table.size), ring.size > 0, ring[0] == 0
-  claim least_ring_cost(table) <= ring_cost(table, ring)
+  require keeps(ring, pairs)
+  claim least_ring_cost(table, pairs) <= ring_cost(table, ring)
 
   rings.counts_of_an_order(ring, table.size)
   has_all_nodes(table.size)
-  no_finish_is_cheaper(table, all_nodes(table.size), 0, ring[1..])
+  no_finish_is_cheaper(table, pairs, all_nodes(table.size), 0, ring[1..])
 }
