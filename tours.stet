@@ -72,19 +72,18 @@ pub fn find<T, E>(
   claim if succeeds { result.cost == tour_cost(table, result.order, shape) }
 
   // It's no worse than the order that a search starts from, nor than any order that it may be.
-  spec start_cost = tour_cost(table, starting_order(table, shape), shape)
+  spec given = range_list(0, items.size)
+  spec start_cost = tour_cost(table, starting_order(table, shape, [], given), shape)
   claim if succeeds { result.cost <= start_cost }
   claim if succeeds {
-    result.cost <= tour_cost(table, nearest_item_order(table, shape), shape)
+    result.cost <= tour_cost(table, nearest_item_order(table, shape, [], given), shape)
   }
 
   claim if succeeds {
-    result.cost <= tour_cost(table, insertion_order(table, shape), shape)
+    result.cost <= tour_cost(table, insertion_order(table, shape, [], given), shape)
   }
 
-  claim if succeeds {
-    result.cost <= tour_cost(table, range_list(0, items.size), shape)
-  }
+  claim if succeeds { result.cost <= tour_cost(table, given, shape) }
 
   // Just the small inputs are called optimal, and each guarantee is true.
   claim if succeeds { (result.guarantee == :optimal) == is_small }

@@ -29,7 +29,8 @@ pub fn plan(take item_costs: Costs, shape: Shape, exact_up_to: ExactLimit) -> Pl
   claim if result.guarantee == :optimal { is_optimal(table, result.order, shape) }
   claim if result.guarantee == :locally_optimal { is_locally_optimal(table, result.order, shape) }
   claim result.total <= tour_cost(table, range_list(0, table.size), shape)
-  claim result.total <= tour_cost(table, starting_order(table, shape), shape)
+  claim result.total
+    <= tour_cost(table, starting_order(table, shape, [], range_list(0, table.size)), shape)
   claim terminates
 
   size = item_costs.size()
@@ -39,19 +40,35 @@ pub fn plan(take item_costs: Costs, shape: Shape, exact_up_to: ExactLimit) -> Pl
 
   costs = shapes.ring_costs(item_costs, shape)
   precedence = Precedence.of(costs.size(), [])
+  given = List.filled_by(costs.size(), node => node)
   is_exact = size <= exact_up_to
-  ring = if is_exact { held_karp.cheapest_ring(costs, precedence) } else { short_ring(costs) }
+  ring = if is_exact {
+    held_karp.cheapest_ring(costs, precedence)
+  } else {
+    short_ring(costs, precedence, given)
+  }
+
   proof shapes.ring_is_a_tour(costs.rows, table, shape, ring)
-  proof shapes.given_order_is_kept(costs.rows, table, shape)
-  proof shapes.nearest_order_is_kept(costs.rows, table, shape)
-  proof shapes.insertion_order_is_kept(costs.rows, table, shape)
+  proof shapes.ring_is_a_tour(costs.rows, table, shape, given)
+  spec nodes = shapes.Problem { table: costs.rows, pairs: precedence.pairs, given }
+  spec items = shapes.Problem { table, pairs: [], given: range_list(0, size) }
+  proof shapes.nearest_order_is_kept(nodes, items, shape)
+  proof shapes.insertion_order_is_kept(nodes, items, shape)
   proof if is_exact {
     // An exact answer has no start, but is no worse than any ring that a search may start from.
-    held_karp.no_ring_is_cheaper(costs.rows, precedence.pairs, range_list(0, costs.rows.size))
-    start.nearest_ring_is_an_order(costs.rows)
-    held_karp.no_ring_is_cheaper(costs.rows, precedence.pairs, start.nearest_ring(costs.rows))
-    start.insertion_keeps_the_nodes(costs.rows, costs.rows.size)
-    held_karp.no_ring_is_cheaper(costs.rows, precedence.pairs, start.insertion_ring(costs.rows))
+    held_karp.no_ring_is_cheaper(costs.rows, precedence.pairs, given)
+    start.nearest_ring_is_an_order(costs.rows, precedence.pairs, given)
+    held_karp.no_ring_is_cheaper(
+      costs.rows,
+      precedence.pairs,
+      start.nearest_ring(costs.rows, precedence.pairs, given),
+    )
+    start.insertion_keeps_the_nodes(costs.rows, precedence.pairs, given, given.size)
+    held_karp.no_ring_is_cheaper(
+      costs.rows,
+      precedence.pairs,
+      start.insertion_ring(costs.rows, precedence.pairs, given),
+    )
     prove every other: List<Int> {
       if is_tour(other, size, shape) {
         ring_cost(costs.rows, ring) <= tour_cost(table, other, shape)
@@ -73,16 +90,19 @@ pub fn plan(take item_costs: Costs, shape: Shape, exact_up_to: ExactLimit) -> Pl
 }
 
 // Returns a ring that starts at node 0, and that no Or-opt move improves.
-fn short_ring(costs: Costs) -> List<Int> {
-  proved require costs.rows.size > 0
+fn short_ring(costs: Costs, precedence: Precedence, given: [Int]) -> List<Int> {
+  proved require given.size > 0, is_order(given, costs.rows.size)
   claim is_order(result, costs.rows.size) and result.size > 0 and result[0] == 0
-  claim ring_cost(costs.rows, result) <= ring_cost(costs.rows, range_list(0, costs.rows.size))
-  claim ring_cost(costs.rows, result) <= ring_cost(costs.rows, start.starting_ring(costs))
-  claim ring_cost(costs.rows, result) <= ring_cost(costs.rows, start.nearest_ring(costs.rows))
-  claim ring_cost(costs.rows, result) <= ring_cost(costs.rows, start.insertion_ring(costs.rows))
+  claim ring_cost(costs.rows, result) <= ring_cost(costs.rows, given)
+  claim ring_cost(costs.rows, result)
+    <= ring_cost(costs.rows, start.starting_ring(costs, precedence, given))
+  claim ring_cost(costs.rows, result)
+    <= ring_cost(costs.rows, start.nearest_ring(costs.rows, precedence.pairs, given))
+  claim ring_cost(costs.rows, result)
+    <= ring_cost(costs.rows, start.insertion_ring(costs.rows, precedence.pairs, given))
   claim or_opt.is_settled(costs.rows, result)
 
-  var ring = start.starting_ring(costs)
+  var ring = start.starting_ring(costs, precedence, given)
   or_opt.improve(costs, edit ring)
   turn = ring.find(0) else never
   proof rings.turning_changes_nothing(costs.rows, ring, turn)

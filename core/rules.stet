@@ -131,6 +131,10 @@ pub spec fn is_tour(order: [Int], size: Int, shape: Shape) -> Bool {
     and (if size > 0 and is_last_fixed(shape) { order[size - 1] == size - 1 })
 }
 
+pub spec fn are_pairs_within(pairs: [Pair], start: Int, end: Int) -> Bool {
+  every pair in pairs { start <= pair.earlier < end and start <= pair.later < end }
+}
+
 // One of the pairs puts `earlier` before `later`.
 pub spec fn is_pair(pairs: [Pair], earlier: Int, later: Int) -> Bool {
   any pair in pairs { pair.earlier == earlier and pair.later == later }
@@ -197,71 +201,103 @@ pub spec fn is_locally_optimal(table: [List<Int>], order: [Int], shape: Shape) -
 }
 
 // The order that a search starts from: the cheapest of these three, and the first if they tie.
-pub spec fn starting_order(table: [List<Int>], shape: Shape) -> [Int] {
-  given = range_list(0, table.size)
-  nearest = nearest_item_order(table, shape)
-  cheaper(table, shape, cheaper(table, shape, given, nearest), insertion_order(table, shape))
+// Here and below, `given` is the given order, mended if there are any pairs.
+pub spec fn starting_order(table: [List<Int>], shape: Shape, pairs: [Pair], given: [Int]) -> [Int] {
+  nearest = nearest_item_order(table, shape, pairs, given)
+  grown = insertion_order(table, shape, pairs, given)
+  cheaper(table, shape, cheaper(table, shape, given, nearest), grown)
 }
 
 spec fn cheaper(table: [List<Int>], shape: Shape, first: [Int], second: [Int]) -> [Int] {
   if tour_cost(table, second, shape) < tour_cost(table, first, shape) { second } else { first }
 }
 
-// Starts at the first item and always goes to the nearest one, but leaves a fixed last item alone.
-pub spec fn nearest_item_order(table: [List<Int>], shape: Shape) -> [Int] {
-  if table.size < 2 { return range_list(0, table.size) }
-  if is_last_fixed(shape) {
-    [0] + by_nearness(table, 0, range_list(1, table.size - 1)) + [table.size - 1]
-  } else {
-    [0] + by_nearness(table, 0, range_list(1, table.size))
-  }
+// No pair puts one of the items that are left before this one.
+pub spec fn is_ready(pairs: [Pair], left: [Int], item: Int) -> Bool {
+  every other in left { not is_pair(pairs, other, item) }
 }
 
-// The place in `left` of the item that's nearest to `from`. Of several, it's the first.
-pub spec fn nearest_place(table: [List<Int>], from: Int, left: [Int]) -> Int {
-  require left.size > 0
-  claim 0 <= result < left.size
-  claim every item in left {
-    leg_cost(table, from, left[result]) <= leg_cost(table, from, item)
+// Starts where the given order does and always goes to the nearest item that may come next, but
+// leaves a fixed last item alone.
+pub spec fn nearest_item_order(
+  table: [List<Int>],
+  shape: Shape,
+  pairs: [Pair],
+  given: [Int],
+) -> [Int] {
+  if given.size < 2 { return given }
+  end = given.size - Int(is_last_fixed(shape))
+  [given[0]] + by_nearness(table, pairs, given[0], given[1..end]) + given[end..]
+}
+
+// The place in `left[..end]` of the nearest item to `from` that may come next. Of several, it's the
+// first.
+pub spec fn nearest_place(
+  table: [List<Int>],
+  pairs: [Pair],
+  from: Int,
+  left: [Int],
+  end: Int,
+) -> Int {
+  require 0 < end <= left.size
+  decreases end
+  claim 0 <= result < end
+  claim every at in 0..end {
+    if is_ready(pairs, left, left[at]) {
+      is_ready(pairs, left, left[result])
+        and leg_cost(table, from, left[result]) <= leg_cost(table, from, left[at])
+    }
   }
 
-  last = left.size - 1
+  last = end - 1
   if last == 0 { return 0 }
-  best = nearest_place(table, from, left[..last])
-  if leg_cost(table, from, left[last]) < leg_cost(table, from, left[best]) { last } else { best }
+  best = nearest_place(table, pairs, from, left, last)
+  if not is_ready(pairs, left, left[best]) { return last }
+  is_nearer = leg_cost(table, from, left[last]) < leg_cost(table, from, left[best])
+  if is_nearer and is_ready(pairs, left, left[last]) { last } else { best }
 }
 
 // Visits the items in `left` by always going to the nearest one. The first of those that are left
 // takes over the visited one's place, which only matters to later ties.
-pub spec fn by_nearness(table: [List<Int>], from: Int, left: [Int]) -> [Int] {
+pub spec fn by_nearness(table: [List<Int>], pairs: [Pair], from: Int, left: [Int]) -> [Int] {
   decreases left.size
   claim result.size == left.size
 
   if left.size == 0 { return [] }
-  at = nearest_place(table, from, left)
-  [left[at]] + by_nearness(table, left[at], left.with_item_at(at, left[0])[1..])
+  at = nearest_place(table, pairs, from, left, left.size)
+  [left[at]] + by_nearness(table, pairs, left[at], left.with_item_at(at, left[0])[1..])
 }
 
 // Begins with just the fixed ends, and puts each other item in turn where the order costs least.
-pub spec fn insertion_order(table: [List<Int>], shape: Shape) -> [Int] {
-  if table.size < 2 { return range_list(0, table.size) }
-  by_insertion(table, shape, table.size - Int(is_last_fixed(shape)))
+pub spec fn insertion_order(
+  table: [List<Int>],
+  shape: Shape,
+  pairs: [Pair],
+  given: [Int],
+) -> [Int] {
+  if given.size < 2 { return given }
+  by_insertion(table, shape, pairs, given, given.size - Int(is_last_fixed(shape)))
 }
 
-// The insertion order so far, which has the fixed ends and the items before `end`.
-pub spec fn by_insertion(table: [List<Int>], shape: Shape, end: Int) -> [Int] {
-  require end >= Int(is_first_fixed(shape))
+// The insertion order so far, which has the fixed ends and the items in `given[..end]`.
+pub spec fn by_insertion(
+  table: [List<Int>],
+  shape: Shape,
+  pairs: [Pair],
+  given: [Int],
+  end: Int,
+) -> [Int] {
+  require Int(is_first_fixed(shape)) <= end <= given.size - Int(is_last_fixed(shape))
   decreases end
   claim result.size == end + Int(is_last_fixed(shape))
 
   if end == Int(is_first_fixed(shape)) {
-    return range_list(0, end) + if is_last_fixed(shape) { [table.size - 1] } else { [] }
+    return given[..end] + given[given.size - Int(is_last_fixed(shape))..]
   }
 
-  item = end - 1
-  order = by_insertion(table, shape, item)
-  last = order.size - Int(is_last_fixed(shape))
-  inserted(order, cheapest_place(table, shape, order, item, last), item)
+  item = given[end - 1]
+  order = by_insertion(table, shape, pairs, given, end - 1)
+  inserted(order, cheapest_place(table, shape, pairs, order, item, end - 1), item)
 }
 
 pub spec fn inserted(order: [Int], at: Int, item: Int) -> [Int] {
@@ -271,10 +307,11 @@ pub spec fn inserted(order: [Int], at: Int, item: Int) -> [Int] {
 }
 
 // Where an item makes the order cost least, of the places up to `last` that aren't ahead of a fixed
-// first item. Of several, it's the last.
+// first item, or of one that has to come before it. Of several, it's the last.
 pub spec fn cheapest_place(
   table: [List<Int>],
   shape: Shape,
+  pairs: [Pair],
   order: [Int],
   item: Int,
   last: Int,
@@ -282,9 +319,10 @@ pub spec fn cheapest_place(
   require Int(is_first_fixed(shape)) <= last <= order.size
   decreases last
   claim Int(is_first_fixed(shape)) <= result <= last
+  claim every at in result..last { not is_pair(pairs, order[at], item) }
 
-  if last == Int(is_first_fixed(shape)) { return last }
-  best = cheapest_place(table, shape, order, item, last - 1)
+  if last == Int(is_first_fixed(shape)) or is_pair(pairs, order[last - 1], item) { return last }
+  best = cheapest_place(table, shape, pairs, order, item, last - 1)
   cost_at_best = tour_cost(table, inserted(order, best, item), shape)
   if tour_cost(table, inserted(order, last, item), shape) <= cost_at_best { last } else { best }
 }

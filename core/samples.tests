@@ -87,15 +87,32 @@ pub fn has_ends_in_place(order: [Int], shape: Shape) -> Bool {
 }
 
 // The insertion order of at least two items, found by adding up the whole order for every place.
-pub fn plain_insertion_order(table: [List<Int>], shape: Shape) -> List<Int> {
+pub fn plain_insertion_order(table: [List<Int>], shape: Shape, pairs: [Pair] = []) -> List<Int> {
   (head, tail) = fixed_places(shape)
-  items = positions(table.size)
+  items = plain_mended_order(table.size, shape, pairs)
   var order = items.first_items(head) + items.last_items(tail)
-  for item in head..table.size - tail {
+  for item in items[head..table.size - tail] {
     choices = positions(order.size - tail + 1)[head..].map(at => order[..at] + [item] + order[at..])
-    order = choices.reversed().min_by(choice => plain_total(table, choice, shape))
+    placed = pairs.filter(pair => choices[0].has(pair.earlier) and choices[0].has(pair.later))
+    kept = choices.filter(choice => keeps_all(choice, placed))
+    order = kept.reversed().min_by(choice => plain_total(table, choice, shape))
       else panic("there's always a place")
   }
+
+  order
+}
+
+// The items that may come next, once these have been visited. A fixed last item is left for last.
+pub fn next_items(visited: [Int], size: Size, shape: Shape, pairs: [Pair]) -> List<Int> {
+  (_, tail) = fixed_places(shape)
+  positions(if visited.size == size - 1 { size } else { size - tail }).filter(item => {
+    not visited.has(item) and pairs.all(pair => pair.later != item or visited.has(pair.earlier))
+  })
+}
+
+pub fn plain_mended_order(size: Size, shape: Shape, pairs: [Pair]) -> List<Int> {
+  var order = List<Int>()
+  while order.size < size { order.push(next_items(order, size, shape, pairs)[0]) }
 
   order
 }

@@ -8,11 +8,13 @@ part proofs/shapes
 
 import ./costs { Costs }
 import ./or_opt
+import ./precedence { Pair }
 import ./proofs/rings
 import ./rules {
   Move, are_below, is_locally_optimal, moved, no_move_helps, turned, is_first_fixed, is_last_fixed,
   is_order, is_tour, leg_cost, path_cost, ring_cost, tour_cost, by_nearness, nearest_item_order,
-  nearest_place, by_insertion, cheapest_place, inserted, insertion_order,
+  nearest_place, by_insertion, cheapest_place, inserted, insertion_order, are_pairs_within, is_pair,
+  is_ready, keeps,
 }
 import ./start
 

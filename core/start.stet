@@ -3,42 +3,45 @@
 part proofs/start
 
 import ./costs { Costs, Total }
+import ./precedence { Pair, Precedence }
 import ./proofs/rings
 import ./rules {
-  are_below, by_insertion, by_nearness, cheapest_place, inserted, is_order, nearest_place,
+  are_below, by_insertion, by_nearness, cheapest_place, inserted, is_order, keeps, nearest_place,
   ring_cost,
 }
 
-// The ring that leaves node 0, and always goes to the nearest node that's left.
-pub spec fn nearest_ring(table: [List<Int>]) -> [Int] {
-  [0] + by_nearness(table, 0, range_list(1, table.size))
+// The ring that leaves node 0, and always goes to the nearest node that may come next.
+pub spec fn nearest_ring(table: [List<Int>], pairs: [Pair], given: [Int]) -> [Int] {
+  require given.size > 0
+
+  [given[0]] + by_nearness(table, pairs, given[0], given[1..])
 }
 
 // The ring that grows from node 0, by putting each node in turn where the ring costs least.
-pub spec fn insertion_ring(table: [List<Int>]) -> [Int] {
-  by_insertion(table, :round_trip, max(table.size, 1))
+pub spec fn insertion_ring(table: [List<Int>], pairs: [Pair], given: [Int]) -> [Int] {
+  require given.size > 0
+
+  by_insertion(table, :round_trip, pairs, given, given.size)
 }
 
-// Returns the cheapest of the nodes in their given order, the nearest-node ring and the insertion
-// ring, and the first of those if they tie. So an order that's already good is never thrown away.
-pub fn starting_ring(costs: Costs) -> List<Int> {
+// Returns the cheapest of the given ring, the nearest-node ring and the insertion ring, and the
+// first of those if they tie. So an order that's already good is never thrown away. The given ring
+// has to start at node 0 and keep the pairs, and then they all do.
+pub fn starting_ring(costs: Costs, precedence: Precedence, given: [Int]) -> List<Int> {
   spec table = costs.rows
-  spec in_order = range_list(0, table.size)
-  proved require table.size > 0
-  claim is_order(result, table.size)
-  claim ring_cost(table, result) <= ring_cost(table, in_order)
+  spec pairs = precedence.pairs
+  proved require given.size > 0, is_order(given, table.size), keeps(given, pairs)
+  claim is_order(result, table.size) and keeps(result, pairs)
+  claim ring_cost(table, result) <= ring_cost(table, given)
   claim result == cheaper_ring(
     table,
-    cheaper_ring(table, in_order, nearest_ring(table)),
-    insertion_ring(table),
+    cheaper_ring(table, given, nearest_ring(table, pairs, given)),
+    insertion_ring(table, pairs, given),
   )
 
-  given = List.filled_by(costs.size(), node => node)
-  prove given == in_order
-  greedy = nearest_first(costs, given)
-  grown = insert_each(costs)
-  proof insertion_keeps_the_nodes(costs.rows, costs.rows.size)
-  best = if costs.ring_total(greedy) < costs.ring_total(given) { greedy } else { given }
+  greedy = nearest_first(costs, precedence, given)
+  grown = insert_each(costs, precedence, given)
+  best = if costs.ring_total(greedy) < costs.ring_total(given) { greedy } else { copy given }
   if costs.ring_total(grown) < costs.ring_total(best) { grown } else { best }
 }
 
@@ -46,53 +49,65 @@ pub spec fn cheaper_ring(table: [List<Int>], first: [Int], second: [Int]) -> [In
   if ring_cost(table, second) < ring_cost(table, first) { second } else { first }
 }
 
-// Keeps the first node, and then always goes to the nearest one that's left.
-fn nearest_first(costs: Costs, nodes: [Int]) -> List<Int> {
+// Keeps the first node, and then always goes to the nearest one that may come next.
+fn nearest_first(costs: Costs, precedence: Precedence, nodes: [Int]) -> List<Int> {
+  spec pairs = precedence.pairs
   proved require nodes.size > 0, are_below(nodes, costs.rows.size)
-  spec whole = [nodes[0]] + by_nearness(costs.rows, nodes[0], nodes[1..])
+  spec whole = nearest_ring(costs.rows, pairs, nodes)
   claim is_permutation(result, nodes) and are_below(result, costs.rows.size)
   claim result == whole
 
-  var ring = copy nodes
+  var ring = copy nodes, waits = precedence.waits(nodes[1..])
   for at in 1..ring.size {
     // What's been visited, and then the rest by nearness, is always the same order.
-    invariant ring[..at] + by_nearness(costs.rows, ring[at - 1], ring[at..]) == whole
+    invariant ring[..at] + by_nearness(costs.rows, pairs, ring[at - 1], ring[at..]) == whole
 
-    var nearest = at
-    for other in at + 1..ring.size {
-      invariant nearest == at + nearest_place(costs.rows, ring[at - 1], ring[at..other])
-
-      if costs.leg(ring[at - 1], ring[other]) < costs.leg(ring[at - 1], ring[nearest]) {
-        nearest = other
-      }
-    }
-
-    ring.swap(at, nearest)
+    ring.swap(at, at + nearest_ready(costs, waits, ring[at - 1], ring[at..]))
+    precedence.release(edit waits, ring[at])
   }
 
   ring
 }
 
-// Begins with node 0, and puts each other node in turn where it adds the least.
-fn insert_each(costs: Costs) -> List<Int> {
-  proved require costs.rows.size > 0
-  claim result == insertion_ring(costs.rows) and are_below(result, costs.rows.size)
+// Returns the place in `left` of the nearest node that waits for none. Of several, it's the first.
+fn nearest_ready(costs: Costs, waits: [Int], from: Int, left: [Int]) -> Int {
+  row = costs.row(from)
+  var nearest = 0
+  for at in 1..left.size {
+    (node, best) = (left[at], left[nearest])
+    if waits[best] > 0 or (row[node] < row[best] and waits[node] == 0) { nearest = at }
+  }
 
-  var ring: List<Int> = [0]
-  for node in 1..costs.size() { ring.insert(best_place(costs, ring, node), node) }
+  nearest
+}
+
+// Begins with the first node, and puts each other one in turn where it adds the least.
+fn insert_each(costs: Costs, precedence: Precedence, nodes: [Int]) -> List<Int> {
+  proved require nodes.size > 0, are_below(nodes, costs.rows.size)
+  claim result == insertion_ring(costs.rows, precedence.pairs, nodes)
+  claim are_below(result, costs.rows.size)
+
+  var ring: List<Int> = [nodes[0]]
+  for at in 1..nodes.size {
+    ring.insert(best_place(costs, precedence, ring, nodes[at]), nodes[at])
+  }
 
   ring
 }
 
-// Returns how many of the ring's nodes a new one should come after. Of several, it's the most.
-fn best_place(costs: Costs, ring: [Int], node: Int) -> Int {
+// Returns how many of the ring's nodes a new one should come after, which includes all that it has
+// to. Of several, it's the most.
+fn best_place(costs: Costs, precedence: Precedence, ring: [Int], node: Int) -> Int {
   spec table = costs.rows
+  spec pairs = precedence.pairs
   proved require ring.size > 0, are_below(ring, table.size), 0 <= node < table.size
-  claim result == cheapest_place(table, :round_trip, ring, node, ring.size)
+  claim result == cheapest_place(table, :round_trip, pairs, ring, node, ring.size)
 
-  var best = 1, least = detour(costs, ring, 1, node)
-  for after in 2..ring.size + 1 {
-    invariant best == cheapest_place(costs.rows, :round_trip, ring, node, after - 1)
+  is_earlier = precedence.marks(precedence.earlier[node])
+  first = (ring.find_last_where(other => is_earlier[other]) else 0) + 1
+  var best = first, least = detour(costs, ring, first, node)
+  for after in first + 1..ring.size + 1 {
+    invariant best == cheapest_place(costs.rows, :round_trip, pairs, ring, node, after - 1)
     invariant ring_cost(costs.rows, inserted(ring, best, node))
       == ring_cost(costs.rows, ring) + least
 

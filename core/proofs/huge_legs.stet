@@ -12,7 +12,8 @@ import ../shapes { Shape }
 
 pub proof fn short_paths_avoid_them(table: [List<Int>], shape: Shape, order: [Int]) {
   require is_tour(order, table.size, shape)
-  require tour_cost(table, order, shape) <= tour_cost(table, insertion_order(table, shape), shape)
+  require tour_cost(table, order, shape)
+    <= tour_cost(table, insertion_order(table, shape, [], range_list(0, table.size)), shape)
   claim every most: Int {
     if shape is not :round_trip and has_ordinary_legs(table, shape, most) {
       0 <= tour_cost(table, order, shape) <= 2 * most * table.size
@@ -24,7 +25,8 @@ pub proof fn short_paths_avoid_them(table: [List<Int>], shape: Shape, order: [In
 
 proof fn insertion_avoids_them(table: [List<Int>], shape: Shape, most: Int) {
   require shape is not :round_trip, has_ordinary_legs(table, shape, most)
-  claim tour_cost(table, insertion_order(table, shape), shape) <= 2 * most * table.size
+  claim tour_cost(table, insertion_order(table, shape, [], range_list(0, table.size)), shape)
+    <= 2 * most * table.size
 
   if table.size >= 2 {
     each_item_adds_little(table, shape, most, table.size - Int(is_last_fixed(shape)))
@@ -47,7 +49,7 @@ proof fn each_item_adds_little(table: [List<Int>], shape: Shape, most: Int, end:
   require Int(is_first_fixed(shape)) <= end <= table.size - Int(is_last_fixed(shape))
   decreases end
 
-  spec order = by_insertion(table, shape, end)
+  spec order = by_insertion(table, shape, [], range_list(0, table.size), end)
   claim is_partial_tour(order, table.size, shape, end)
 
   // With just its two ends, the order has a leg that isn't usable unless that's the whole tour.
@@ -58,7 +60,7 @@ proof fn each_item_adds_little(table: [List<Int>], shape: Shape, most: Int, end:
   if end > Int(is_first_fixed(shape)) {
     item = end - 1
     each_item_adds_little(table, shape, most, item)
-    before = by_insertion(table, shape, item)
+    before = by_insertion(table, shape, [], range_list(0, table.size), item)
     at = ordinary_place(table, most, before, item, Int(is_first_fixed(shape)))
     ordinary_place_adds_little(table, shape, most, before, item, Int(is_first_fixed(shape)))
     no_place_is_cheaper(table, shape, before, item, item, at)
@@ -114,7 +116,7 @@ proof fn no_place_is_cheaper(
   decreases last
   claim tour_cost(
     table,
-    inserted(order, cheapest_place(table, shape, order, item, last), item),
+    inserted(order, cheapest_place(table, shape, [], order, item, last), item),
     shape,
   ) <= tour_cost(table, inserted(order, at, item), shape)
 

@@ -131,128 +131,145 @@ pub proof fn tour_is_a_ring(nodes: [List<Int>], table: [List<Int>], shape: Shape
   ring_is_a_tour(nodes, table, shape, ring)
 }
 
-// The nodes in order stand for the items in order.
-pub proof fn given_order_is_kept(nodes: [List<Int>], table: [List<Int>], shape: Shape) {
-  require stands_for(nodes, table, shape)
-  claim ring_cost(nodes, range_list(0, nodes.size))
-    == tour_cost(table, range_list(0, table.size), shape)
-
-  rings_cost_the_same(nodes, table, shape, range_list(0, nodes.size))
-}
-
-// Going to the nearest node stands for going to the nearest item.
-pub proof fn nearest_order_is_kept(nodes: [List<Int>], table: [List<Int>], shape: Shape) {
-  require stands_for(nodes, table, shape)
-  claim ring_cost(nodes, start.nearest_ring(nodes))
-    == tour_cost(table, nearest_item_order(table, shape), shape)
-
-  ring = start.nearest_ring(nodes)
-  others = range_list(1, nodes.size)
-  nearness_matches(nodes, table, shape, 0, others)
-  rings_cost_the_same(nodes, table, shape, ring)
-  if not is_first_fixed(shape) {
-    // Every item is equally near to a free start, so the first one is taken.
-    end = table.size - Int(is_last_fixed(shape))
-    items = range_list(0, end)
-    prove shifted(others, -1) == items
-    prove every n in 1..=end { nearest_place(table, -1, items[..n]) == 0 }
-    prove nearest_place(table, -1, items) == 0
+// A pair of nodes stands for each pair of items that has no fixed end in it.
+pub spec fn stand_for_pairs(links: [Pair], pairs: [Pair], size: Int, shape: Shape) -> Bool {
+  count = node_count(size, shape)
+  are_pairs_within(links, 1, count) and every a in 1..count {
+    every b in 1..count {
+      is_pair(links, a, b) == is_pair(pairs, a - offset(shape), b - offset(shape))
+    }
   }
 }
 
-proof fn nearness_matches(
-  nodes: [List<Int>],
-  table: [List<Int>],
-  shape: Shape,
-  from: Int,
-  left: [Int],
-) {
-  require stands_for(nodes, table, shape), 0 <= from < nodes.size
-  require every node in left { 1 <= node < nodes.size }
+// The terms that the lemmas on starting orders share: a table of costs, its pairs and its given
+// order, and the same for its ring.
+pub spec data Problem { table: List<List<Int>>, pairs: List<Pair>, given: List<Int> }
+
+pub spec fn Problem.stands_for(self, items: Problem, shape: Shape) -> Bool {
+  stands_for(@table, items.table, shape)
+    and stand_for_pairs(@pairs, items.pairs, items.table.size, shape)
+    and @given.size == @table.size
+    and leaves_node_zero(@given, @table.size)
+    and keeps(@given, @pairs)
+    and items.given == order_for(@given, shape, items.table.size)
+}
+
+// Going to the nearest node stands for going to the nearest item.
+pub proof fn nearest_order_is_kept(nodes: Problem, items: Problem, shape: Shape) {
+  require nodes.stands_for(items, shape)
+  claim ring_cost(nodes.table, start.nearest_ring(nodes.table, nodes.pairs, nodes.given))
+    == tour_cost(
+      items.table,
+      nearest_item_order(items.table, shape, items.pairs, items.given),
+      shape,
+    )
+
+  ring = start.nearest_ring(nodes.table, nodes.pairs, nodes.given)
+  others = nodes.given[1..]
+  nearness_matches(nodes, items, shape, 0, others)
+  rings_cost_the_same(nodes.table, items.table, shape, ring)
+  if not is_first_fixed(shape) {
+    // Every item is equally near to a free start, so the first one is taken.
+    left = shifted(others, -1)
+    prove is_ready(items.pairs, left, left[0])
+    prove every n in 1..=left.size { nearest_place(items.table, items.pairs, -1, left, n) == 0 }
+    prove nearest_place(items.table, items.pairs, -1, left, left.size) == 0
+  }
+}
+
+proof fn nearness_matches(nodes: Problem, items: Problem, shape: Shape, from: Int, left: [Int]) {
+  require nodes.stands_for(items, shape), 0 <= from < nodes.table.size
+  require every node in left { 1 <= node < nodes.table.size }
   decreases left.size
 
   spec step = -offset(shape)
-  spec path = by_nearness(nodes, from, left)
-  claim every node in path { 1 <= node < nodes.size }
-  claim shifted(path, step) == by_nearness(table, from + step, shifted(left, step))
+  spec path = by_nearness(nodes.table, nodes.pairs, from, left)
+  claim every node in path { 1 <= node < nodes.table.size }
+  claim shifted(path, step)
+    == by_nearness(items.table, items.pairs, from + step, shifted(left, step))
 
   if left.size > 0 {
-    at = nearest_place(nodes, from, left)
-    same_place_is_nearest(nodes, table, shape, from, left)
+    at = nearest_place(nodes.table, nodes.pairs, from, left, left.size)
+    same_place_is_nearest(nodes, items, shape, from, left, left.size)
     rest = left.with_item_at(at, left[0])[1..]
-    nearness_matches(nodes, table, shape, left[at], rest)
+    nearness_matches(nodes, items, shape, left[at], rest)
   }
 }
 
 proof fn same_place_is_nearest(
-  nodes: [List<Int>],
-  table: [List<Int>],
+  nodes: Problem,
+  items: Problem,
   shape: Shape,
   from: Int,
   left: [Int],
+  end: Int,
 ) {
-  require stands_for(nodes, table, shape), 0 <= from < nodes.size, left.size > 0
-  require every node in left { 1 <= node < nodes.size }
-  decreases left.size
+  require nodes.stands_for(items, shape), 0 <= from < nodes.table.size, 0 < end <= left.size
+  require every node in left { 1 <= node < nodes.table.size }
+  decreases end
 
   spec step = -offset(shape)
-  claim nearest_place(nodes, from, left) == nearest_place(table, from + step, shifted(left, step))
+  claim nearest_place(nodes.table, nodes.pairs, from, left, end)
+    == nearest_place(items.table, items.pairs, from + step, shifted(left, step), end)
 
-  last = left.size - 1
-  if last > 0 {
-    same_place_is_nearest(nodes, table, shape, from, left[..last])
+  if end > 1 {
+    same_place_is_nearest(nodes, items, shape, from, left, end - 1)
   }
 }
 
 // Inserting each node stands for inserting each item.
-pub proof fn insertion_order_is_kept(nodes: [List<Int>], table: [List<Int>], shape: Shape) {
-  require stands_for(nodes, table, shape)
-  claim ring_cost(nodes, start.insertion_ring(nodes))
-    == tour_cost(table, insertion_order(table, shape), shape)
+pub proof fn insertion_order_is_kept(nodes: Problem, items: Problem, shape: Shape) {
+  require nodes.stands_for(items, shape)
 
-  insertions_match(nodes, table, shape, nodes.size)
-  rings_cost_the_same(nodes, table, shape, start.insertion_ring(nodes))
+  spec ring = start.insertion_ring(nodes.table, nodes.pairs, nodes.given)
+  claim ring_cost(nodes.table, ring)
+    == tour_cost(items.table, insertion_order(items.table, shape, items.pairs, items.given), shape)
+
+  insertions_match(nodes, items, shape, nodes.table.size)
+  rings_cost_the_same(nodes.table, items.table, shape, ring)
 }
 
-proof fn insertions_match(nodes: [List<Int>], table: [List<Int>], shape: Shape, end: Int) {
-  require stands_for(nodes, table, shape), 1 <= end <= nodes.size
+proof fn insertions_match(nodes: Problem, items: Problem, shape: Shape, end: Int) {
+  require nodes.stands_for(items, shape), 1 <= end <= nodes.table.size
   decreases end
 
-  spec ring = by_insertion(nodes, :round_trip, end)
-  claim leaves_node_zero(ring, nodes.size)
-  claim order_for(ring, shape, table.size) == by_insertion(table, shape, end - offset(shape))
+  spec ring = by_insertion(nodes.table, :round_trip, nodes.pairs, nodes.given, end)
+  claim leaves_node_zero(ring, nodes.table.size)
+  claim order_for(ring, shape, items.table.size)
+    == by_insertion(items.table, shape, items.pairs, items.given, end - offset(shape))
 
   if end > 1 {
-    node = end - 1
-    before = by_insertion(nodes, :round_trip, node)
-    insertions_match(nodes, table, shape, node)
-    same_place_is_cheapest(nodes, table, shape, before, node, node)
-    at = cheapest_place(nodes, :round_trip, before, node, node)
-    one_insertion_matches(nodes, table, shape, before, at, node)
+    node = nodes.given[end - 1]
+    before = by_insertion(nodes.table, :round_trip, nodes.pairs, nodes.given, end - 1)
+    insertions_match(nodes, items, shape, end - 1)
+    same_place_is_cheapest(nodes, items, shape, before, node, end - 1)
+    at = cheapest_place(nodes.table, :round_trip, nodes.pairs, before, node, end - 1)
+    one_insertion_matches(nodes.table, items.table, shape, before, at, node)
   }
 }
 
 proof fn same_place_is_cheapest(
-  nodes: [List<Int>],
-  table: [List<Int>],
+  nodes: Problem,
+  items: Problem,
   shape: Shape,
   ring: [Int],
   node: Int,
   last: Int,
 ) {
-  require stands_for(nodes, table, shape), leaves_node_zero(ring, nodes.size)
-  require 1 <= node < nodes.size, 1 <= last <= ring.size
+  require nodes.stands_for(items, shape), leaves_node_zero(ring, nodes.table.size)
+  require 1 <= node < nodes.table.size, 1 <= last <= ring.size
   decreases last
 
   spec step = -offset(shape)
-  claim cheapest_place(nodes, :round_trip, ring, node, last) + step
-    == cheapest_place(table, shape, order_for(ring, shape, table.size), node + step, last + step)
+  spec order = order_for(ring, shape, items.table.size)
+  claim cheapest_place(nodes.table, :round_trip, nodes.pairs, ring, node, last) + step
+    == cheapest_place(items.table, shape, items.pairs, order, node + step, last + step)
 
   if last > 1 {
-    same_place_is_cheapest(nodes, table, shape, ring, node, last - 1)
-    best = cheapest_place(nodes, :round_trip, ring, node, last - 1)
-    one_insertion_matches(nodes, table, shape, ring, best, node)
-    one_insertion_matches(nodes, table, shape, ring, last, node)
+    same_place_is_cheapest(nodes, items, shape, ring, node, last - 1)
+    best = cheapest_place(nodes.table, :round_trip, nodes.pairs, ring, node, last - 1)
+    one_insertion_matches(nodes.table, items.table, shape, ring, best, node)
+    one_insertion_matches(nodes.table, items.table, shape, ring, last, node)
   }
 }
 
