@@ -26,6 +26,10 @@ pub fn Precedence.of(size: Size, pairs: [Pair]) -> Precedence {
 
 pub fn Precedence.size(self) -> Size { @later.size }
 
+pub fn Precedence.is_paired(self, node: Int) -> Bool {
+  not @earlier[node].is_empty() or not @later[node].is_empty()
+}
+
 // Counts, for each node, the pairs that put one of the nodes in `left` ahead of it. A node may come
 // next when its count is 0.
 pub fn Precedence.waits(self, left: [Int]) -> List<Int> {

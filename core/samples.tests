@@ -148,6 +148,11 @@ pub fn random_ring_pairs(size: Size, seed: u64) -> List<Pair> {
   random_pairs(size, :round_trip, seed).filter(pair => pair.earlier != 0)
 }
 
+pub fn read_from_first(ring: [Int]) -> List<Int> {
+  first = ring.find(0) else panic("a ring has node 0")
+  ring[first..] + ring[..first]
+}
+
 pub fn no_pairs(size: Size) -> Precedence { Precedence.of(size, []) }
 
 // Returns the legs that any of these orders takes, row by row.
