@@ -89,7 +89,7 @@ pub fn find<T, E>(
   claim if succeeds { (result.guarantee == :optimal) == is_small }
   claim if succeeds and result.guarantee == :optimal { is_optimal(table, result.order, shape) }
   claim if succeeds and result.guarantee == :locally_optimal {
-    is_locally_optimal(table, result.order, shape)
+    is_locally_optimal(table, result.order, shape, [])
   }
 
   // No failure of `cost` is passed over.

@@ -1,5 +1,5 @@
 // Improves a ring by Or-opt, which takes out a short run of nodes and puts it back elsewhere, in
-// either direction.
+// either direction. It only makes moves that keep the pairs, when the ring is read from node 0.
 //
 // Only runs at the front of the list are tried, and the list is turned to bring each node there. So
 // a run that wraps around the end is no special case.
@@ -11,8 +11,10 @@
 part proofs/or_opt
 
 import ./costs { Costs, Total }
+import ./gaps
+import ./precedence { Pair, Precedence }
 import ./proofs/rings { detour_cost }
-import ./rules { Move, are_below, leg_cost, moved, path_cost, ring_cost, turned }
+import ./rules { Move, are_below, leg_cost, moved, path_cost, ring_cost, ring_keeps, turned }
 
 pub const longest_run = 3
 
@@ -20,6 +22,7 @@ pub const longest_run = 3
 // column, or along the ring, would miss the cache at each step of a large ring.
 type Lookup {
   costs: read Costs,
+  precedence: read Precedence,
   transposed: Costs,
   // The cost of the leg that reaches each place in the ring.
   legs: List<Int>,
@@ -30,14 +33,21 @@ type Lookup {
 type Gap { after: Int, detour: Total }
 
 // Makes moves until none is left that lowers the ring's cost. The ring may then start at any node.
-pub fn improve(costs: Costs, edit ring: List<Int>) {
+pub fn improve(costs: Costs, precedence: Precedence, edit ring: List<Int>) {
+  spec pairs = precedence.pairs
   proved require are_below(ring, costs.rows.size)
   claim is_permutation(ring, old ring)
   claim ring_cost(costs.rows, ring) <= ring_cost(costs.rows, old ring)
-  claim is_settled(costs.rows, ring)
+  claim is_settled(costs.rows, pairs, ring)
   claim terminates
 
-  var lookup = Lookup { costs, transposed: costs.transposed(), legs: legs_of(costs, ring) }
+  var lookup = Lookup {
+    costs,
+    precedence,
+    transposed: costs.transposed(),
+    legs: legs_of(costs, ring),
+  }
+
   var idle_turns = 0
   spec var last_moved = ring[..]
   while idle_turns < ring.size {
@@ -47,7 +57,9 @@ pub fn improve(costs: Costs, edit ring: List<Int>) {
     // Since the last move, the ring has only been turned, and no turn had a move to make.
     invariant 0 <= idle_turns <= ring.size and last_moved.size == ring.size
     invariant ring == turned(last_moved, idle_turns)
-    invariant every turn in 0..idle_turns { is_front_settled(costs.rows, turned(last_moved, turn)) }
+    invariant every turn in 0..idle_turns {
+      is_front_settled(costs.rows, pairs, turned(last_moved, turn))
+    }
 
     // Each move saves at least 1, and between moves there's at most one full circle of turns.
     decreases (ring_cost(costs.rows, ring) - rings.cost_floor(ring.size), ring.size - idle_turns)
@@ -124,11 +136,13 @@ fn move_front(lookup: Lookup, ring: [Int]) -> List<Int>? {
   claim if result is some(better) {
     is_permutation(better, ring) and ring_cost(table, better) < ring_cost(table, ring)
   } else {
-    is_front_settled(table, ring)
+    is_front_settled(table, lookup.precedence.pairs, ring)
   }
 
   for length in 1..min(longest_run + 1, ring.size) {
-    invariant every shorter in 1..length { is_run_settled(table, ring, shorter) }
+    invariant every shorter in 1..length {
+      is_run_settled(table, lookup.precedence.pairs, ring, shorter)
+    }
 
     run = ring[..length]
     rest = ring[length..]
@@ -140,8 +154,11 @@ fn move_front(lookup: Lookup, ring: [Int]) -> List<Int>? {
     prove ring_cost(table, rest) + current == ring_cost(table, ring)
     prove if length == 1 { run.reversed() == run }
     prove is_permutation(run.reversed() + rest, ring)
-    if insert_below(lookup, rest, run, current) is some(better) { return better }
-    if length > 1 and insert_below(lookup, rest, run.reversed(), current) is some(better) {
+    is_open = gaps.open_gaps(lookup.precedence, run, rest)
+    if insert_below(lookup, rest, is_open, run, current) is some(better) { return better }
+    if length > 1
+        and gaps.may_reverse(lookup.precedence, run)
+        and insert_below(lookup, rest, is_open, run.reversed(), current) is some(better) {
       return better
     }
   }
@@ -149,21 +166,29 @@ fn move_front(lookup: Lookup, ring: [Int]) -> List<Int>? {
   none
 }
 
-// Puts a run into the rest of the ring where it adds the least, if that adds less than `limit`.
-fn insert_below(lookup: Lookup, rest: [Int], run: [Int], limit: Total) -> List<Int>? {
+// Puts a run into the open gap where it adds the least, if that adds less than `limit`.
+fn insert_below(
+  lookup: Lookup,
+  rest: [Int],
+  is_open: [Bool],
+  run: [Int],
+  limit: Total,
+) -> List<Int>? {
   spec table = lookup.costs.rows
   proved require rest.size > 0, run.size > 0, lookup.describes_end(rest)
   proved require are_below(rest, table.size), are_below(run, table.size)
   claim if result is some(better) {
     is_permutation(better, run + rest) and ring_cost(table, better) < ring_cost(table, rest) + limit
   } else {
-    no_gap_is_below(table, rest, run, ring_cost(table, rest) + limit)
+    no_gap_is_below(table, lookup.precedence.pairs, rest, run, ring_cost(table, rest) + limit)
   }
 
-  gap = cheapest_gap(lookup, rest, run[0], run[run.size - 1])
-  prove every after in 0..=rest.size {
-    ring_cost(table, rest[..after] + run + rest[after..])
-      >= ring_cost(table, rest) + gap.detour + path_cost(table, run)
+  gap = cheapest_gap(lookup, rest, is_open, run[0], run[run.size - 1])
+  prove every after in 0..rest.size {
+    if is_open[after] {
+      ring_cost(table, rest[..after] + run + rest[after..])
+        >= ring_cost(table, rest) + gap.detour + path_cost(table, run)
+    }
   } by {
     rings.cost_of_insertion(table, rest, after, run)
   }
@@ -173,15 +198,18 @@ fn insert_below(lookup: Lookup, rest: [Int], run: [Int], limit: Total) -> List<I
   rest[..gap.after] + run + rest[gap.after..]
 }
 
-// Nearly all of the search's time is spent in this loop.
-fn cheapest_gap(lookup: Lookup, rest: [Int], first: Int, last: Int) -> Gap {
+// Nearly all of the search's time is spent in this loop. Gap 0 is where the run is now, so it's
+// always open.
+fn cheapest_gap(lookup: Lookup, rest: [Int], is_open: [Bool], first: Int, last: Int) -> Gap {
   spec table = lookup.costs.rows
   proved require rest.size > 0, lookup.describes_end(rest), are_below(rest, table.size)
   proved require 0 <= first < table.size, 0 <= last < table.size
   claim 0 <= result.after < rest.size
   claim result.detour == detour_cost(table, rest, result.after, first, last)
-  claim every after in 0..=rest.size {
-    result.detour <= detour_cost(table, rest, after, first, last)
+  claim every after in 0..rest.size {
+    if is_open[after] {
+      result.detour <= detour_cost(table, rest, after, first, last)
+    }
   }
 
   to_first = lookup.transposed.row(first)
@@ -193,11 +221,13 @@ fn cheapest_gap(lookup: Lookup, rest: [Int], first: Int, last: Int) -> Gap {
     // The best gap so far has the detour that it says, and no earlier one has a smaller.
     invariant best.detour == detour_cost(table, rest, best.after, first, last)
     invariant every earlier in 0..after {
-      best.detour <= detour_cost(table, rest, earlier, first, last)
+      if is_open[earlier] {
+        best.detour <= detour_cost(table, rest, earlier, first, last)
+      }
     }
 
     detour = Total(to_first[rest[after - 1]]) + from_last[rest[after]] - legs[after]
-    if detour < best.detour { best = Gap { after, detour } }
+    if detour < best.detour and is_open[after] { best = Gap { after, detour } }
   }
 
   best

@@ -1,4 +1,7 @@
-import ./samples { Spread, all_ring_moves, positions, random_costs }
+import ./samples {
+  Spread, all_ring_moves, keeps_all, no_pairs, pairs_of, plain_mended_order, positions,
+  random_costs, random_ring_pairs, read_from_first,
+}
 
 // Only the legs of this ring are cheap.
 fn costs_favoring(best: [Int]) -> Costs {
@@ -16,20 +19,20 @@ test "a run of up to three is moved, in either direction" {
   )
 
   costs = costs_favoring(positions(12))
-  improve(costs, edit ring)
+  improve(costs, no_pairs(ring.size), edit ring)
   expect costs.ring_total(ring) == 12
 }
 
 test "a run that wraps around the end of the list is moved" {
   costs = costs_favoring(positions(12))
   var ring: List<Int> = [5, 6, 0, 1, 2, 3, 7, 8, 9, 10, 11, 4]
-  improve(costs, edit ring)
+  improve(costs, no_pairs(ring.size), edit ring)
   expect costs.ring_total(ring) == 12
 }
 
 test "a move that only ties isn't made" {
   var ring: List<Int> = [3, 1, 0, 2, 4]
-  improve(Costs.of(ring, (_, _) => 5, :round_trip), edit ring)
+  improve(Costs.of(ring, (_, _) => 5, :round_trip), no_pairs(5), edit ring)
   expect ring == [3, 1, 0, 2, 4]
 }
 
@@ -37,12 +40,34 @@ test "the ring keeps its nodes, gets no worse, and ends where no move helps" (se
   size = each(0, 1, 2, 3, 4, 5, 9)
   costs = random_costs(size, each(Spread.all), seed)
   var ring = positions(size)
-  improve(costs, edit ring)
+  improve(costs, no_pairs(ring.size), edit ring)
 
   total = costs.ring_total(ring)
   expect ring.sorted() == positions(size)
   expect total <= costs.ring_total(positions(size))
   expect all_ring_moves(ring).all(moved => costs.ring_total(moved) >= total)
+}
+
+test "a move that would break a pair isn't made" {
+  var ring: List<Int> = [0, 1, 3, 2, 4, 5]
+  costs = costs_favoring(positions(6))
+  improve(costs, Precedence.of(6, pairs_of([(1, 3), (3, 2), (2, 4), (4, 5)])), edit ring)
+  expect read_from_first(ring) == [0, 1, 3, 2, 4, 5]
+}
+
+test "with pairs, it keeps them, and ends where no move that keeps them helps" (seed: u64) {
+  size = each(3, 5, 9)
+  costs = random_costs(size, each(Spread.all), seed)
+  pairs = random_ring_pairs(size, seed)
+  given = plain_mended_order(size, :round_trip, pairs)
+  var ring = copy given
+  improve(costs, Precedence.of(size, pairs), edit ring)
+
+  total = costs.ring_total(ring)
+  expect ring.sorted() == positions(size) and keeps_all(read_from_first(ring), pairs)
+  expect total <= costs.ring_total(given)
+  cheaper = all_ring_moves(ring).filter(moved => costs.ring_total(moved) < total)
+  expect not cheaper.any(moved => keeps_all(read_from_first(moved), pairs))
 }
 
 test "a move marks just the runs that touch a new leg" {

@@ -27,7 +27,10 @@ pub fn plan(take item_costs: Costs, shape: Shape, exact_up_to: ExactLimit) -> Pl
   claim result.total == tour_cost(table, result.order, shape)
   claim (result.guarantee == :optimal) == (table.size <= max(exact_up_to, 1))
   claim if result.guarantee == :optimal { is_optimal(table, result.order, shape) }
-  claim if result.guarantee == :locally_optimal { is_locally_optimal(table, result.order, shape) }
+  claim if result.guarantee == :locally_optimal {
+    is_locally_optimal(table, result.order, shape, [])
+  }
+
   claim result.total <= tour_cost(table, range_list(0, table.size), shape)
   claim result.total
     <= tour_cost(table, starting_order(table, shape, [], range_list(0, table.size)), shape)
@@ -79,7 +82,7 @@ pub fn plan(take item_costs: Costs, shape: Shape, exact_up_to: ExactLimit) -> Pl
       held_karp.no_ring_is_cheaper(costs.rows, precedence.pairs, shapes.ring_for(other, shape))
     }
   } else {
-    shapes.settled_ring_is_locally_optimal(costs.rows, table, shape, ring)
+    shapes.settled_ring_is_locally_optimal(nodes, items, shape, ring)
   }
 
   Plan {
@@ -100,13 +103,13 @@ fn short_ring(costs: Costs, precedence: Precedence, given: [Int]) -> List<Int> {
     <= ring_cost(costs.rows, start.nearest_ring(costs.rows, precedence.pairs, given))
   claim ring_cost(costs.rows, result)
     <= ring_cost(costs.rows, start.insertion_ring(costs.rows, precedence.pairs, given))
-  claim or_opt.is_settled(costs.rows, result)
+  claim or_opt.is_settled(costs.rows, precedence.pairs, result)
 
   var ring = start.starting_ring(costs, precedence, given)
-  or_opt.improve(costs, edit ring)
+  or_opt.improve(costs, precedence, edit ring)
   turn = ring.find(0) else never
   proof rings.turning_changes_nothing(costs.rows, ring, turn)
-  proof or_opt.stays_settled(costs.rows, ring, turn)
+  proof or_opt.stays_settled(costs.rows, precedence.pairs, ring, turn)
   ring.rotate_left(turn)
   ring
 }

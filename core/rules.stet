@@ -182,21 +182,39 @@ pub spec fn moved(order: [Int], move: Move) -> [Int] {
   rest[..move.to] + (if move.is_reversed { run.reversed() } else { run }) + rest[move.to..]
 }
 
-// No move that leaves the fixed ends in place makes the tour cheaper.
-pub spec fn no_move_helps(table: [List<Int>], order: [Int], shape: Shape) -> Bool {
+// The same ring, listed from its first item.
+pub spec fn from_first(ring: [Int]) -> [Int] { turned(ring, ring.find(0) else 0) }
+
+// The ring keeps the pairs when it's read from its first item.
+pub spec fn ring_keeps(ring: [Int], pairs: [Pair]) -> Bool {
+  opaque
+  keeps(from_first(ring), pairs)
+}
+
+// No move that leaves the fixed ends in place and keeps the pairs makes the tour cheaper.
+pub spec fn no_move_helps(table: [List<Int>], order: [Int], shape: Shape, pairs: [Pair]) -> Bool {
   every move: Move {
     if move.is_within(Int(is_first_fixed(shape)), order.size - Int(is_last_fixed(shape))) {
-      tour_cost(table, order, shape) <= tour_cost(table, moved(order, move), shape)
+      other = moved(order, move)
+      is_kept = if shape is :round_trip { ring_keeps(other, pairs) } else { keeps(other, pairs) }
+      if is_kept {
+        tour_cost(table, order, shape) <= tour_cost(table, other, shape)
+      }
     }
   }
 }
 
-// A round trip has no real first item, so its runs may include that one too.
-pub spec fn is_locally_optimal(table: [List<Int>], order: [Int], shape: Shape) -> Bool {
+// A round trip's runs may include its first item too.
+pub spec fn is_locally_optimal(
+  table: [List<Int>],
+  order: [Int],
+  shape: Shape,
+  pairs: [Pair],
+) -> Bool {
   if shape is :round_trip {
-    every turn in 0..order.size { no_move_helps(table, turned(order, turn), shape) }
+    every turn in 0..order.size { no_move_helps(table, turned(order, turn), shape, pairs) }
   } else {
-    no_move_helps(table, order, shape)
+    no_move_helps(table, order, shape, pairs)
   }
 }
 

@@ -14,7 +14,7 @@ import ./rules {
   Move, are_below, is_locally_optimal, moved, no_move_helps, turned, is_first_fixed, is_last_fixed,
   is_order, is_tour, leg_cost, path_cost, ring_cost, tour_cost, by_nearness, nearest_item_order,
   nearest_place, by_insertion, cheapest_place, inserted, insertion_order, are_pairs_within, is_pair,
-  is_ready, keeps,
+  is_ready, keeps, ring_keeps,
 }
 import ./start
 

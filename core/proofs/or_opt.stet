@@ -2,26 +2,39 @@
 
 part of or_opt
 
-// No run can be moved to make the ring cheaper, wherever it starts.
-pub spec fn is_settled(table: [List<Int>], ring: [Int]) -> Bool {
-  every turn in 0..ring.size { is_front_settled(table, turned(ring, turn)) }
+// No run can be moved to make the ring cheaper and keep the pairs, wherever it starts.
+pub spec fn is_settled(table: [List<Int>], pairs: [Pair], ring: [Int]) -> Bool {
+  every turn in 0..ring.size { is_front_settled(table, pairs, turned(ring, turn)) }
 }
 
-pub spec fn is_front_settled(table: [List<Int>], ring: [Int]) -> Bool {
+pub spec fn is_front_settled(table: [List<Int>], pairs: [Pair], ring: [Int]) -> Bool {
   opaque
-  every length in 1..min(longest_run + 1, ring.size) { is_run_settled(table, ring, length) }
+  every length in 1..min(longest_run + 1, ring.size) { is_run_settled(table, pairs, ring, length) }
 }
 
-pub spec fn is_run_settled(table: [List<Int>], ring: [Int], length: Int) -> Bool {
+pub spec fn is_run_settled(table: [List<Int>], pairs: [Pair], ring: [Int], length: Int) -> Bool {
   0 <= length <= ring.size
-    and no_gap_is_below(table, ring[length..], ring[..length], ring_cost(table, ring))
-    and no_gap_is_below(table, ring[length..], ring[..length].reversed(), ring_cost(table, ring))
+    and no_gap_is_below(table, pairs, ring[length..], ring[..length], ring_cost(table, ring))
+    and no_gap_is_below(
+      table,
+      pairs,
+      ring[length..],
+      ring[..length].reversed(),
+      ring_cost(table, ring),
+    )
 }
 
-pub spec fn no_gap_is_below(table: [List<Int>], rest: [Int], run: [Int], limit: Int) -> Bool {
+pub spec fn no_gap_is_below(
+  table: [List<Int>],
+  pairs: [Pair],
+  rest: [Int],
+  run: [Int],
+  limit: Int,
+) -> Bool {
   opaque
   every after in 0..=rest.size {
-    ring_cost(table, rest[..after] + run + rest[after..]) >= limit
+    ring = rest[..after] + run + rest[after..]
+    if ring_keeps(ring, pairs) { ring_cost(table, ring) >= limit }
   }
 }
 
@@ -50,19 +63,20 @@ spec fn Lookup.describes_end(self, rest: [Int]) -> Bool {
     }
 }
 
-pub proof fn stays_settled(table: [List<Int>], ring: [Int], turn: Int) {
-  require is_settled(table, ring), 0 <= turn < ring.size
-  claim is_settled(table, turned(ring, turn))
+pub proof fn stays_settled(table: [List<Int>], pairs: [Pair], ring: [Int], turn: Int) {
+  require is_settled(table, pairs, ring), 0 <= turn < ring.size
+  claim is_settled(table, pairs, turned(ring, turn))
 
   prove every next in 0..ring.size {
-    is_front_settled(table, turned(turned(ring, turn), next))
+    is_front_settled(table, pairs, turned(turned(ring, turn), next))
   } by {
     rings.turns_add_up(ring, turn, next)
   }
 }
 
-pub proof fn no_move_is_cheaper(table: [List<Int>], ring: [Int], move: Move) {
-  require is_settled(table, ring), move.is_within(1, ring.size)
+pub proof fn no_move_is_cheaper(table: [List<Int>], pairs: [Pair], ring: [Int], move: Move) {
+  require is_settled(table, pairs, ring), move.is_within(1, ring.size)
+  require ring_keeps(moved(ring, move), pairs)
   claim ring_cost(table, ring) <= ring_cost(table, moved(ring, move))
 
   // Turn the ring to bring the run to the front. The rest is then `behind + ahead`.
@@ -74,12 +88,21 @@ pub proof fn no_move_is_cheaper(table: [List<Int>], ring: [Int], move: Move) {
   prove front[..move.length] == run and front[move.length..] == behind + ahead
 
   placed = if move.is_reversed { run.reversed() } else { run }
-  gaps_are_shared(table, ahead, behind, placed, move.to, ring_cost(table, ring))
+  gaps_are_shared(table, pairs, ahead, behind, placed, move.to, ring_cost(table, ring))
 }
 
 // A ring has the same gaps wherever its list starts.
-proof fn gaps_are_shared(table: [List<Int>], a: [Int], b: [Int], run: [Int], to: Int, limit: Int) {
-  require no_gap_is_below(table, b + a, run, limit), 0 <= to <= a.size + b.size
+proof fn gaps_are_shared(
+  table: [List<Int>],
+  pairs: [Pair],
+  a: [Int],
+  b: [Int],
+  run: [Int],
+  to: Int,
+  limit: Int,
+) {
+  require no_gap_is_below(table, pairs, b + a, run, limit), 0 <= to <= a.size + b.size
+  require ring_keeps((a + b)[..to] + run + (a + b)[to..], pairs)
   claim ring_cost(table, (a + b)[..to] + run + (a + b)[to..]) >= limit
 
   if to <= a.size {

@@ -312,51 +312,60 @@ spec fn ring_move(move: Move, shape: Shape) -> Move {
 }
 
 pub proof fn settled_ring_is_locally_optimal(
-  nodes: [List<Int>],
-  table: [List<Int>],
+  nodes: Problem,
+  items: Problem,
   shape: Shape,
   ring: [Int],
 ) {
-  require stands_for(nodes, table, shape), is_order(ring, nodes.size), ring.size > 0, ring[0] == 0
-  require or_opt.is_settled(nodes, ring)
+  spec table = items.table
+
+  require nodes.stands_for(items, shape),
+    is_order(ring, nodes.table.size),
+    ring.size > 0,
+    ring[0] == 0
+  require or_opt.is_settled(nodes.table, nodes.pairs, ring)
 
   spec order = order_for(ring, shape, table.size)
-  claim is_locally_optimal(table, order, shape)
+  claim is_locally_optimal(table, order, shape, items.pairs)
 
   if shape is :round_trip {
-    prove every turn in 0..ring.size { no_move_helps(table, turned(ring, turn), shape) } by {
-      or_opt.stays_settled(nodes, ring, turn)
-      no_move_helps_a_round_trip(nodes, table, turned(ring, turn))
+    prove every turn in 0..ring.size {
+      no_move_helps(table, turned(ring, turn), shape, items.pairs)
+    } by {
+      or_opt.stays_settled(nodes.table, nodes.pairs, ring, turn)
+      no_move_helps_a_round_trip(nodes, items, turned(ring, turn))
     }
   } else {
-    rings_cost_the_same(nodes, table, shape, ring)
+    rings_cost_the_same(nodes.table, table, shape, ring)
     prove every move: Move {
-      if move.is_within(Int(is_first_fixed(shape)), order.size - Int(is_last_fixed(shape))) {
+      if move.is_within(Int(is_first_fixed(shape)), order.size - Int(is_last_fixed(shape)))
+          and keeps(moved(order, move), items.pairs) {
         tour_cost(table, order, shape) <= tour_cost(table, moved(order, move), shape)
       }
     } by {
       moves_match(ring, shape, table.size, move)
-      or_opt.no_move_is_cheaper(nodes, ring, ring_move(move, shape))
+      or_opt.no_move_is_cheaper(nodes.table, nodes.pairs, ring, ring_move(move, shape))
     }
   }
 }
 
 // A round trip's nodes are its items, so this holds for a ring that starts anywhere.
-proof fn no_move_helps_a_round_trip(nodes: [List<Int>], table: [List<Int>], ring: [Int]) {
-  require stands_for(nodes, table, :round_trip),
-    ring.size == nodes.size,
-    are_below(ring, nodes.size)
-  require or_opt.is_settled(nodes, ring)
-  claim no_move_helps(table, ring, :round_trip)
+proof fn no_move_helps_a_round_trip(nodes: Problem, items: Problem, ring: [Int]) {
+  spec table = items.table
 
-  round_trips_cost_the_same(nodes, table, ring)
+  require nodes.stands_for(items, :round_trip), is_order(ring, nodes.table.size)
+  require or_opt.is_settled(nodes.table, nodes.pairs, ring)
+
+  claim no_move_helps(table, ring, :round_trip, items.pairs)
+
+  round_trips_cost_the_same(nodes.table, table, ring)
   prove every move: Move {
-    if move.is_within(1, ring.size) {
+    if move.is_within(1, ring.size) and ring_keeps(moved(ring, move), items.pairs) {
       ring_cost(table, ring) <= ring_cost(table, moved(ring, move))
     }
   } by {
-    or_opt.no_move_is_cheaper(nodes, ring, move)
-    round_trips_cost_the_same(nodes, table, moved(ring, move))
+    or_opt.no_move_is_cheaper(nodes.table, nodes.pairs, ring, move)
+    round_trips_cost_the_same(nodes.table, table, moved(ring, move))
   }
 }
 
