@@ -6,7 +6,9 @@
 pub module
 
 import ./core/costs { Costs }
+import ./core/mending
 import ./core/planner
+import ./core/precedence
 import ./core/proofs/huge_legs
 import ./core/rules {
   cost_table, fits_in_int, has_every_leg, has_ordinary_legs, insertion_order, is_locally_optimal,
@@ -22,7 +24,7 @@ import ./core/shapes
 // - :fixed_ends is an open path from the first item to the last.
 pub type Shape = shapes.Shape
 
-// What's known of a tour.
+// What's known of a tour. If there are pairs, only the orders and moves that keep them count.
 // - :optimal means that no order of the same shape costs less.
 // - :locally_optimal means that it costs no more than the given order, than always going to the
 //   nearest item, or than inserting each item in turn where it adds least, and that no Or-opt move
@@ -42,6 +44,17 @@ pub data Tour {
   cost: Int,
   guarantee: Guarantee,
 }
+
+// `Pair { earlier: a, later: b }` says that the item at position a comes anywhere ahead of that at
+// b.
+pub type Pair = precedence.Pair
+
+// Its `pair` is the first one that names a position which no item has.
+pub type NoSuchItem = mending.NoSuchItem
+
+// No order of the shape keeps all of its `pairs`, which are some of the caller's own. Without any
+// one of them, the rest could be kept.
+pub type ConflictingPairs = mending.ConflictingPairs
 
 // The tour that was found has a total cost that doesn't fit in an Int.
 pub data CostOverflow {}
@@ -87,7 +100,7 @@ pub fn find<T, E>(
 
   // Just the small inputs are called optimal, and each guarantee is true.
   claim if succeeds { (result.guarantee == :optimal) == is_small }
-  claim if succeeds and result.guarantee == :optimal { is_optimal(table, result.order, shape) }
+  claim if succeeds and result.guarantee == :optimal { is_optimal(table, result.order, shape, []) }
   claim if succeeds and result.guarantee == :locally_optimal {
     is_locally_optimal(table, result.order, shape, [])
   }
@@ -98,7 +111,7 @@ pub fn find<T, E>(
 
   // Otherwise it fails exactly when the total of the tour that was found doesn't fit in an Int.
   claim if has_costs {
-    found = planner.plan(Costs.of(items, cost, shape), shape, exact_up_to).order
+    found = plan_without_pairs(Costs.of(items, cost, shape), shape, exact_up_to).order
     if fits_in_int(tour_cost(table, found, shape)) {
       succeeds and result.order == found
     } else {
@@ -109,7 +122,7 @@ pub fn find<T, E>(
   // Huge legs elsewhere never cost a small input its answer, if its best total fits.
   claim if fails and has_costs and is_small {
     every best: List<Int> {
-      if is_tour(best, items.size, shape) and is_optimal(table, best, shape) {
+      if is_tour(best, items.size, shape) and is_optimal(table, best, shape, []) {
         not fits_in_int(tour_cost(table, best, shape))
       }
     }
@@ -131,8 +144,34 @@ pub fn find<T, E>(
     }
   }
 
-  plan = planner.plan(Costs.of(items, cost, shape), shape, exact_up_to)
+  plan = plan_without_pairs(Costs.of(items, cost, shape), shape, exact_up_to)
   proof huge_legs.short_paths_avoid_them(cost_table(items, cost, shape, []), shape, plan.order)
+  Tour.of(plan)
+}
+
+// Like `find`, but only considers the orders that keep every pair. A round trip is read from its
+// first item.
+//
+// It fails with `NoSuchItem`, or else with `ConflictingPairs`, before it asks for any cost. `cost`
+// is called once for each leg that some order takes while keeping the pairs, and for no other.
+pub fn find_with_pairs<T, E>(
+  items: [T],
+  cost: fn(T, T) -> Int fails E,
+  shape: Shape,
+  pairs: [Pair],
+  exact_up_to: ExactLimit = default_exact_limit,
+) -> Tour fails E | CostOverflow | NoSuchItem | ConflictingPairs {
+  mended = mending.mend(items.size, shape, pairs)
+  costs = Costs.of(items, cost, shape, pairs, mended)
+  Tour.of(planner.plan(costs, shape, pairs, mended, exact_up_to))
+}
+
+fn plan_without_pairs(take costs: Costs, shape: Shape, exact_up_to: ExactLimit) -> planner.Plan {
+  given = List.filled_by(costs.size(), at => at)
+  planner.plan(costs, shape, [], given, exact_up_to)
+}
+
+fn Tour.of(take plan: planner.Plan) -> Tour {
   total = Int.of(plan.total) else fail CostOverflow {}
   Tour { order: plan.order, cost: total, guarantee: plan.guarantee }
 }

@@ -258,8 +258,11 @@ test "a large tour is no worse than the given order, and no move improves it" (s
   size = each(2, 3, 4, 7, 12)
   shape = each(Shape.all)
   table = random_table(size, each(Spread.all), seed)
-  found =
-    planner.plan(Costs.of(positions(size), (from, to) => table[from][to], shape), shape, 0).order
+  found = plan_without_pairs(
+    Costs.of(positions(size), (from, to) => table[from][to], shape),
+    shape,
+    0,
+  ).order
   if Int.of(plain_total(table, found, shape)) is none {
     expect tour_of(table, shape, 0) fails CostOverflow {}
     return

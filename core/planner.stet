@@ -3,37 +3,43 @@
 import ./costs { Costs, Total }
 import ./held_karp
 import ./or_opt
-import ./precedence { Precedence }
+import ./precedence { Pair, Precedence }
 import ./proofs/rings
 import ./rules {
-  is_locally_optimal, is_optimal, is_order, is_tour, ring_cost, starting_order, tour_cost,
+  is_locally_optimal, is_optimal, is_order, is_tour, keeps, ring_cost, starting_order, tour_cost,
 }
 import ./shapes { Shape }
 import ./start
 
 // What's known of an answer.
 pub type Guarantee =
-  | optimal          // No order of the same shape costs less.
-  | locally_optimal  // No Or-opt move makes it cheaper, and it's no worse than its start.
+  | optimal          // No order of the same shape that keeps the pairs costs less.
+  | locally_optimal  // No Or-opt move that keeps them helps, and it's no worse than its start.
 
 // A path with free ends needs one more node than it has items.
 pub type ExactLimit = Int where 0 <= it < held_karp.max_nodes
 
 pub data Plan { order: List<Int>, total: Total, guarantee: Guarantee }
 
-pub fn plan(take item_costs: Costs, shape: Shape, exact_up_to: ExactLimit) -> Plan {
+// `given` is the order to start from, which has to fit the shape and keep the pairs.
+pub fn plan(
+  take item_costs: Costs,
+  shape: Shape,
+  pairs: [Pair],
+  given: [Int],
+  exact_up_to: ExactLimit,
+) -> Plan {
   spec table = old item_costs.rows
-  claim is_tour(result.order, table.size, shape)
+  claim is_tour(result.order, table.size, shape) and keeps(result.order, pairs)
   claim result.total == tour_cost(table, result.order, shape)
   claim (result.guarantee == :optimal) == (table.size <= max(exact_up_to, 1))
-  claim if result.guarantee == :optimal { is_optimal(table, result.order, shape) }
+  claim if result.guarantee == :optimal { is_optimal(table, result.order, shape, pairs) }
   claim if result.guarantee == :locally_optimal {
-    is_locally_optimal(table, result.order, shape, [])
+    is_locally_optimal(table, result.order, shape, pairs)
   }
 
-  claim result.total <= tour_cost(table, range_list(0, table.size), shape)
-  claim result.total
-    <= tour_cost(table, starting_order(table, shape, [], range_list(0, table.size)), shape)
+  claim result.total <= tour_cost(table, given, shape)
+  claim result.total <= tour_cost(table, starting_order(table, shape, pairs, given), shape)
   claim terminates
 
   size = item_costs.size()
@@ -42,38 +48,38 @@ pub fn plan(take item_costs: Costs, shape: Shape, exact_up_to: ExactLimit) -> Pl
   }
 
   costs = shapes.ring_costs(item_costs, shape)
-  precedence = Precedence.of(costs.size(), [])
-  given = List.filled_by(costs.size(), node => node)
+  precedence = Precedence.of(costs.size(), shapes.ring_pairs(pairs, shape, size))
+  given_ring = shapes.ring_of(given, shape)
   is_exact = size <= exact_up_to
   ring = if is_exact {
     held_karp.cheapest_ring(costs, precedence)
   } else {
-    short_ring(costs, precedence, given)
+    short_ring(costs, precedence, given_ring)
   }
 
   proof shapes.ring_is_a_tour(costs.rows, table, shape, ring)
-  proof shapes.ring_is_a_tour(costs.rows, table, shape, given)
-  spec nodes = shapes.Problem { table: costs.rows, pairs: precedence.pairs, given }
-  spec items = shapes.Problem { table, pairs: [], given: range_list(0, size) }
+  proof shapes.tour_is_a_ring(costs.rows, table, shape, given)
+  spec nodes = shapes.Problem { table: costs.rows, pairs: precedence.pairs, given: given_ring }
+  spec items = shapes.Problem { table, pairs, given }
   proof shapes.nearest_order_is_kept(nodes, items, shape)
   proof shapes.insertion_order_is_kept(nodes, items, shape)
   proof if is_exact {
     // An exact answer has no start, but is no worse than any ring that a search may start from.
-    held_karp.no_ring_is_cheaper(costs.rows, precedence.pairs, given)
-    start.nearest_ring_is_an_order(costs.rows, precedence.pairs, given)
+    held_karp.no_ring_is_cheaper(costs.rows, precedence.pairs, given_ring)
+    start.nearest_ring_is_an_order(costs.rows, precedence.pairs, given_ring)
     held_karp.no_ring_is_cheaper(
       costs.rows,
       precedence.pairs,
-      start.nearest_ring(costs.rows, precedence.pairs, given),
+      start.nearest_ring(costs.rows, precedence.pairs, given_ring),
     )
-    start.insertion_keeps_the_nodes(costs.rows, precedence.pairs, given, given.size)
+    start.insertion_keeps_the_nodes(costs.rows, precedence.pairs, given_ring, given_ring.size)
     held_karp.no_ring_is_cheaper(
       costs.rows,
       precedence.pairs,
-      start.insertion_ring(costs.rows, precedence.pairs, given),
+      start.insertion_ring(costs.rows, precedence.pairs, given_ring),
     )
     prove every other: List<Int> {
-      if is_tour(other, size, shape) {
+      if is_tour(other, size, shape) and keeps(other, pairs) {
         ring_cost(costs.rows, ring) <= tour_cost(table, other, shape)
       }
     } by {

@@ -157,9 +157,9 @@ pub spec fn tour_cost(table: [List<Int>], order: [Int], shape: Shape) -> Int {
 
 pub spec fn fits_in_int(total: Int) -> Bool { Int.min_value() <= total <= Int.max_value() }
 
-pub spec fn is_optimal(table: [List<Int>], order: [Int], shape: Shape) -> Bool {
+pub spec fn is_optimal(table: [List<Int>], order: [Int], shape: Shape, pairs: [Pair]) -> Bool {
   every other: List<Int> {
-    if is_tour(other, table.size, shape) {
+    if is_tour(other, table.size, shape) and keeps(other, pairs) {
       tour_cost(table, order, shape) <= tour_cost(table, other, shape)
     }
   }

@@ -75,3 +75,27 @@ pub fn order_of(ring: [Int], shape: Shape, size: Size) -> List<Int> {
   if shape.keeps_last { order.push(size - 1) }
   order
 }
+
+// Returns the ring that stands for an order of at least two items.
+pub fn ring_of(order: [Int], shape: Shape) -> List<Int> {
+  proved require order.size >= 2, are_below(order, order.size)
+  claim result == ring_for(order, shape)
+
+  items = order[..order.size - Int(shape.keeps_last)]
+  if shape.keeps_first { copy items } else { [0] + items.map(item => item + 1) }
+}
+
+// Returns the pairs between the ring's nodes, given pairs that some order keeps. Those with a fixed
+// end in them are left out, since every order keeps them.
+pub fn ring_pairs(pairs: [Pair], shape: Shape, size: Size) -> List<Pair> {
+  (start, end) = (Int(shape.keeps_first), size - Int(shape.keeps_last))
+  step = 1 - start
+  var links = List<Pair>()
+  for pair in pairs {
+    if pair.earlier >= start and pair.later < end {
+      links.push(Pair { earlier: pair.earlier + step, later: pair.later + step })
+    }
+  }
+
+  links
+}

@@ -1,0 +1,158 @@
+// What a caller sees of pairs.
+
+import tours { ConflictingPairs, CostOverflow, NoSuchItem, Pair, Shape, Tour, find_with_pairs }
+import ../core/samples { pairs_of, positions }
+
+fn distance(from: Int, to: Int) -> Int { (from - to).abs() }
+
+const five_stops: List<Int> = [0, 2, 4, 6, 9]
+
+test "each shape has its own best order that keeps a pair" {
+  (shape, order, cost) = each<(Shape, List<Int>, Int)>(
+    (:round_trip, [0, 2, 3, 4, 1], 18),
+    (:fixed_first, [0, 2, 3, 4, 1], 16),
+    (:fixed_last, [3, 0, 1, 2, 4], 15),
+    (:fixed_ends, [0, 2, 3, 1, 4], 17),
+    (:any_ends, [4, 3, 2, 1, 0], 9),
+  )
+
+  expect find_with_pairs(five_stops, distance, shape, pairs_of([(3, 1)]))
+    == Tour { order, cost, guarantee: :optimal }
+}
+
+// No cost may be asked for on the way to a refusal.
+fn refused(size: Size, shape: Shape, ends: [(Int, Int)]) -> Tour {
+  find_with_pairs(positions(size), (_, _) => panic("a cost was asked for"), shape, pairs_of(ends))
+}
+
+test "of pairs that run in a circle, I'm told just the circle" {
+  expect refused(5, :any_ends, [(0, 4), (1, 2), (2, 3), (3, 1), (3, 4)]) fails ConflictingPairs {
+    pairs: pairs_of([(1, 2), (2, 3), (3, 1)]),
+  }
+}
+
+test "a pair that's against a fixed end is told alone" {
+  expect refused(5, each(:fixed_first, :round_trip), [
+    (0, 1),
+    (1, 2),
+    (2, 0),
+  ]) fails ConflictingPairs { pairs: pairs_of([(2, 0)]) }
+  expect refused(5, :fixed_last, [(4, 2)]) fails ConflictingPairs { pairs: pairs_of([(4, 2)]) }
+}
+
+test "no item comes before itself" {
+  (size, item) = each<(Size, Int)>((5, 2), (1, 0))
+  expect refused(size, each(Shape.all), [(item, item)]) fails ConflictingPairs {
+    pairs: pairs_of([(item, item)]),
+  }
+}
+
+test "the first pair that names no item is refused before anything else" {
+  shape = each(Shape.all)
+  expect refused(5, shape, [(2, 2), (1, 5), (-1, 3)]) fails NoSuchItem {
+    pair: Pair { earlier: 1, later: 5 },
+  }
+
+  expect refused(0, shape, [(0, 0)]) fails NoSuchItem { pair: Pair { earlier: 0, later: 0 } }
+}
+
+// Returns the legs that are asked about, in the sequence that they're asked.
+fn asked_legs(
+  size: Size,
+  shape: Shape,
+  pairs: [Pair],
+  limit: tours.ExactLimit,
+) -> List<(Int, Int)> {
+  var asked = List<(Int, Int)>()
+  _ = find_with_pairs(positions(size), (from, to) => {
+    asked.push((from, to))
+    1
+  }, shape, pairs, limit)
+
+  asked
+}
+
+data NoRoad { from: Int, to: Int }
+
+test "only the legs that some order takes are asked about, and the rest may fail" {
+  (shape, legs) = each<(Shape, List<(Int, Int)>)>(
+    (:any_ends, [(0, 1), (0, 2), (0, 3), (1, 0), (1, 2), (2, 0), (2, 3), (3, 0)]),
+    (:fixed_first, [(0, 1), (1, 2), (2, 3)]),
+    (:round_trip, [(0, 1), (1, 2), (2, 3), (3, 0)]),
+  )
+
+  limit = each(16, 0)
+  chain = pairs_of([(1, 2), (2, 3)])
+  extra =
+    each<List<(Int, Int)>>([], [(1, 3)], [(1, 2)], if shape == :round_trip { [(0, 3)] } else { [] })
+  pairs = chain + pairs_of(extra)
+  expect asked_legs(4, shape, pairs, limit) == legs
+  expect find_with_pairs(positions(4), (from, to) => {
+    if not legs.has((from, to)) { fail NoRoad { from, to } }
+    distance(from, to)
+  }, shape, pairs, limit) == find_with_pairs(positions(4), distance, shape, chain, limit)
+}
+
+test "the first failure on a leg that some order takes comes back as it is" {
+  expect find_with_pairs(
+    positions(4),
+    (from, to) => if from > to { fail NoRoad { from, to } } else { 1 },
+    :any_ends,
+    pairs_of([(0, 1), (1, 2)]),
+    each(16, 0),
+  ) fails NoRoad { from: 3, to: 0 }
+}
+
+test "a search passes over a move that would break a pair" {
+  pairs = pairs_of([(1, 2), (3, 4), (5, 6)])
+  expect find_with_pairs([0, 9, 7, 10, 12, 1, 3], distance, :fixed_first, pairs, exact_up_to: 0)
+    == Tour { order: [0, 5, 6, 1, 2, 3, 4], cost: 16, guarantee: :locally_optimal }
+}
+
+test "a round trip's run may include the first item" {
+  stops = [(1, 1), (1, 4), (0, 2), (9, 3), (7, 7), (5, 1)]
+  expect find_with_pairs(
+    stops,
+    (from, to) => distance(from.0, to.0) + distance(from.1, to.1),
+    :round_trip,
+    pairs_of([(1, 2), (3, 4)]),
+    exact_up_to: 0,
+  ) == Tour { order: [0, 5, 3, 4, 1, 2], cost: 30, guarantee: :locally_optimal }
+}
+
+fn paint(going_lighter: Int, ends: [(Int, Int)]) -> Tour {
+  shades = [0, 7, 14, 4, 11, 1, 8, 15, 5, 12, 2, 9, 16, 6, 13, 3, 10]
+  find_with_pairs(
+    shades,
+    (from, to) => if to >= from { 5 } else { going_lighter },
+    :any_ends,
+    pairs_of(ends),
+  )
+}
+
+test "paint jobs go from light to dark if their pairs allow it" {
+  expect paint(Int.max_value(), [(5, 1), (15, 2)]) == Tour {
+    order: [0, 5, 10, 15, 3, 8, 13, 1, 6, 11, 16, 4, 9, 14, 2, 7, 12],
+    cost: 80,
+    guarantee: :locally_optimal,
+  }
+}
+
+test "a pair can force paint jobs to go lighter" {
+  expect paint(Int.max_value(), [(12, 0)]) fails CostOverflow {}
+  expect paint(1000, [(12, 0)]) == Tour {
+    order: [5, 10, 3, 8, 1, 6, 11, 4, 9, 2, 7, 12, 0, 15, 13, 16, 14],
+    cost: 1075,
+    guarantee: :locally_optimal,
+  }
+}
+
+test "one chain through two hundred items leaves one order" {
+  chain = List.filled_by(199, at => Pair { earlier: at + 1, later: at })
+  expect find_with_pairs(positions(200), distance, :any_ends, chain)
+    == Tour { order: positions(200).reversed(), cost: 199, guarantee: :locally_optimal }
+  expect asked_legs(200, :any_ends, chain, 16).size == 199
+  expect find_with_pairs(positions(200), distance, :fixed_first, chain) fails ConflictingPairs {
+    pairs: pairs_of([(1, 0)]),
+  }
+}
