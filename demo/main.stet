@@ -1,6 +1,6 @@
-// A courier orders the day's stops, and a paint shop orders its jobs.
+// A courier orders the day's stops and parcels, and a paint shop orders its jobs.
 
-import tours
+import tours { Pair }
 
 data Stop { name: Str, x: F64, y: F64 }
 
@@ -21,6 +21,22 @@ fn plan_deliveries() {
   ]
 
   tour = tours.find(stops, meters, :round_trip)
+  names = tour.order.map(at => stops[at].name)
+  Console.print("{names.join(" > ")} and back: {tour.cost} m, {tour.guarantee.name}")
+}
+
+// Each parcel has to be collected before it's delivered.
+fn plan_parcels() {
+  stops = [
+    Stop { name: "Depot", x: 0.0, y: 0.0 },
+    Stop { name: "Mill", x: 4.0, y: 3.0 },
+    Stop { name: "Bakery", x: 0.0, y: 3.0 },
+    Stop { name: "Harbor", x: 4.0, y: 0.0 },
+  ]
+
+  flour = Pair { earlier: 1, later: 2 }
+  bread = Pair { earlier: 2, later: 3 }
+  tour = tours.find_with_pairs(stops, meters, :round_trip, [flour, bread])
   names = tour.order.map(at => stops[at].name)
   Console.print("{names.join(" > ")} and back: {tour.cost} m, {tour.guarantee.name}")
 }
@@ -48,5 +64,6 @@ fn plan_painting() {
 
 fn main() {
   plan_deliveries()
+  plan_parcels()
   plan_painting()
 }
