@@ -48,7 +48,7 @@ fn is_impossible(pair: Pair, size: Size, shape: Shape) -> Bool {
 // Always takes the lowest item that may come next.
 fn first_order(precedence: Precedence) -> List<Int> {
   var order = List<Int>(), left = List.filled_by(precedence.size(), item => item)
-  var waits = precedence.waits(left)
+  var waits = precedence.waits()
   while not left.is_empty() {
     at = left.find_where(item => waits[item] == 0)
       else fail ConflictingPairs { pairs: circle_among(precedence, left) }

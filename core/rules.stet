@@ -147,6 +147,13 @@ pub spec fn keeps(order: [Int], pairs: [Pair]) -> Bool {
   }
 }
 
+pub spec fn place_of(order: [Int], item: Int) -> Int { order.find(item) else -1 }
+
+// The order lists one item anywhere ahead of the other.
+pub spec fn comes_before(order: [Int], earlier: Int, later: Int) -> Bool {
+  0 <= place_of(order, earlier) < place_of(order, later)
+}
+
 pub spec fn tour_cost(table: [List<Int>], order: [Int], shape: Shape) -> Int {
   if shape is :round_trip and order.size > 1 {
     ring_cost(table, order)

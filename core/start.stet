@@ -57,7 +57,7 @@ fn nearest_first(costs: Costs, precedence: Precedence, nodes: [Int]) -> List<Int
   claim is_permutation(result, nodes) and are_below(result, costs.rows.size)
   claim result == whole
 
-  var ring = copy nodes, waits = precedence.waits(nodes[1..])
+  var ring = copy nodes, waits = precedence.waits()
   for at in 1..ring.size {
     // What's been visited, and then the rest by nearness, is always the same order.
     invariant ring[..at] + by_nearness(costs.rows, pairs, ring[at - 1], ring[at..]) == whole

@@ -1,0 +1,111 @@
+// Lemmas on which orders keep some pairs.
+
+import ../precedence { Pair }
+import ../rules {
+  are_pairs_within, comes_before, from_first, is_order, is_pair, is_ready, keeps, place_of,
+  ring_keeps, turned,
+}
+import ./rings
+
+// No pair puts one of `from` before one of `to`.
+pub spec fn no_pair_leads(pairs: [Pair], from: [Int], to: [Int]) -> Bool {
+  every a in from {
+    every b in to { not is_pair(pairs, a, b) }
+  }
+}
+
+pub proof fn keeping_a_join(a: [Int], b: [Int], pairs: [Pair]) {
+  claim keeps(a + b, pairs) == (keeps(a, pairs) and keeps(b, pairs) and no_pair_leads(pairs, b, a))
+
+  both = a + b
+  prove every at in 0..a.size { both[at] == a[at] }
+  prove every at in 0..b.size { both[a.size + at] == b[at] }
+}
+
+// Two neighboring parts of an order can be swapped unless a pair leads from one to the other.
+pub proof fn swapping_parts(head: [Int], a: [Int], b: [Int], tail: [Int], pairs: [Pair]) {
+  require keeps(head + a + b + tail, pairs)
+  claim keeps(head + b + a + tail, pairs) == no_pair_leads(pairs, a, b)
+
+  keeping_a_join(head + a + b, tail, pairs)
+  keeping_a_join(head + a, b, pairs)
+  keeping_a_join(head, a, pairs)
+  keeping_a_join(head + b + a, tail, pairs)
+  keeping_a_join(head + b, a, pairs)
+  keeping_a_join(head, b, pairs)
+}
+
+// Of any of an order's items, the one that it lists first waits for none of the others.
+pub proof fn one_is_ready(order: [Int], pairs: [Pair], left: [Int]) {
+  require keeps(order, pairs), left.size > 0, every item in left { order.has(item) }
+  decreases order.size
+  claim any item in left { is_ready(pairs, left, item) }
+
+  prove order.has(left[0])
+
+  if left.has(order[0]) {
+    prove is_ready(pairs, left, order[0])
+  } else {
+    one_is_ready(order[1..], pairs, left)
+  }
+}
+
+// Each item of an order has one place.
+pub proof fn places_of_an_order(order: [Int], size: Int) {
+  require size >= 0, is_order(order, size)
+  claim order.size == size
+  claim every item in 0..size {
+    0 <= place_of(order, item) < size and order[place_of(order, item)] == item
+  }
+
+  claim every at in 0..size { 0 <= order[at] < size and place_of(order, order[at]) == at }
+
+  rings.counts_of_an_order(order, size)
+}
+
+// `keeps` means what the ticket does: each pair's earlier item is listed ahead of its later one.
+pub proof fn keeping_by_places(order: [Int], size: Int, pairs: [Pair]) {
+  require size >= 0, is_order(order, size), are_pairs_within(pairs, 0, size)
+  claim keeps(order, pairs) == every pair in pairs { comes_before(order, pair.earlier, pair.later) }
+
+  places_of_an_order(order, size)
+  prove every pair in pairs { is_pair(pairs, pair.earlier, pair.later) }
+}
+
+pub proof fn reading_from_first(a: [Int], b: [Int], pairs: [Pair]) {
+  require not a.has(0)
+  claim ring_keeps(a + [0] + b, pairs) == keeps([0] + b + a, pairs)
+
+  prove (a + [0] + b)[a.size] == 0
+  prove (a + [0] + b).find(0) == a.size
+  prove from_first(a + [0] + b) == [0] + b + a
+}
+
+// Whether a ring keeps the pairs doesn't depend on where its list starts.
+pub proof fn start_is_ignored(a: [Int], b: [Int], pairs: [Pair]) {
+  require (a + b).count_of(0) == 1
+  claim ring_keeps(a + b, pairs) == ring_keeps(b + a, pairs)
+
+  if a.has(0) { zero_is_in_first(a, b, pairs) } else { zero_is_in_first(b, a, pairs) }
+}
+
+proof fn zero_is_in_first(a: [Int], b: [Int], pairs: [Pair]) {
+  require a.has(0), not b.has(0)
+  claim ring_keeps(a + b, pairs) == ring_keeps(b + a, pairs)
+
+  at = a.find(0) else 0
+  reading_from_first(a[..at], a[at + 1..] + b, pairs)
+  reading_from_first(b + a[..at], a[at + 1..], pairs)
+  prove a + b == a[..at] + [0] + (a[at + 1..] + b)
+  prove b + a == (b + a[..at]) + [0] + a[at + 1..]
+  prove [0] + (a[at + 1..] + b) + a[..at] == [0] + a[at + 1..] + (b + a[..at])
+}
+
+pub proof fn turning_changes_nothing(ring: [Int], turn: Int, pairs: [Pair]) {
+  require 0 <= turn <= ring.size, ring.count_of(0) == 1
+  claim ring_keeps(turned(ring, turn), pairs) == ring_keeps(ring, pairs)
+
+  prove ring == ring[..turn] + ring[turn..]
+
+  start_is_ignored(ring[..turn], ring[turn..], pairs)
+}
