@@ -154,6 +154,42 @@ pub spec fn comes_before(order: [Int], earlier: Int, later: Int) -> Bool {
   0 <= place_of(order, earlier) < place_of(order, later)
 }
 
+// Some order of this shape keeps all the pairs.
+pub spec fn can_be_kept(pairs: [Pair], size: Int, shape: Shape) -> Bool {
+  opaque
+  any order: List<Int> { is_tour(order, size, shape) and keeps(order, pairs) }
+}
+
+// These are some of the pairs, and can't be kept together, but could without any one of them.
+pub spec fn is_conflict(told: [Pair], pairs: [Pair], size: Int, shape: Shape) -> Bool {
+  (every pair in told { pairs.has(pair) })
+    and not can_be_kept(told, size, shape)
+    and every at in 0..told.size { can_be_kept(told.without(at), size, shape) }
+}
+
+// This is the first of the pairs that names a position which no item has.
+pub spec fn is_first_stray(stray: Pair, pairs: [Pair], size: Int) -> Bool {
+  any at in 0..pairs.size {
+    pairs[at] == stray
+      and are_pairs_within(pairs[..at], 0, size)
+      and not are_pairs_within([stray], 0, size)
+  }
+}
+
+// It's the first order of this shape, in dictionary order, that keeps the pairs.
+pub spec fn is_mended(order: [Int], size: Int, shape: Shape, pairs: [Pair]) -> Bool {
+  is_tour(order, size, shape) and keeps(order, pairs) and every other: List<Int> {
+    if is_tour(other, size, shape) and keeps(other, pairs) { is_no_later(order, other) }
+  }
+}
+
+// Where the two lists first differ, if they do, `a` has the lower number.
+pub spec fn is_no_later(a: [Int], b: [Int]) -> Bool {
+  every at in 0..min(a.size, b.size) {
+    if a[..at] == b[..at] { a[at] <= b[at] }
+  }
+}
+
 pub spec fn tour_cost(table: [List<Int>], order: [Int], shape: Shape) -> Int {
   if shape is :round_trip and order.size > 1 {
     ring_cost(table, order)

@@ -2,9 +2,10 @@
 
 import ../precedence { Pair }
 import ../rules {
-  are_pairs_within, comes_before, from_first, is_order, is_pair, is_ready, keeps, place_of,
-  ring_keeps, turned,
+  are_pairs_within, can_be_kept, is_first_fixed, is_last_fixed, is_tour, comes_before, from_first,
+  is_order, is_pair, is_ready, keeps, place_of, ring_keeps, turned,
 }
+import ../shapes { Shape }
 import ./rings
 
 // No pair puts one of `from` before one of `to`.
@@ -63,13 +64,87 @@ pub proof fn places_of_an_order(order: [Int], size: Int) {
   rings.counts_of_an_order(order, size)
 }
 
-// `keeps` means what the ticket does: each pair's earlier item is listed ahead of its later one.
+// `keeps` means that each pair's earlier item is listed ahead of its later one.
 pub proof fn keeping_by_places(order: [Int], size: Int, pairs: [Pair]) {
   require size >= 0, is_order(order, size), are_pairs_within(pairs, 0, size)
   claim keeps(order, pairs) == every pair in pairs { comes_before(order, pair.earlier, pair.later) }
 
   places_of_an_order(order, size)
   prove every pair in pairs { is_pair(pairs, pair.earlier, pair.later) }
+}
+
+pub proof fn a_tour_keeps_them(order: [Int], size: Int, shape: Shape, pairs: [Pair]) {
+  require is_tour(order, size, shape), keeps(order, pairs), size <= 1 << 48
+  claim can_be_kept(pairs, size, shape)
+
+  rings.counts_of_an_order(order, size)
+}
+
+// The items from the lowest rank to the highest.
+pub spec fn by_rank(ranks: [Int]) -> [Int] { ranked(ranks, ranks.size) }
+
+spec fn ranked(ranks: [Int], end: Int) -> [Int] {
+  require 0 <= end <= ranks.size
+  decreases end
+
+  if end == 0 { return [] }
+  order = ranked(ranks, end - 1)
+  at = order.find_where(item => rank_of(ranks, item) > ranks[end - 1]) else order.size
+  order[..at] + [end - 1] + order[at..]
+}
+
+spec fn rank_of(ranks: [Int], item: Int) -> Int {
+  if 0 <= item < ranks.size { ranks[item] } else { 0 }
+}
+
+proof fn ranking_sorts(ranks: [Int], end: Int) {
+  require 0 <= end <= ranks.size
+  decreases end
+
+  spec order = ranked(ranks, end)
+  claim is_order(order, end)
+  claim every at in 0..order.size {
+    every ahead in 0..at { rank_of(ranks, order[ahead]) <= rank_of(ranks, order[at]) }
+  }
+
+  if end > 0 { ranking_sorts(ranks, end - 1) }
+}
+
+pub proof fn lower_ranks_come_first(ranks: [Int]) {
+  spec order = by_rank(ranks)
+  claim is_order(order, ranks.size)
+  claim every a in 0..ranks.size {
+    every b in 0..ranks.size {
+      if ranks[a] < ranks[b] { comes_before(order, a, b) }
+    }
+  }
+
+  ranking_sorts(ranks, ranks.size)
+  places_of_an_order(order, ranks.size)
+}
+
+pub proof fn ranks_make_a_tour(ranks: [Int], shape: Shape, pairs: [Pair]) {
+  spec size = ranks.size
+
+  require are_pairs_within(pairs, 0, size),
+    every pair in pairs { ranks[pair.earlier] < ranks[pair.later] }
+  require if is_first_fixed(shape) {
+    every item in 1..size { ranks[0] < ranks[item] }
+  }
+
+  require if is_last_fixed(shape) {
+    every item in 0..size - 1 { ranks[item] < ranks[size - 1] }
+  }
+
+  claim is_tour(by_rank(ranks), size, shape) and keeps(by_rank(ranks), pairs)
+
+  order = by_rank(ranks)
+  lower_ranks_come_first(ranks)
+  places_of_an_order(order, size)
+  keeping_by_places(order, size, pairs)
+  prove if size > 0 {
+    not comes_before(order, 0, order[0]) and not comes_before(order, order[size - 1], size - 1)
+  }
 }
 
 pub proof fn reading_from_first(a: [Int], b: [Int], pairs: [Pair]) {
