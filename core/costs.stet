@@ -2,7 +2,10 @@
 
 import ./precedence { Pair }
 import ./reach { Reach }
-import ./rules { are_below, cost_row, cost_table, has_every_leg, path_cost, ring_cost }
+import ./rules {
+  are_below, are_pairs_within, cost_row, cost_table, has_every_leg, has_legs_from, is_needed,
+  is_tour, keeps, path_cost, ring_cost,
+}
 import ./shapes { Shape }
 
 // One leg may cost any Int, so legs are added up in a type that no list of them can overflow.
@@ -25,6 +28,10 @@ pub fn Costs.of<T, E>(
   pairs: [Pair] = [],
   mended: [Int] = [],
 ) -> Costs fails E {
+  proved require pairs.size == 0
+    or (is_tour(mended, items.size, shape)
+      and are_pairs_within(pairs, 0, items.size)
+      and keeps(mended, pairs))
   claim succeeds == has_every_leg(items, cost, shape, pairs)
   claim if succeeds { result.rows.size == items.size }
   claim if succeeds { result.rows == cost_table(items, cost, shape, pairs) }
@@ -34,17 +41,22 @@ pub fn Costs.of<T, E>(
   for from in 0..items.size {
     invariant rows.size == from and every row in rows { row.size == items.size }
     invariant every done in 0..from { rows[done] == cost_row(items, cost, shape, pairs, done) }
+    invariant every done in 0..from { has_legs_from(items, cost, shape, pairs, done, items.size) }
 
-    rows.push(List.filled_by(items.size, to => {
+    var row = List.filled(items.size, 0)
+    for to in 0..items.size {
+      invariant has_legs_from(items, cost, shape, pairs, from, to) and row.size == items.size
+      invariant every at in 0..row.size {
+        row[at] == if at < to { cost_row(items, cost, shape, pairs, from)[at] } else { 0 }
+      }
+
       can_take = reach?.can_take(from, to) else shape.can_take(from, to, items.size)
-      if can_take { cost(items[from], items[to]) } else { 0 }
-    }))
-
-    prove every to in 0..items.size {
-      rows[from][to] == cost_row(items, cost, shape, pairs, from)[to]
+      prove can_take == is_needed(from, to, items.size, shape, pairs)
+      if can_take { row[to] = cost(items[from], items[to]) }
     }
 
-    prove rows[from] == cost_row(items, cost, shape, pairs, from)
+    prove row == cost_row(items, cost, shape, pairs, from)
+    rows.push(row)
   }
 
   Costs { rows }

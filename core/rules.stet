@@ -54,10 +54,20 @@ pub spec fn has_every_leg<T: Exact, E>(
   shape: Shape,
   pairs: [Pair],
 ) -> Bool {
-  every from in 0..items.size {
-    every to in 0..items.size {
-      if is_needed(from, to, items.size, shape, pairs) { cost(items[from], items[to]) succeeds }
-    }
+  every from in 0..items.size { has_legs_from(items, cost, shape, pairs, from, items.size) }
+}
+
+// The same for the legs from one item to those before `end`.
+pub spec fn has_legs_from<T: Exact, E>(
+  items: [T],
+  cost: fn(T, T) -> Int fails E,
+  shape: Shape,
+  pairs: [Pair],
+  from: Int,
+  end: Int,
+) -> Bool {
+  every to in 0..end {
+    if is_needed(from, to, items.size, shape, pairs) { cost(items[from], items[to]) succeeds }
   }
 }
 

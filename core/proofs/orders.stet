@@ -123,6 +123,23 @@ pub proof fn lower_ranks_come_first(ranks: [Int]) {
   places_of_an_order(order, ranks.size)
 }
 
+pub proof fn close_ranks_are_neighbors(ranks: [Int], a: Int, b: Int) {
+  require 0 <= a < ranks.size, 0 <= b < ranks.size, ranks[a] < ranks[b]
+  require every item in 0..ranks.size {
+    item == a or item == b or ranks[item] < ranks[a] or ranks[item] > ranks[b]
+  }
+
+  spec order = by_rank(ranks)
+  claim any at in 1..order.size { order[at - 1] == a and order[at] == b }
+
+  lower_ranks_come_first(ranks)
+  places_of_an_order(order, ranks.size)
+  at = place_of(order, a) + 1
+  prove comes_before(order, a, b)
+  prove not comes_before(order, order[at], a) and not comes_before(order, b, order[at])
+  prove order[at - 1] == a and order[at] == b
+}
+
 pub proof fn ranks_make_a_tour(ranks: [Int], shape: Shape, pairs: [Pair]) {
   spec size = ranks.size
 
