@@ -6,8 +6,59 @@ part of held_karp
 spec fn is_in(set: NodeSet, node: Int) -> Bool { 1 <= node < max_nodes and has(set, node) }
 
 spec fn may_come_next(pairs: [Pair], left: NodeSet, node: Int) -> Bool {
-  is_in(left, node)
-    and every other in 1..max_nodes { not (is_in(left, other) and is_pair(pairs, other, node)) }
+  is_in(left, node) and not is_waiting(pairs, left, node)
+}
+
+spec fn is_waiting(pairs: [Pair], left: NodeSet, node: Int) -> Bool {
+  opaque
+  any pair in pairs { pair.later == node and is_in(left, pair.earlier) }
+}
+
+spec fn are_ready(pairs: [Pair], left: NodeSet, ready: NodeSet) -> Bool {
+  every node in 1..max_nodes { is_in(ready, node) == may_come_next(pairs, left, node) }
+}
+
+spec fn are_the_same(distinct: [Pair], pairs: [Pair]) -> Bool {
+  opaque
+  are_pairs_within(distinct, 1, max_nodes)
+    and (every pair in distinct { pairs.has(pair) })
+    and every pair in pairs { distinct.has(pair) }
+}
+
+// The ring so far keeps the pairs, and none of its nodes waits for one that's left.
+spec fn may_go_on(ring: [Int], left: NodeSet, pairs: [Pair]) -> Bool {
+  opaque
+  keeps(ring, pairs) and every pair in pairs {
+    if ring.has(pair.later) { pair.earlier != 0 and not is_in(left, pair.earlier) }
+  }
+}
+
+proof fn a_step_keeps_the_pairs(ring: [Int], left: NodeSet, pairs: [Pair], next: Node) {
+  require may_go_on(ring, left, pairs),
+    may_come_next(pairs, left, next),
+    are_pairs_within(pairs, 1, max_nodes)
+  claim may_go_on(ring + [next], without(left, next), pairs)
+
+  removal(left, next)
+  orders.keeping_a_join(ring, [next], pairs)
+}
+
+// The pairs run in no circle, so some node may come next as long as any is left.
+proof fn none_is_left(pairs: [Pair], left: NodeSet, size: Int) {
+  require are_pairs_within(pairs, 1, size), can_be_kept(pairs, size, :round_trip)
+  require every node in 1..size { not may_come_next(pairs, left, node) }
+  claim every node in 1..size { not is_in(left, node) }
+
+  nodes = range_list(0, size).filter(node => is_in(left, node))
+  prove every node in 0..size { nodes.has(node) == is_in(left, node) }
+  prove every node in nodes { 1 <= node < size and is_in(left, node) }
+  prove every node in nodes { not is_ready(pairs, nodes, node) }
+  prove every order: List<Int> {
+    if is_tour(order, size, :round_trip) and keeps(order, pairs) { nodes.size == 0 }
+  } by {
+    rings.counts_of_an_order(order, size)
+    if nodes.size > 0 { orders.one_is_ready(order, pairs, nodes) }
+  }
 }
 
 spec fn all_nodes(size: Int) -> NodeSet {
@@ -27,7 +78,13 @@ proof fn removal(set: NodeSet, node: Node) {
   }
 }
 
-// The cheapest way to finish whose next node is below `end`, or none if `left` has no such node.
+proof fn exclusion(set: NodeSet, node: Node) {
+  claim every other in 1..max_nodes {
+    is_in(without(set, node), other) == (is_in(set, other) and other != node)
+  }
+}
+
+// The cheapest way to finish whose next node is below `end`, or none if no such node may come next.
 spec fn least_by_way_of(
   table: [List<Int>],
   pairs: [Pair],
@@ -131,7 +188,7 @@ proof fn no_finish_is_cheaper(
 ) {
   require table.size <= max_nodes, every node in rest { 1 <= node < table.size }
   require every node in 1..table.size { rest.count_of(node) == Int(is_in(left, node)) }
-  require keeps(rest, pairs)
+  require keeps(rest, pairs), are_pairs_within(pairs, 1, table.size)
   decreases rest.size
   claim least_to_finish(table, pairs, left, from) <= path_cost(table, [from] + rest + [0])
 
@@ -140,6 +197,12 @@ proof fn no_finish_is_cheaper(
     no_step_is_left(table, pairs, left, from, table.size)
   } else {
     next = rest[0]
+    prove every pair in pairs {
+      is_pair(pairs, pair.earlier, pair.later)
+        and is_in(left, pair.earlier) == rest.has(pair.earlier)
+    }
+
+    prove not is_waiting(pairs, left, next)
     no_step_is_cheaper(table, pairs, left, from, next, table.size)
     no_finish_is_cheaper(table, pairs, without(left, next), next, rest[1..])
   }
@@ -147,7 +210,7 @@ proof fn no_finish_is_cheaper(
 
 pub proof fn no_ring_is_cheaper(table: [List<Int>], pairs: [Pair], ring: [Int]) {
   require 1 <= table.size <= max_nodes, is_order(ring, table.size), ring.size > 0, ring[0] == 0
-  require keeps(ring, pairs)
+  require keeps(ring, pairs), are_pairs_within(pairs, 1, table.size)
   claim least_ring_cost(table, pairs) <= ring_cost(table, ring)
 
   rings.counts_of_an_order(ring, table.size)
