@@ -66,13 +66,12 @@ pub fn plan(
   proof if is_exact {
     // An exact answer has no start, but is no worse than any ring that a search may start from.
     held_karp.no_ring_is_cheaper(costs.rows, precedence.pairs, given_ring)
-    start.nearest_ring_is_an_order(costs.rows, precedence.pairs, given_ring)
+    start.both_are_orders(costs.rows, precedence.pairs, given_ring)
     held_karp.no_ring_is_cheaper(
       costs.rows,
       precedence.pairs,
       start.nearest_ring(costs.rows, precedence.pairs, given_ring),
     )
-    start.insertion_keeps_the_nodes(costs.rows, precedence.pairs, given_ring, given_ring.size)
     held_karp.no_ring_is_cheaper(
       costs.rows,
       precedence.pairs,

@@ -3,13 +3,16 @@
 
 part of start
 
-pub proof fn nearest_ring_is_an_order(table: [List<Int>], pairs: [Pair], given: [Int]) {
-  require given.size > 0, keeps(given, pairs)
+pub proof fn both_are_orders(table: [List<Int>], pairs: [Pair], given: [Int]) {
+  require is_given(given, pairs, table.size)
+  claim is_given(nearest_ring(table, pairs, given), pairs, table.size)
+  claim is_given(insertion_ring(table, pairs, given), pairs, table.size)
 
-  spec ring = nearest_ring(table, pairs, given)
-  claim is_permutation(ring, given) and keeps(ring, pairs)
-
-  nearness_keeps_the_nodes(table, pairs, given[0], given[1..])
+  nearness_keeps_the_nodes(table, pairs, 0, given[1..])
+  nearness_keeps_the_pairs(table, pairs, given, 0, given[1..])
+  orders.keeping_a_join([0], by_nearness(table, pairs, 0, given[1..]), pairs)
+  prove given == [0] + given[1..]
+  insertion_keeps_the_nodes(table, pairs, given, given.size)
 }
 
 proof fn nearness_keeps_the_nodes(table: [List<Int>], pairs: [Pair], from: Int, left: [Int]) {
@@ -23,7 +26,31 @@ proof fn nearness_keeps_the_nodes(table: [List<Int>], pairs: [Pair], from: Int, 
   }
 }
 
-pub proof fn insertion_keeps_the_nodes(table: [List<Int>], pairs: [Pair], given: [Int], end: Int) {
+proof fn nearness_keeps_the_pairs(
+  table: [List<Int>],
+  pairs: [Pair],
+  given: [Int],
+  from: Int,
+  left: [Int],
+) {
+  require keeps(given, pairs), every node in left { given.has(node) }
+  decreases left.size
+  claim keeps(by_nearness(table, pairs, from, left), pairs)
+
+  if left.size > 0 {
+    orders.one_is_ready(given, pairs, left)
+    at = nearest_place(table, pairs, from, left, left.size)
+    prove is_ready(pairs, left, left[at])
+    rest = left.with_item_at(at, left[0])[1..]
+    nearness_keeps_the_pairs(table, pairs, given, left[at], rest)
+    nearness_keeps_the_nodes(table, pairs, left[at], rest)
+    path = by_nearness(table, pairs, left[at], rest)
+    prove every node in path { rest.has(node) and left.has(node) }
+    orders.keeping_a_join([left[at]], path, pairs)
+  }
+}
+
+proof fn insertion_keeps_the_nodes(table: [List<Int>], pairs: [Pair], given: [Int], end: Int) {
   require 1 <= end <= given.size, keeps(given, pairs)
   decreases end
 
@@ -31,5 +58,27 @@ pub proof fn insertion_keeps_the_nodes(table: [List<Int>], pairs: [Pair], given:
   claim is_permutation(ring, given[..end]) and ring[0] == given[0]
   claim keeps(ring, pairs)
 
-  if end > 1 { insertion_keeps_the_nodes(table, pairs, given, end - 1) }
+  if end > 1 {
+    insertion_keeps_the_nodes(table, pairs, given, end - 1)
+    before = by_insertion(table, :round_trip, pairs, given, end - 1)
+    node = given[end - 1]
+    prove given[..end] == given[..end - 1] + [node]
+    prove every other in before {
+      given[..end - 1].has(other) and not is_pair(pairs, node, other)
+    }
+
+    one_insertion_keeps_the_pairs(
+      before,
+      cheapest_place(table, :round_trip, pairs, before, node, end - 1),
+      node,
+      pairs,
+    )
+  }
+}
+
+proof fn one_insertion_keeps_the_pairs(ring: [Int], at: Int, node: Int, pairs: [Pair]) {
+  require keeps(ring, pairs), 0 <= at <= ring.size, not is_pair(pairs, node, node)
+  require every other in ring { not is_pair(pairs, node, other) }
+  require every place in at..ring.size { not is_pair(pairs, ring[place], node) }
+  claim keeps(inserted(ring, at, node), pairs)
 }
