@@ -23,10 +23,26 @@ pub proof fn keeping_a_join(a: [Int], b: [Int], pairs: [Pair]) {
   prove every at in 0..b.size { both[a.size + at] == b[at] }
 }
 
+pub proof fn keeping_three_parts(a: [Int], b: [Int], c: [Int], pairs: [Pair]) {
+  claim keeps(a + b + c, pairs)
+    == (keeps(a, pairs)
+      and keeps(b, pairs)
+      and keeps(c, pairs)
+      and no_pair_leads(pairs, b, a)
+      and no_pair_leads(pairs, c, a)
+      and no_pair_leads(pairs, c, b))
+
+  keeping_a_join(a + b, c, pairs)
+  keeping_a_join(a, b, pairs)
+  prove every at in 0..a.size { (a + b)[at] == a[at] }
+  prove every at in 0..b.size { (a + b)[a.size + at] == b[at] }
+}
+
 // Two neighboring parts of an order can be swapped unless a pair leads from one to the other.
 pub proof fn swapping_parts(head: [Int], a: [Int], b: [Int], tail: [Int], pairs: [Pair]) {
   require keeps(head + a + b + tail, pairs)
   claim keeps(head + b + a + tail, pairs) == no_pair_leads(pairs, a, b)
+  claim no_pair_leads(pairs, b, a)
 
   keeping_a_join(head + a + b, tail, pairs)
   keeping_a_join(head + a, b, pairs)
