@@ -11,10 +11,13 @@
 part proofs/or_opt
 
 import ./costs { Costs, Total }
-import ./gaps
+import ./gaps { are_open_gaps, is_kept_ring, is_open_at }
 import ./precedence { Pair, Precedence }
+import ./proofs/orders
 import ./proofs/rings { detour_cost }
-import ./rules { Move, are_below, leg_cost, moved, path_cost, ring_cost, ring_keeps, turned }
+import ./rules {
+  Move, are_below, is_order, leg_cost, moved, path_cost, ring_cost, ring_keeps, turned,
+}
 
 pub const longest_run = 3
 
@@ -35,12 +38,14 @@ type Gap { after: Int, detour: Total }
 // Makes moves until none is left that lowers the ring's cost. The ring may then start at any node.
 pub fn improve(costs: Costs, precedence: Precedence, edit ring: List<Int>) {
   spec pairs = precedence.pairs
-  proved require are_below(ring, costs.rows.size)
-  claim is_permutation(ring, old ring)
+  proved require is_kept_ring(ring, pairs, costs.rows.size),
+    precedence.later.size == costs.rows.size
+  claim is_permutation(ring, old ring) and ring_keeps(ring, pairs)
   claim ring_cost(costs.rows, ring) <= ring_cost(costs.rows, old ring)
   claim is_settled(costs.rows, pairs, ring)
   claim terminates
 
+  proof rings.counts_of_an_order(ring, costs.rows.size)
   var lookup = Lookup {
     costs,
     precedence,
@@ -52,7 +57,8 @@ pub fn improve(costs: Costs, precedence: Precedence, edit ring: List<Int>) {
   spec var last_moved = ring[..]
   while idle_turns < ring.size {
     // The lookup keeps up with the ring.
-    invariant identical(lookup.costs, costs) and lookup.describes(ring)
+    invariant identical(lookup.costs, costs) and identical(lookup.precedence, precedence)
+    invariant lookup.describes(ring) and is_permutation(ring, old ring)
 
     // Since the last move, the ring has only been turned, and no turn had a move to make.
     invariant 0 <= idle_turns <= ring.size and last_moved.size == ring.size
@@ -73,6 +79,7 @@ pub fn improve(costs: Costs, precedence: Precedence, edit ring: List<Int>) {
       spec last_moved = ring[..]
     } else {
       proof rings.turning_changes_nothing(costs.rows, ring, 1)
+      proof turning_keeps_the_pairs(ring, 1, precedence.pairs)
       ring.rotate_left(1)
       lookup.legs.rotate_left(1)
       idle_turns += 1
@@ -85,15 +92,19 @@ pub fn improve(costs: Costs, precedence: Precedence, edit ring: List<Int>) {
 fn follow_chains(edit lookup: Lookup, edit ring: List<Int>) {
   spec table = old lookup.costs.rows
   proved require lookup.describes(ring), are_below(ring, table.size)
-  claim identical(lookup.costs, old lookup.costs) and lookup.describes(ring)
+  claim identical(lookup.costs, old lookup.costs)
+    and identical(lookup.precedence, old lookup.precedence)
+  claim lookup.describes(ring)
   claim is_permutation(ring, old ring) and ring_cost(table, ring) <= ring_cost(table, old ring)
 
   var is_due = List.filled(lookup.costs.size(), true)
   while ring.find_where(node => is_due[node]) is some(turn) {
+    invariant lookup.describes(ring)
     decreases (ring_cost(table, ring) - rings.cost_floor(ring.size), is_due.count_of(true))
 
     proof rings.has_a_floor(table, ring)
     proof rings.turning_changes_nothing(table, ring, turn)
+    proof turning_keeps_the_pairs(ring, turn, lookup.precedence.pairs)
     ring.rotate_left(turn)
     lookup.legs.rotate_left(turn)
     if move_front(lookup, ring) is some(better) {
@@ -134,7 +145,9 @@ fn move_front(lookup: Lookup, ring: [Int]) -> List<Int>? {
   spec table = lookup.costs.rows
   proved require lookup.describes(ring), are_below(ring, table.size)
   claim if result is some(better) {
-    is_permutation(better, ring) and ring_cost(table, better) < ring_cost(table, ring)
+    is_permutation(better, ring)
+      and ring_keeps(better, lookup.precedence.pairs)
+      and ring_cost(table, better) < ring_cost(table, ring)
   } else {
     is_front_settled(table, lookup.precedence.pairs, ring)
   }
@@ -155,6 +168,7 @@ fn move_front(lookup: Lookup, ring: [Int]) -> List<Int>? {
     prove if length == 1 { run.reversed() == run }
     prove is_permutation(run.reversed() + rest, ring)
     is_open = gaps.open_gaps(lookup.precedence, run, rest)
+    proof gaps.reversing(is_open, run, rest, lookup.precedence.pairs, ring.size)
     if insert_below(lookup, rest, is_open, run, current) is some(better) { return better }
     if length > 1
         and gaps.may_reverse(lookup.precedence, run)
@@ -177,15 +191,18 @@ fn insert_below(
   spec table = lookup.costs.rows
   proved require rest.size > 0, run.size > 0, lookup.describes_end(rest)
   proved require are_below(rest, table.size), are_below(run, table.size)
+  proved require are_open_gaps(is_open, run, rest, lookup.precedence.pairs)
   claim if result is some(better) {
-    is_permutation(better, run + rest) and ring_cost(table, better) < ring_cost(table, rest) + limit
+    is_permutation(better, run + rest)
+      and ring_keeps(better, lookup.precedence.pairs)
+      and ring_cost(table, better) < ring_cost(table, rest) + limit
   } else {
     no_gap_is_below(table, lookup.precedence.pairs, rest, run, ring_cost(table, rest) + limit)
   }
 
   gap = cheapest_gap(lookup, rest, is_open, run[0], run[run.size - 1])
-  prove every after in 0..rest.size {
-    if is_open[after] {
+  prove every after in 0..=rest.size {
+    if is_open_at(is_open, after) {
       ring_cost(table, rest[..after] + run + rest[after..])
         >= ring_cost(table, rest) + gap.detour + path_cost(table, run)
     }
@@ -203,11 +220,11 @@ fn insert_below(
 fn cheapest_gap(lookup: Lookup, rest: [Int], is_open: [Bool], first: Int, last: Int) -> Gap {
   spec table = lookup.costs.rows
   proved require rest.size > 0, lookup.describes_end(rest), are_below(rest, table.size)
-  proved require 0 <= first < table.size, 0 <= last < table.size
-  claim 0 <= result.after < rest.size
+  proved require 0 <= first < table.size, 0 <= last < table.size, is_open.size == rest.size
+  claim 0 <= result.after < rest.size and is_open_at(is_open, result.after)
   claim result.detour == detour_cost(table, rest, result.after, first, last)
-  claim every after in 0..rest.size {
-    if is_open[after] {
+  claim every after in 0..=rest.size {
+    if is_open_at(is_open, after) {
       result.detour <= detour_cost(table, rest, after, first, last)
     }
   }
@@ -219,9 +236,10 @@ fn cheapest_gap(lookup: Lookup, rest: [Int], is_open: [Bool], first: Int, last: 
   var best = Gap { after: 0, detour: closing_detour(lookup.costs, rest, first, last) }
   for after in 1..rest.size {
     // The best gap so far has the detour that it says, and no earlier one has a smaller.
+    invariant is_open_at(is_open, best.after)
     invariant best.detour == detour_cost(table, rest, best.after, first, last)
     invariant every earlier in 0..after {
-      if is_open[earlier] {
+      if is_open_at(is_open, earlier) {
         best.detour <= detour_cost(table, rest, earlier, first, last)
       }
     }

@@ -51,7 +51,10 @@ spec fn is_transposed(table: [List<Int>], other: [List<Int>]) -> Bool {
 }
 
 spec fn Lookup.describes(self, ring: [Int]) -> Bool {
-  is_transposed(@costs.rows, @transposed.rows) and are_legs_of(@costs.rows, ring, @legs)
+  is_transposed(@costs.rows, @transposed.rows)
+    and are_legs_of(@costs.rows, ring, @legs)
+    and @precedence.later.size == @costs.rows.size
+    and is_kept_ring(ring, @precedence.pairs, @costs.rows.size)
 }
 
 // The lookup is right for a ring that ends with `rest`.
@@ -61,6 +64,14 @@ spec fn Lookup.describes_end(self, rest: [Int]) -> Bool {
     and every at in 1..rest.size {
       @legs[@legs.size - rest.size + at] == leg_cost(@costs.rows, rest[at - 1], rest[at])
     }
+}
+
+pub proof fn turning_keeps_the_pairs(ring: [Int], turn: Int, pairs: [Pair]) {
+  require is_order(ring, ring.size), 0 <= turn <= ring.size, ring.size > 0
+  claim ring_keeps(turned(ring, turn), pairs) == ring_keeps(ring, pairs)
+
+  rings.counts_of_an_order(ring, ring.size)
+  orders.turning_changes_nothing(ring, turn, pairs)
 }
 
 pub proof fn stays_settled(table: [List<Int>], pairs: [Pair], ring: [Int], turn: Int) {
@@ -76,7 +87,7 @@ pub proof fn stays_settled(table: [List<Int>], pairs: [Pair], ring: [Int], turn:
 
 pub proof fn no_move_is_cheaper(table: [List<Int>], pairs: [Pair], ring: [Int], move: Move) {
   require is_settled(table, pairs, ring), move.is_within(1, ring.size)
-  require ring_keeps(moved(ring, move), pairs)
+  require is_order(ring, ring.size), ring_keeps(moved(ring, move), pairs)
   claim ring_cost(table, ring) <= ring_cost(table, moved(ring, move))
 
   // Turn the ring to bring the run to the front. The rest is then `behind + ahead`.
@@ -88,6 +99,8 @@ pub proof fn no_move_is_cheaper(table: [List<Int>], pairs: [Pair], ring: [Int], 
   prove front[..move.length] == run and front[move.length..] == behind + ahead
 
   placed = if move.is_reversed { run.reversed() } else { run }
+  rings.counts_of_an_order(ring, ring.size)
+  prove ring == ahead + run + behind and placed.count_of(0) == run.count_of(0)
   gaps_are_shared(table, pairs, ahead, behind, placed, move.to, ring_cost(table, ring))
 }
 
@@ -102,16 +115,22 @@ proof fn gaps_are_shared(
   limit: Int,
 ) {
   require no_gap_is_below(table, pairs, b + a, run, limit), 0 <= to <= a.size + b.size
+  require a.count_of(0) + b.count_of(0) + run.count_of(0) == 1
   require ring_keeps((a + b)[..to] + run + (a + b)[to..], pairs)
   claim ring_cost(table, (a + b)[..to] + run + (a + b)[to..]) >= limit
 
   if to <= a.size {
     filled = a[..to] + run + a[to..]
     prove (b + a)[..b.size + to] + run + (b + a)[b.size + to..] == b + filled
+    prove (a + b)[..to] + run + (a + b)[to..] == filled + b and a == a[..to] + a[to..]
     rings.start_is_ignored(table, filled, b)
+    orders.start_is_ignored(filled, b, pairs)
   } else {
     at = to - a.size
     filled = b[..at] + run + b[at..]
     prove (b + a)[..at] + run + (b + a)[at..] == filled + a
+    prove (a + b)[..to] + run + (a + b)[to..] == a + filled and b == b[..at] + b[at..]
+    rings.start_is_ignored(table, filled, a)
+    orders.start_is_ignored(filled, a, pairs)
   }
 }
