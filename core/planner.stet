@@ -4,9 +4,11 @@ import ./costs { Costs, Total }
 import ./held_karp
 import ./or_opt
 import ./precedence { Pair, Precedence }
+import ./proofs/orders
 import ./proofs/rings
 import ./rules {
-  is_locally_optimal, is_optimal, is_order, is_tour, keeps, ring_cost, starting_order, tour_cost,
+  are_pairs_within, is_locally_optimal, is_optimal, is_order, is_tour, keeps, ring_cost,
+  starting_order, tour_cost,
 }
 import ./shapes { Shape }
 import ./start
@@ -30,6 +32,8 @@ pub fn plan(
   exact_up_to: ExactLimit,
 ) -> Plan {
   spec table = old item_costs.rows
+  proved require is_tour(given, item_costs.rows.size, shape), keeps(given, pairs)
+  proved require are_pairs_within(pairs, 0, given.size)
   claim is_tour(result.order, table.size, shape) and keeps(result.order, pairs)
   claim result.total == tour_cost(table, result.order, shape)
   claim (result.guarantee == :optimal) == (table.size <= max(exact_up_to, 1))
@@ -43,13 +47,23 @@ pub fn plan(
   claim terminates
 
   size = item_costs.size()
+  proof shapes.kept_pairs_spare_the_ends(given, size, shape, pairs)
   if size < 2 {
+    prove List.filled(size, 0) == given
     return Plan { order: List.filled(size, 0), total: 0, guarantee: :optimal }
   }
 
   costs = shapes.ring_costs(item_costs, shape)
   precedence = Precedence.of(costs.size(), shapes.ring_pairs(pairs, shape, size))
   given_ring = shapes.ring_of(given, shape)
+  spec links = precedence.pairs
+  spec items = shapes.Problem { table, pairs, given }
+  spec nodes = shapes.Problem { table: costs.rows, pairs: links, given: given_ring }
+  proof shapes.tour_is_a_ring(costs.rows, table, shape, given)
+  proof shapes.pairs_are_kept_alike(links, pairs, size, shape, given_ring)
+  prove nodes.stands_for(items, shape) and start.is_given(given_ring, links, costs.rows.size)
+  proof orders.a_tour_keeps_them(given_ring, costs.rows.size, :round_trip, links)
+
   is_exact = size <= exact_up_to
   ring = if is_exact {
     held_karp.cheapest_ring(costs, precedence)
@@ -58,24 +72,22 @@ pub fn plan(
   }
 
   proof shapes.ring_is_a_tour(costs.rows, table, shape, ring)
-  proof shapes.tour_is_a_ring(costs.rows, table, shape, given)
-  spec nodes = shapes.Problem { table: costs.rows, pairs: precedence.pairs, given: given_ring }
-  spec items = shapes.Problem { table, pairs, given }
+  proof shapes.pairs_are_kept_alike(links, pairs, size, shape, ring)
   proof shapes.nearest_order_is_kept(nodes, items, shape)
   proof shapes.insertion_order_is_kept(nodes, items, shape)
   proof if is_exact {
     // An exact answer has no start, but is no worse than any ring that a search may start from.
-    held_karp.no_ring_is_cheaper(costs.rows, precedence.pairs, given_ring)
-    start.both_are_orders(costs.rows, precedence.pairs, given_ring)
+    start.both_are_orders(costs.rows, links, given_ring)
+    held_karp.no_ring_is_cheaper(costs.rows, links, given_ring)
     held_karp.no_ring_is_cheaper(
       costs.rows,
-      precedence.pairs,
-      start.nearest_ring(costs.rows, precedence.pairs, given_ring),
+      links,
+      start.nearest_ring(costs.rows, links, given_ring),
     )
     held_karp.no_ring_is_cheaper(
       costs.rows,
-      precedence.pairs,
-      start.insertion_ring(costs.rows, precedence.pairs, given_ring),
+      links,
+      start.insertion_ring(costs.rows, links, given_ring),
     )
     prove every other: List<Int> {
       if is_tour(other, size, shape) and keeps(other, pairs) {
@@ -84,7 +96,8 @@ pub fn plan(
     } by {
       // Any other tour is a ring of the same cost, which can't beat this one.
       shapes.tour_is_a_ring(costs.rows, table, shape, other)
-      held_karp.no_ring_is_cheaper(costs.rows, precedence.pairs, shapes.ring_for(other, shape))
+      shapes.pairs_are_kept_alike(links, pairs, size, shape, shapes.ring_for(other, shape))
+      held_karp.no_ring_is_cheaper(costs.rows, links, shapes.ring_for(other, shape))
     }
   } else {
     shapes.settled_ring_is_locally_optimal(nodes, items, shape, ring)
@@ -97,20 +110,20 @@ pub fn plan(
   }
 }
 
-// Returns a ring that starts at node 0, and that no Or-opt move improves.
+// Returns a ring that starts at node 0 and keeps the pairs, and that no Or-opt move improves.
 fn short_ring(costs: Costs, precedence: Precedence, given: [Int]) -> List<Int> {
-  proved require given.size > 0, is_order(given, costs.rows.size)
-  claim is_order(result, costs.rows.size) and result.size > 0 and result[0] == 0
-  claim ring_cost(costs.rows, result) <= ring_cost(costs.rows, given)
-  claim ring_cost(costs.rows, result)
-    <= ring_cost(costs.rows, start.starting_ring(costs, precedence, given))
-  claim ring_cost(costs.rows, result)
-    <= ring_cost(costs.rows, start.nearest_ring(costs.rows, precedence.pairs, given))
-  claim ring_cost(costs.rows, result)
-    <= ring_cost(costs.rows, start.insertion_ring(costs.rows, precedence.pairs, given))
-  claim or_opt.is_settled(costs.rows, precedence.pairs, result)
+  spec table = costs.rows
+  spec pairs = precedence.pairs
+  proved require start.is_given(given, pairs, table.size), precedence.later.size == table.size
+  claim start.is_given(result, pairs, table.size)
+  claim ring_cost(table, result) <= ring_cost(table, given)
+  claim ring_cost(table, result) <= ring_cost(table, start.starting_ring(costs, precedence, given))
+  claim ring_cost(table, result) <= ring_cost(table, start.nearest_ring(table, pairs, given))
+  claim ring_cost(table, result) <= ring_cost(table, start.insertion_ring(table, pairs, given))
+  claim or_opt.is_settled(table, pairs, result)
 
   var ring = start.starting_ring(costs, precedence, given)
+  proof orders.reading_a_tour(ring, precedence.pairs)
   or_opt.improve(costs, precedence, edit ring)
   turn = ring.find(0) else never
   proof rings.turning_changes_nothing(costs.rows, ring, turn)

@@ -9,12 +9,13 @@ part proofs/shapes
 import ./costs { Costs }
 import ./or_opt
 import ./precedence { Pair }
+import ./proofs/orders
 import ./proofs/rings
 import ./rules {
   Move, are_below, is_locally_optimal, moved, no_move_helps, turned, is_first_fixed, is_last_fixed,
   is_order, is_tour, leg_cost, path_cost, ring_cost, tour_cost, by_nearness, nearest_item_order,
   nearest_place, by_insertion, cheapest_place, inserted, insertion_order, are_pairs_within, is_pair,
-  is_ready, keeps, ring_keeps,
+  is_ready, keeps, comes_before, from_first, starting_order, ring_keeps,
 }
 import ./start
 
@@ -88,10 +89,15 @@ pub fn ring_of(order: [Int], shape: Shape) -> List<Int> {
 // Returns the pairs between the ring's nodes, given pairs that some order keeps. Those with a fixed
 // end in them are left out, since every order keeps them.
 pub fn ring_pairs(pairs: [Pair], shape: Shape, size: Size) -> List<Pair> {
+  proved require size >= 2, spare_the_ends(pairs, size, shape)
+  claim stand_for_pairs(result, pairs, size, shape)
+
   (start, end) = (Int(shape.keeps_first), size - Int(shape.keeps_last))
   step = 1 - start
   var links = List<Pair>()
-  for pair in pairs {
+  for at, pair in pairs {
+    invariant stand_for_pairs(links, pairs[..at], size, shape)
+
     if pair.earlier >= start and pair.later < end {
       links.push(Pair { earlier: pair.earlier + step, later: pair.later + step })
     }

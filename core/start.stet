@@ -41,7 +41,7 @@ pub fn starting_ring(costs: Costs, precedence: Precedence, given: [Int]) -> List
   spec table = costs.rows
   spec pairs = precedence.pairs
   proved require is_given(given, pairs, table.size), precedence.later.size == table.size
-  claim is_order(result, table.size) and keeps(result, pairs)
+  claim is_given(result, pairs, table.size)
   claim ring_cost(table, result) <= ring_cost(table, given)
   claim result == cheaper_ring(
     table,

@@ -180,6 +180,13 @@ pub proof fn ranks_make_a_tour(ranks: [Int], shape: Shape, pairs: [Pair]) {
   }
 }
 
+pub proof fn reading_a_tour(ring: [Int], pairs: [Pair]) {
+  require ring.size > 0, ring[0] == 0
+  claim ring_keeps(ring, pairs) == keeps(ring, pairs)
+
+  prove from_first(ring) == ring
+}
+
 pub proof fn reading_from_first(a: [Int], b: [Int], pairs: [Pair]) {
   require not a.has(0)
   claim ring_keeps(a + [0] + b, pairs) == keeps([0] + b + a, pairs)
