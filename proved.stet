@@ -1,9 +1,12 @@
 // A function that takes a closure is only proved for the closures that it's given. So this gives
-// `find` ones that can stand for any costs, and its claims are then proved for all of them.
+// `find` and `find_with_pairs` ones that can stand for any costs, and their claims are then proved
+// for all of them.
 
 import ./core/proofs/legs
-import ./core/rules { cost_table, has_ordinary_legs, is_usable, takes_leg }
-import ./tours { ExactLimit, Shape, Tour }
+import ./core/rules {
+  are_pairs_within, can_be_kept, cost_table, has_ordinary_legs, is_needed, is_usable, takes_leg,
+}
+import ./tours { ConflictingPairs, ExactLimit, NoSuchItem, Pair, Shape, Tour }
 
 pub fn find_by_table(table: [List<Int>], shape: Shape, exact_up_to: ExactLimit) -> Tour {
   require table.all(row => row.size == table.size)
@@ -29,8 +32,15 @@ pub fn find_by_table(table: [List<Int>], shape: Shape, exact_up_to: ExactLimit) 
 pub fn paint_jobs(shades: [Int]) -> Tour {
   claim succeeds and result.cost <= 10 * shades.size
 
-  prove has_ordinary_legs(cost_table(shades, changeover, :any_ends, []), :any_ends, 5)
-  tours.find(shades, changeover, :any_ends)
+  order_jobs(shades, changeover)
+}
+
+// Passing `cost` on lets the prover see that this table is the one in `find`'s claims.
+fn order_jobs(shades: [Int], cost: fn(Int, Int) -> Int) -> Tour {
+  claim succeeds and result.cost <= 10 * shades.size
+
+  prove has_ordinary_legs(cost_table(shades, cost, :any_ends, []), :any_ends, 5)
+  tours.find(shades, cost, :any_ends)
 }
 
 fn changeover(from: Int, to: Int) -> Int {
@@ -85,4 +95,78 @@ pub fn find_by_usable_legs(table: [List<Int?>], shape: Shape, exact_up_to: Exact
 
 spec fn is_gap(table: [List<Int?>], shape: Shape, from: Int, to: Int) -> Bool {
   is_usable(from, to, table.size, shape) and to < table[from].size and table[from][to] is none
+}
+
+// The same with pairs. The table may have gaps, or none.
+pub fn find_with_pairs_by_partial_table(
+  table: [List<Int?>],
+  shape: Shape,
+  pairs: [Pair],
+  exact_up_to: ExactLimit,
+) -> Tour {
+  require table.all(row => row.size == table.size)
+  claim terminates
+  claim never panics
+
+  // Pairs are only refused for the reason that's given.
+  claim if fails NoSuchItem(_) { not are_pairs_within(pairs, 0, table.size) }
+  claim if fails ConflictingPairs(_) { not can_be_kept(pairs, table.size, shape) }
+
+  // A failure comes back as it is, and only ever from a leg that's needed.
+  claim if fails MissingLeg(leg) { is_needed_gap(table, shape, pairs, leg.from, leg.to) }
+
+  // No failure is passed over.
+  claim every from in 0..table.size {
+    every to in 0..table.size {
+      if is_needed_gap(table, shape, pairs, from, to) { fails MissingLeg(_) }
+    }
+  }
+
+  positions = List.filled_by(table.size, at => at)
+  tours.find_with_pairs(
+    positions,
+    (from, to) => table[from][to] else fail MissingLeg { from, to },
+    shape,
+    pairs,
+    exact_up_to,
+  )
+}
+
+// This one panics at a gap. There may be one at every leg that no order takes while keeping the
+// pairs, and at every leg if they're refused, so none of those is ever asked about.
+pub fn find_with_pairs_by_needed_legs(
+  table: [List<Int?>],
+  shape: Shape,
+  pairs: [Pair],
+  exact_up_to: ExactLimit,
+) -> Tour {
+  require table.all(row => row.size == table.size)
+  proved require every from in 0..table.size {
+    every to in 0..table.size { not is_needed_gap(table, shape, pairs, from, to) }
+  }
+
+  claim never panics
+
+  positions = List.filled_by(table.size, at => at)
+  tours.find_with_pairs(
+    positions,
+    (from, to) => table[from][to] else panic("no tour takes this leg"),
+    shape,
+    pairs,
+    exact_up_to,
+  )
+}
+
+spec fn is_needed_gap(
+  table: [List<Int?>],
+  shape: Shape,
+  pairs: [Pair],
+  from: Int,
+  to: Int,
+) -> Bool {
+  are_pairs_within(pairs, 0, table.size)
+    and can_be_kept(pairs, table.size, shape)
+    and is_needed(from, to, table.size, shape, pairs)
+    and to < table[from].size
+    and table[from][to] is none
 }

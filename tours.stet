@@ -10,9 +10,12 @@ import ./core/mending
 import ./core/planner
 import ./core/precedence
 import ./core/proofs/huge_legs
+import ./core/proofs/legs
+import ./core/proofs/orders
 import ./core/rules {
-  cost_table, fits_in_int, has_every_leg, has_ordinary_legs, insertion_order, is_locally_optimal,
-  is_optimal, is_tour, nearest_item_order, starting_order, tour_cost,
+  are_pairs_within, can_be_kept, comes_before, is_conflict, is_first_stray, is_mended, is_needed,
+  keeps, takes_leg, cost_table, fits_in_int, has_every_leg, has_ordinary_legs, insertion_order,
+  is_locally_optimal, is_optimal, is_tour, nearest_item_order, starting_order, tour_cost,
 }
 import ./core/shapes
 
@@ -101,6 +104,7 @@ pub fn find<T, E>(
   // Just the small inputs are called optimal, and each guarantee is true.
   claim if succeeds { (result.guarantee == :optimal) == is_small }
   claim if succeeds and result.guarantee == :optimal { is_optimal(table, result.order, shape, []) }
+
   claim if succeeds and result.guarantee == :locally_optimal {
     is_locally_optimal(table, result.order, shape, [])
   }
@@ -161,13 +165,115 @@ pub fn find_with_pairs<T, E>(
   pairs: [Pair],
   exact_up_to: ExactLimit = default_exact_limit,
 ) -> Tour fails E | CostOverflow | NoSuchItem | ConflictingPairs {
+  spec size = items.size
+  spec are_named = are_pairs_within(pairs, 0, size)
+  spec is_accepted = are_named and can_be_kept(pairs, size, shape)
+  spec table = cost_table(items, cost, shape, pairs)
+  spec is_small = size <= max(exact_up_to, 1)
+
+  // Pairs are refused if one names no item, or else if no order keeps them.
+  claim if not are_named {
+    fails NoSuchItem(refusal) and is_first_stray(refusal.pair, pairs, size)
+  }
+
+  claim if are_named and not is_accepted {
+    fails ConflictingPairs(refusal) and is_conflict(refusal.pairs, pairs, size, shape)
+  }
+
+  // Every item appears exactly once, fixed ends stay put, and every pair is kept.
+  claim if succeeds { is_tour(result.order, size, shape) }
+  claim if succeeds {
+    every pair in pairs { comes_before(result.order, pair.earlier, pair.later) }
+  }
+
+  // The cost is what the order really costs, and each of its legs was asked about.
+  claim if succeeds { result.cost == tour_cost(table, result.order, shape) }
+  claim if succeeds {
+    every from in 0..size {
+      every to in 0..size {
+        if takes_leg(result.order, shape, from, to) { is_needed(from, to, size, shape, pairs) }
+      }
+    }
+  }
+
+  // It's no worse than the mended order, the nearest-item order or the insertion order.
+  spec given = mending.mend(size, shape, pairs)
+  claim if succeeds { is_mended(given, size, shape, pairs) }
+  claim if succeeds { result.cost <= tour_cost(table, given, shape) }
+  claim if succeeds {
+    result.cost <= tour_cost(table, nearest_item_order(table, shape, pairs, given), shape)
+  }
+
+  claim if succeeds {
+    result.cost <= tour_cost(table, insertion_order(table, shape, pairs, given), shape)
+  }
+
+  // Just the small inputs are called optimal, and each guarantee is true.
+  claim if succeeds { (result.guarantee == :optimal) == is_small }
+  claim if succeeds and result.guarantee == :optimal {
+    is_optimal(table, result.order, shape, pairs)
+  }
+
+  claim if succeeds and result.guarantee == :locally_optimal {
+    is_locally_optimal(table, result.order, shape, pairs)
+  }
+
+  // No failure of `cost` is passed over.
+  spec has_costs = is_accepted and has_every_leg(items, cost, shape, pairs)
+  claim if succeeds { has_costs }
+
+  // Otherwise it fails exactly when the total of the tour that was found doesn't fit in an Int.
+  claim if has_costs {
+    found = planner.plan(
+      Costs.of(items, cost, shape, pairs, given),
+      shape,
+      pairs,
+      given,
+      exact_up_to,
+    ).order
+    if fits_in_int(tour_cost(table, found, shape)) {
+      succeeds and result.order == found
+    } else {
+      fails CostOverflow(_)
+    }
+  }
+
+  // Huge legs elsewhere never cost a small input its answer, if its best total fits.
+  claim if fails and has_costs and is_small {
+    every best: List<Int> {
+      if is_tour(best, size, shape)
+          and keeps(best, pairs)
+          and is_optimal(table, best, shape, pairs) {
+        not fits_in_int(tour_cost(table, best, shape))
+      }
+    }
+  }
+
+  // Nor any input whose starting order isn't too dear, unless a tour is too far below zero.
+  claim if fails and has_costs {
+    tour_cost(table, starting_order(table, shape, pairs, given), shape) > Int.max_value()
+      or any order: List<Int> {
+        is_tour(order, size, shape)
+          and keeps(order, pairs)
+          and tour_cost(table, order, shape) < Int.min_value()
+      }
+  }
+
   mended = mending.mend(items.size, shape, pairs)
   costs = Costs.of(items, cost, shape, pairs, mended)
-  Tour.of(planner.plan(costs, shape, pairs, mended, exact_up_to))
+  plan = planner.plan(costs, shape, pairs, mended, exact_up_to)
+  proof orders.keeping_by_places(plan.order, items.size, pairs)
+  proof legs.kept_tours_take_only_needed_legs(plan.order, items.size, shape, pairs)
+  Tour.of(plan)
 }
 
-fn plan_without_pairs(take costs: Costs, shape: Shape, exact_up_to: ExactLimit) -> planner.Plan {
+inline fn plan_without_pairs(
+  take costs: Costs,
+  shape: Shape,
+  exact_up_to: ExactLimit,
+) -> planner.Plan {
   given = List.filled_by(costs.size(), at => at)
+  prove given == range_list(0, given.size)
   planner.plan(costs, shape, [], given, exact_up_to)
 }
 

@@ -33,6 +33,16 @@ pub fn Costs.of<T, E>(
       and are_pairs_within(pairs, 0, items.size)
       and keeps(mended, pairs))
   claim succeeds == has_every_leg(items, cost, shape, pairs)
+  claim if fails error {
+    any from in 0..items.size {
+      any to in 0..items.size {
+        is_needed(from, to, items.size, shape, pairs)
+          and cost(items[from], items[to]) fails same
+          and identical(same, error)
+      }
+    }
+  }
+
   claim if succeeds { result.rows.size == items.size }
   claim if succeeds { result.rows == cost_table(items, cost, shape, pairs) }
 

@@ -1,8 +1,12 @@
 // Why the usable legs are the right ones to ask about: each tour takes only those, and each of
 // them is taken by some tour.
 
-import ../rules { is_first_fixed, is_last_fixed, is_tour, is_usable, takes_leg }
+import ../precedence { Pair }
+import ../rules {
+  is_first_fixed, is_last_fixed, is_needed, is_taken, is_tour, is_usable, keeps, takes_leg,
+}
 import ../shapes { Shape }
+import ./rings
 
 pub proof fn tours_take_only_usable_legs(
   order: [Int],
@@ -13,6 +17,40 @@ pub proof fn tours_take_only_usable_legs(
 ) {
   require is_tour(order, size, shape), takes_leg(order, shape, from, to)
   claim is_usable(from, to, size, shape)
+}
+
+pub proof fn kept_tours_take_only_needed_legs(
+  order: [Int],
+  size: Int,
+  shape: Shape,
+  pairs: [Pair],
+) {
+  require is_tour(order, size, shape), keeps(order, pairs), size <= 1 << 48
+  claim every from in 0..size {
+    every to in 0..size {
+      if takes_leg(order, shape, from, to) { is_needed(from, to, size, shape, pairs) }
+    }
+  } by {
+    tours_take_only_usable_legs(order, size, shape, from, to)
+    a_tour_takes_it(order, size, shape, pairs, from, to)
+  }
+}
+
+pub proof fn a_tour_takes_it(
+  order: [Int],
+  size: Int,
+  shape: Shape,
+  pairs: [Pair],
+  from: Int,
+  to: Int,
+) {
+  require is_tour(order, size, shape),
+    keeps(order, pairs),
+    takes_leg(order, shape, from, to),
+    size <= 1 << 48
+  claim is_taken(from, to, size, shape, pairs)
+
+  rings.counts_of_an_order(order, size)
 }
 
 pub proof fn some_tour_takes_each_usable_leg(size: Int, shape: Shape, from: Int, to: Int) {

@@ -364,16 +364,6 @@ proof fn rising_ranks_make_a_tour(ranks: [Int], links: [Pair], pairs: [Pair], sh
   links_fix_the_ends(links, pairs, shape, orders.by_rank(ranks), size)
 }
 
-proof fn a_tour_takes_it(other: [Int], size: Int, shape: Shape, pairs: [Pair], from: Int, to: Int) {
-  require is_tour(other, size, shape),
-    keeps(other, pairs),
-    takes_leg(other, shape, from, to),
-    size <= 1 << 48
-  claim is_taken(from, to, size, shape, pairs)
-
-  orders.places_of_an_order(other, size)
-}
-
 proof fn an_allowed_leg_is_taken(
   reach: Reach,
   links: [Pair],
@@ -403,7 +393,7 @@ proof fn an_allowed_leg_is_taken(
   orders.close_ranks_are_neighbors(ranks, from, to)
   other = orders.by_rank(ranks)
   prove takes_leg(other, reach.shape, from, to)
-  a_tour_takes_it(other, size, reach.shape, pairs, from, to)
+  legs.a_tour_takes_it(other, size, reach.shape, pairs, from, to)
 }
 
 proof fn an_allowed_way_back_is_taken(
@@ -431,7 +421,7 @@ proof fn an_allowed_way_back_is_taken(
   orders.places_of_an_order(other, size)
   prove not comes_before(other, other[size - 1], from)
   prove other[size - 1] == from
-  a_tour_takes_it(other, size, reach.shape, pairs, from, 0)
+  legs.a_tour_takes_it(other, size, reach.shape, pairs, from, 0)
 }
 
 proof fn it_allows_the_taken_legs(reach: Reach, links: [Pair], pairs: [Pair], order: [Int]) {
