@@ -13,9 +13,9 @@ import ./core/proofs/huge_legs
 import ./core/proofs/legs
 import ./core/proofs/orders
 import ./core/rules {
-  are_pairs_within, can_be_kept, comes_before, is_conflict, is_first_stray, is_mended, is_needed,
-  keeps, takes_leg, cost_table, fits_in_int, has_every_leg, has_ordinary_legs, insertion_order,
-  is_locally_optimal, is_optimal, is_tour, nearest_item_order, starting_order, tour_cost,
+  are_pairs_within, can_be_kept, comes_before, cost_table, fits_in_int, has_every_leg,
+  has_ordinary_legs, insertion_order, is_conflict, is_first_stray, is_locally_optimal, is_mended,
+  is_needed, is_optimal, is_tour, keeps, nearest_item_order, starting_order, takes_leg, tour_cost,
 }
 import ./core/shapes
 
@@ -273,7 +273,6 @@ inline fn plan_without_pairs(
   exact_up_to: ExactLimit,
 ) -> planner.Plan {
   given = List.filled_by(costs.size(), at => at)
-  prove given == range_list(0, given.size)
   planner.plan(costs, shape, [], given, exact_up_to)
 }
 

@@ -7,7 +7,7 @@ part proofs/gaps
 import ./precedence { Pair, Precedence }
 import ./proofs/orders { no_pair_leads }
 import ./proofs/rings
-import ./rules { are_below, are_pairs_within, is_order, is_pair, keeps, place_of, ring_keeps }
+import ./rules { are_below, are_pairs_within, is_order, is_pair, keeps, ring_keeps }
 
 // `[after]` is whether the run may go after that many of the rest, in its present direction.
 pub fn open_gaps(precedence: Precedence, run: [Int], rest: [Int]) -> List<Bool> {
@@ -34,10 +34,7 @@ fn reachable_gaps(precedence: Precedence, run: [Int], rest: [Int]) -> List<Bool>
   proved require rest.has(0), rest.count_of(0) == 1
   claim are_reachable_gaps(result, run, rest, pairs)
 
-  if not run.any(node => precedence.is_paired(node)) {
-    proof all_are_reachable(run, rest, precedence.pairs)
-    return List.filled(rest.size, true)
-  }
+  if not run.any(node => precedence.is_paired(node)) { return List.filled(rest.size, true) }
 
   is_barrier = barriers(precedence, run)
   ahead = rest.find_where(node => is_barrier[node]) else never
@@ -51,11 +48,7 @@ fn barriers(precedence: Precedence, run: [Int]) -> List<Bool> {
   claim every node in 0..result.size { result[node] == stops(precedence.pairs, run, node) }
 
   var is_barrier = precedence.marks([0])
-  for at, node in run {
-    invariant every other in 0..is_barrier.size {
-      is_barrier[other] == stops(precedence.pairs, run[..at], other)
-    }
-
+  for node in run {
     mark(edit is_barrier, precedence.earlier[node])
     mark(edit is_barrier, precedence.later[node])
   }
@@ -95,7 +88,6 @@ fn uncrossed_gaps(precedence: Precedence, rest: [Int]) -> List<Bool> {
 
     is_open.push(furthest < at)
     reached = furthest_place(places, precedence.later[node])
-    proof one_more_crosses(precedence.pairs, rest, at, places, precedence.later[node], reached)
     furthest = max(furthest, reached)
   }
 
@@ -119,11 +111,6 @@ pub fn may_reverse(precedence: Precedence, run: [Int]) -> Bool {
   claim result == is_reversible(precedence.pairs, run)
 
   if run.has(0) { return not run.any(node => precedence.is_paired(node)) }
-  prove every a in run {
-    every b in run {
-      precedence.later[a].has(b) == is_pair(precedence.pairs, a, b)
-    }
-  }
 
   not run.any(node => run.any(other => precedence.later[node].has(other)))
 }

@@ -10,10 +10,9 @@ import ./costs { Costs, Total, is_sum_of_legs }
 import ./precedence { Pair, Precedence }
 import ./proofs/orders
 import ./proofs/rings
-import ./shapes { Shape }
 import ./rules {
-  are_below, are_pairs_within, can_be_kept, is_order, is_pair, is_ready, is_tour, keeps, leg_cost,
-  path_cost, ring_cost,
+  are_pairs_within, can_be_kept, is_order, is_pair, is_ready, is_tour, keeps, leg_cost, path_cost,
+  ring_cost,
 }
 
 // The table for this many nodes takes about 7 GB, and each further node would double that.
@@ -47,7 +46,6 @@ pub fn cheapest_ring(costs: Costs, precedence: Precedence) -> List<Int> {
   loop {
     invariant left < table.size and ring.count_of(0) == 1
     invariant every node in 1..costs.rows.size { ring.count_of(node) == Int(not is_in(left, node)) }
-    invariant may_go_on(ring, left, pairs)
     invariant path_cost(costs.rows, ring)
         + least_to_finish(costs.rows, pairs, left, ring[ring.size - 1])
       == least_ring_cost(costs.rows, pairs)
@@ -75,15 +73,11 @@ fn distinct_pairs(precedence: Precedence) -> List<Pair> {
 
   var distinct = List<Pair>()
   for earlier, laters in precedence.later {
-    invariant every pair in distinct { is_pair(precedence.pairs, pair.earlier, pair.later) }
-    invariant every pair in precedence.pairs { pair.earlier >= earlier or distinct.has(pair) }
-
     for at, later in laters {
       invariant every pair in distinct { is_pair(precedence.pairs, pair.earlier, pair.later) }
       invariant every pair in precedence.pairs { pair.earlier >= earlier or distinct.has(pair) }
       invariant every done in laters[..at] { distinct.has(Pair { earlier, later: done }) }
 
-      prove laters.has(later)
       distinct.push_unique(Pair { earlier, later })
     }
 

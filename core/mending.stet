@@ -4,11 +4,9 @@ part proofs/mending
 
 import ./precedence { Pair, Precedence, all_are_counted, counts_tell_readiness, one_is_released }
 import ./proofs/orders
-import ./proofs/rings
 import ./rules {
-  are_below, are_pairs_within, can_be_kept, comes_before, is_conflict, is_first_fixed,
-  is_first_stray, is_last_fixed, is_mended, is_no_later, is_order, is_pair, is_ready, is_tour,
-  keeps, place_of,
+  are_below, are_pairs_within, can_be_kept, is_conflict, is_first_fixed, is_first_stray,
+  is_last_fixed, is_mended, is_no_later, is_order, is_pair, is_ready, is_tour, keeps, place_of,
 }
 import ./shapes { Shape }
 
@@ -84,14 +82,13 @@ fn first_order(precedence: Precedence) -> (List<Int>, List<Int>) {
   var waits = precedence.waits()
   prove left == range_list(0, size)
   prove every item in 0..size { left[item] == item and left.has(item) }
-  proof nothing_is_progress(size, pairs)
   proof all_are_counted(precedence, waits, left)
   loop {
+    // Each item so far was the lowest that could come next, and the counts are of those left.
     invariant is_progress(order, left, size, pairs) and precedence.counts(waits, left)
     decreases left.size
 
     proof counts_tell_readiness(precedence, waits, left)
-    proof progress_has_each_item(order, left, size, pairs)
     at = left.find_where(item => waits[item] == 0) else return (order, left)
     proof one_more_is_progress(order, left, at, size, pairs)
     spec (was_left, had_waits) = (left, waits)

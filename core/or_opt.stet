@@ -45,7 +45,6 @@ pub fn improve(costs: Costs, precedence: Precedence, edit ring: List<Int>) {
   claim is_settled(costs.rows, pairs, ring)
   claim terminates
 
-  proof rings.counts_of_an_order(ring, costs.rows.size)
   var lookup = Lookup {
     costs,
     precedence,
@@ -237,7 +236,6 @@ fn cheapest_gap(lookup: Lookup, rest: [Int], is_open: [Bool], first: Int, last: 
   for after in 1..rest.size {
     // The best gap so far has the detour that it says, and no earlier one has a smaller.
     invariant is_open_at(is_open, best.after)
-    invariant best.detour == detour_cost(table, rest, best.after, first, last)
     invariant every earlier in 0..after {
       if is_open_at(is_open, earlier) {
         best.detour <= detour_cost(table, rest, earlier, first, last)

@@ -4,11 +4,10 @@ import ./costs { Costs, Total }
 import ./held_karp
 import ./or_opt
 import ./precedence { Pair, Precedence }
-import ./proofs/orders
 import ./proofs/rings
 import ./rules {
-  are_pairs_within, is_locally_optimal, is_optimal, is_order, is_tour, keeps, ring_cost,
-  starting_order, tour_cost,
+  are_pairs_within, is_locally_optimal, is_optimal, is_tour, keeps, ring_cost, starting_order,
+  tour_cost,
 }
 import ./shapes { Shape }
 import ./start
@@ -49,7 +48,6 @@ pub fn plan(
   size = item_costs.size()
   proof shapes.kept_pairs_spare_the_ends(given, size, shape, pairs)
   if size < 2 {
-    prove List.filled(size, 0) == given
     return Plan { order: List.filled(size, 0), total: 0, guarantee: :optimal }
   }
 
@@ -61,8 +59,6 @@ pub fn plan(
   spec nodes = shapes.Problem { table: costs.rows, pairs: links, given: given_ring }
   proof shapes.tour_is_a_ring(costs.rows, table, shape, given)
   proof shapes.pairs_are_kept_alike(links, pairs, size, shape, given_ring)
-  prove nodes.stands_for(items, shape) and start.is_given(given_ring, links, costs.rows.size)
-  proof orders.a_tour_keeps_them(given_ring, costs.rows.size, :round_trip, links)
 
   is_exact = size <= exact_up_to
   ring = if is_exact {
@@ -97,7 +93,6 @@ pub fn plan(
       // Any other tour is a ring of the same cost, which can't beat this one.
       shapes.tour_is_a_ring(costs.rows, table, shape, other)
       shapes.pairs_are_kept_alike(links, pairs, size, shape, shapes.ring_for(other, shape))
-      held_karp.no_ring_is_cheaper(costs.rows, links, shapes.ring_for(other, shape))
     }
   } else {
     shapes.settled_ring_is_locally_optimal(nodes, items, shape, ring)
@@ -123,7 +118,6 @@ fn short_ring(costs: Costs, precedence: Precedence, given: [Int]) -> List<Int> {
   claim or_opt.is_settled(table, pairs, result)
 
   var ring = start.starting_ring(costs, precedence, given)
-  proof orders.reading_a_tour(ring, precedence.pairs)
   or_opt.improve(costs, precedence, edit ring)
   turn = ring.find(0) else never
   proof rings.turning_changes_nothing(costs.rows, ring, turn)

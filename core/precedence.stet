@@ -27,7 +27,6 @@ pub fn Precedence.of(size: Size, pairs: [Pair]) -> Precedence {
   var earlier = List.filled(size, List<Int>()), later = List.filled(size, List<Int>())
   for at, pair in pairs {
     invariant later.size == size and are_listed(pairs[..at], earlier, later)
-    invariant are_mirrored(earlier, later)
 
     earlier[pair.later].push(pair.earlier)
     later[pair.earlier].push(pair.later)

@@ -9,8 +9,8 @@ import ./precedence { Pair, Precedence }
 import ./proofs/legs
 import ./proofs/orders
 import ./rules {
-  are_below, are_pairs_within, comes_before, is_first_fixed, is_last_fixed, is_order, is_pair,
-  is_taken, is_tour, is_usable, keeps, place_of, takes_leg,
+  are_pairs_within, comes_before, is_first_fixed, is_last_fixed, is_order, is_pair, is_taken,
+  is_tour, is_usable, keeps, place_of, takes_leg,
 }
 import ./shapes { Shape }
 
@@ -69,8 +69,6 @@ fn with_end_pairs(pairs: [Pair], shape: Shape, size: Size) -> List<Pair> {
 
   var links = copy pairs
   for item in 0..size {
-    invariant has_end_pairs(links, pairs, shape, size, item)
-
     if shape.keeps_first and item > 0 { links.push(Pair { earlier: 0, later: item }) }
     if shape.keeps_last and item < size - 1 { links.push(Pair { earlier: item, later: size - 1 }) }
   }
@@ -84,11 +82,8 @@ fn all_chains(precedence: Precedence, order: [Int]) -> List<List<Chain>> {
   proved require is_order(order, precedence.later.size), keeps(order, links)
   claim result.size == order.size and are_chains(result, links, order, 0)
 
-  proof orders.places_of_an_order(order, precedence.later.size)
   var chains = List.filled(order.size, List<Chain>())
   for at, item in reverse order {
-    invariant chains.size == order.size and are_chains(chains, links, order, at)
-
     is_paired = precedence.marks(precedence.later[item])
     proof what_follows_is_closed(chains, links, order, at, is_paired)
     row = chains_from(is_paired, order[at + 1..], chains)

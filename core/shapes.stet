@@ -12,10 +12,10 @@ import ./precedence { Pair }
 import ./proofs/orders
 import ./proofs/rings
 import ./rules {
-  Move, are_below, is_locally_optimal, moved, no_move_helps, turned, is_first_fixed, is_last_fixed,
-  is_order, is_tour, leg_cost, path_cost, ring_cost, tour_cost, by_nearness, nearest_item_order,
-  nearest_place, by_insertion, cheapest_place, inserted, insertion_order, are_pairs_within, is_pair,
-  is_ready, keeps, comes_before, from_first, starting_order, ring_keeps,
+  Move, are_below, are_pairs_within, by_insertion, by_nearness, cheapest_place, inserted,
+  insertion_order, is_first_fixed, is_last_fixed, is_locally_optimal, is_order, is_pair, is_ready,
+  is_tour, keeps, leg_cost, moved, nearest_item_order, nearest_place, no_move_helps, path_cost,
+  ring_cost, ring_keeps, tour_cost, turned,
 }
 import ./start
 
@@ -95,9 +95,7 @@ pub fn ring_pairs(pairs: [Pair], shape: Shape, size: Size) -> List<Pair> {
   (start, end) = (Int(shape.keeps_first), size - Int(shape.keeps_last))
   step = 1 - start
   var links = List<Pair>()
-  for at, pair in pairs {
-    invariant stand_for_pairs(links, pairs[..at], size, shape)
-
+  for pair in pairs {
     if pair.earlier >= start and pair.later < end {
       links.push(Pair { earlier: pair.earlier + step, later: pair.later + step })
     }

@@ -7,8 +7,8 @@ import ./precedence { Pair, Precedence, all_are_counted, counts_tell_readiness, 
 import ./proofs/orders
 import ./proofs/rings
 import ./rules {
-  are_below, are_pairs_within, is_pair, is_ready, by_insertion, by_nearness, cheapest_place,
-  inserted, is_order, keeps, nearest_place, ring_cost,
+  are_below, are_pairs_within, by_insertion, by_nearness, cheapest_place, inserted, is_order,
+  is_ready, keeps, nearest_place, ring_cost,
 }
 
 // The ring has every node, starts at node 0 and keeps the pairs, and node 0 is in none of them.
@@ -49,7 +49,6 @@ pub fn starting_ring(costs: Costs, precedence: Precedence, given: [Int]) -> List
     insertion_ring(table, pairs, given),
   )
 
-  proof rings.counts_of_an_order(given, costs.rows.size)
   greedy = nearest_first(costs, precedence, given)
   grown = insert_each(costs, precedence, given)
   proof both_are_orders(costs.rows, precedence.pairs, given)
@@ -116,8 +115,6 @@ fn nearest_ready(
   row = costs.row(from)
   var nearest = 0
   for at in 1..left.size {
-    invariant nearest == nearest_place(costs.rows, pairs, from, left, at)
-
     (node, best) = (left[at], left[nearest])
     if waits[best] > 0 or (row[node] < row[best] and waits[node] == 0) { nearest = at }
   }
@@ -135,8 +132,6 @@ fn insert_each(costs: Costs, precedence: Precedence, nodes: [Int]) -> List<Int> 
 
   var ring: List<Int> = [nodes[0]]
   for at in 1..nodes.size {
-    invariant ring == by_insertion(costs.rows, :round_trip, precedence.pairs, nodes, at)
-
     ring.insert(best_place(costs, precedence, ring, nodes[at]), nodes[at])
   }
 
@@ -155,9 +150,6 @@ fn best_place(costs: Costs, precedence: Precedence, ring: [Int], node: Int) -> I
 
   is_earlier = precedence.marks(precedence.earlier[node])
   first = (ring.find_last_where(other => is_earlier[other]) else 0) + 1
-  prove every at in 0..ring.size {
-    is_earlier[ring[at]] == is_pair(precedence.pairs, ring[at], node)
-  }
 
   var best = first, least = detour(costs, ring, first, node)
   for after in first + 1..ring.size + 1 {

@@ -48,9 +48,6 @@ proof fn parts_of_a_ring(run: [Int], rest: [Int], pairs: [Pair], size: Int) {
 
   ring = run + rest
   rings.counts_of_an_order(ring, size)
-  orders.places_of_an_order(ring, size)
-  prove every at in 0..run.size { ring[at] == run[at] }
-  prove every at in 0..rest.size { ring[run.size + at] == rest[at] }
   orders.start_is_ignored(run, rest, pairs)
 }
 
@@ -60,8 +57,6 @@ proof fn reading_past_zero(a: [Int], b: [Int], pairs: [Pair], size: Int) {
   claim ring_keeps(a + [0] + b, pairs) == keeps(b + a, pairs)
 
   orders.reading_from_first(a, b, pairs)
-  prove [0] + b + a == [0] + (b + a)
-  orders.keeping_a_join([0], b + a, pairs)
 }
 
 // The run can't be moved past this node.
@@ -79,16 +74,6 @@ spec fn are_reachable_gaps(is_open: [Bool], run: [Int], rest: [Int], pairs: [Pai
   }
 }
 
-proof fn all_are_reachable(run: [Int], rest: [Int], pairs: [Pair]) {
-  require are_unpaired(pairs, run), rest.count_of(0) == 1
-  claim every after in 0..rest.size {
-    is_clear(pairs, run, rest[..after]) or is_clear(pairs, run, rest[after..])
-  } by {
-    prove rest == rest[..after] + rest[after..]
-    prove not rest[..after].has(0) or not rest[after..].has(0)
-  }
-}
-
 proof fn reachable_gaps_are_open(
   is_open: [Bool],
   run: [Int],
@@ -101,13 +86,9 @@ proof fn reachable_gaps_are_open(
   claim are_open_gaps(is_open, run, rest, pairs)
 
   parts_of_a_ring(run, rest, pairs, size)
-  prove rest[..0] + run + rest[0..] == run + rest
-    and rest[..rest.size] + run + rest[rest.size..] == rest + run
   prove every after in 1..rest.size {
     is_open[after] == ring_keeps(rest[..after] + run + rest[after..], pairs)
   } by {
-    prove rest == rest[..after] + rest[after..]
-    prove run + rest == run + rest[..after] + rest[after..]
     if rest[..after].has(0) {
       moving_back(run, rest[..after], rest[after..], pairs, size)
     } else {
@@ -127,8 +108,8 @@ proof fn moving_on(run: [Int], a: [Int], b: [Int], pairs: [Pair], size: Int) {
     and a + run + b == (a + run + tail) + [0] + head
   reading_past_zero(run + a + tail, head, pairs, size)
   reading_past_zero(a + run + tail, head, pairs, size)
-  prove head + (run + a + tail) == head + run + a + tail
-    and head + (a + run + tail) == head + a + run + tail
+
+  // Read from node 0, the move swaps the run with the nodes that it passes.
   orders.swapping_parts(head, run, a, tail, pairs)
 }
 
@@ -143,7 +124,6 @@ proof fn moving_back(run: [Int], a: [Int], b: [Int], pairs: [Pair], size: Int) {
     and a + run + b == tail + [0] + (head + run + b)
   reading_past_zero(run + tail, head + b, pairs, size)
   reading_past_zero(tail, head + run + b, pairs, size)
-  prove (head + b) + (run + tail) == head + b + run + tail
   orders.swapping_parts(head, b, run, tail, pairs)
 }
 
@@ -175,30 +155,6 @@ spec fn is_furthest(furthest: Int, places: [Int], nodes: [Int]) -> Bool {
     and (furthest == -1 or any node in nodes { places[node] == furthest })
 }
 
-proof fn one_more_crosses(
-  pairs: [Pair],
-  rest: [Int],
-  at: Int,
-  places: [Int],
-  laters: [Int],
-  reached: Int,
-) {
-  require 0 <= at < rest.size, are_places(places, rest), is_furthest(reached, places, laters)
-  require every node in 0..places.size { laters.has(node) == is_pair(pairs, rest[at], node) }
-  claim every place in 0..=rest.size {
-    is_crossed(pairs, rest, at + 1, place)
-      == (is_crossed(pairs, rest, at, place) or reached >= place)
-  } by {
-    prove every to in 0..rest.size {
-      if is_pair(pairs, rest[at], rest[to]) { to <= reached }
-    }
-
-    prove if reached >= 0 {
-      reached < rest.size and is_pair(pairs, rest[at], rest[reached])
-    }
-  }
-}
-
 proof fn uncrossed_gaps_are_open(
   is_open: [Bool],
   run: [Int],
@@ -211,12 +167,9 @@ proof fn uncrossed_gaps_are_open(
   claim are_open_gaps(is_open, run, rest, pairs)
 
   parts_of_a_ring(run, rest, pairs, size)
-  prove rest[..0] + run + rest[0..] == run + rest
-    and rest[..rest.size] + run + rest[rest.size..] == rest + run
   prove every after in 1..rest.size {
     is_open[after] == ring_keeps(rest[..after] + run + rest[after..], pairs)
   } by {
-    prove run + rest == run + rest[..after] + rest[after..]
     moving_zero(run, rest[..after], rest[after..], pairs, size)
     crossing_is_leading(pairs, rest, after)
   }
@@ -226,9 +179,6 @@ proof fn crossing_is_leading(pairs: [Pair], rest: [Int], after: Int) {
   require 0 <= after <= rest.size
   claim is_crossed(pairs, rest, after, after)
     == not no_pair_leads(pairs, rest[..after], rest[after..])
-
-  prove every at in 0..after { rest[..after][at] == rest[at] }
-  prove every at in after..rest.size { rest[after..][at - after] == rest[at] }
 }
 
 proof fn moving_zero(run: [Int], a: [Int], b: [Int], pairs: [Pair], size: Int) {
@@ -240,7 +190,8 @@ proof fn moving_zero(run: [Int], a: [Int], b: [Int], pairs: [Pair], size: Int) {
   prove run + a + b == tail + [0] + (head + a + b) and a + run + b == (a + tail) + [0] + (head + b)
   reading_past_zero(tail, head + a + b, pairs, size)
   reading_past_zero(a + tail, head + b, pairs, size)
-  prove (head + b) + (a + tail) == head + b + a + tail
+
+  // Read from node 0, the move swaps the two parts of the rest.
   orders.swapping_parts(head, a, b, tail, pairs)
 }
 
@@ -272,13 +223,11 @@ proof fn reversing_in_a_gap(run: [Int], rest: [Int], after: Int, pairs: [Pair], 
 
   parts_of_a_ring(run, rest, pairs, size)
   (a, b) = (rest[..after], rest[after..])
-  prove rest == a + b
   if run.has(0) {
     reversing_around_zero(run, a, b, pairs, size)
   } else {
     // The run keeps the pairs by itself, as it does where it is now.
     reversing_in_a_ring(run, [], rest, pairs, size)
-    prove [] + run + rest == run + rest
     reversing_in_a_ring(run, a, b, pairs, size)
   }
 }
@@ -299,8 +248,6 @@ proof fn reversing_in_a_ring(run: [Int], a: [Int], b: [Int], pairs: [Pair], size
       and a + back + b == tail + [0] + (head + back + b)
     reading_past_zero(tail, head + run + b, pairs, size)
     reading_past_zero(tail, head + back + b, pairs, size)
-    prove (head + run + b) + tail == head + run + (b + tail)
-      and (head + back + b) + tail == head + back + (b + tail)
     reversing_in_an_order(head, run, b + tail, pairs)
   } else {
     zero = b.find(0) else 0
@@ -309,18 +256,8 @@ proof fn reversing_in_a_ring(run: [Int], a: [Int], b: [Int], pairs: [Pair], size
       and a + back + b == (a + back + tail) + [0] + head
     reading_past_zero(a + run + tail, head, pairs, size)
     reading_past_zero(a + back + tail, head, pairs, size)
-    prove head + (a + run + tail) == (head + a) + run + tail
-      and head + (a + back + tail) == (head + a) + back + tail
     reversing_in_an_order(head + a, run, tail, pairs)
   }
-}
-
-proof fn reversing_alone(run: [Int], pairs: [Pair]) {
-  claim (keeps(run, pairs) and keeps(run.reversed(), pairs)) == no_pair_leads(pairs, run, run)
-  claim every node in run { run.reversed().has(node) }
-    and every node in run.reversed() { run.has(node) }
-
-  prove every at in 0..run.size { run.reversed()[run.size - 1 - at] == run[at] }
 }
 
 proof fn reversing_in_an_order(head: [Int], run: [Int], tail: [Int], pairs: [Pair]) {
@@ -329,10 +266,6 @@ proof fn reversing_in_an_order(head: [Int], run: [Int], tail: [Int], pairs: [Pai
     keeps(head + run.reversed() + tail, pairs)
       == (no_pair_leads(pairs, run, run) and keeps(head + run + tail, pairs))
   }
-
-  reversing_alone(run, pairs)
-  orders.keeping_three_parts(head, run, tail, pairs)
-  orders.keeping_three_parts(head, run.reversed(), tail, pairs)
 }
 
 proof fn reversing_around_zero(run: [Int], a: [Int], b: [Int], pairs: [Pair], size: Int) {
@@ -345,14 +278,11 @@ proof fn reversing_around_zero(run: [Int], a: [Int], b: [Int], pairs: [Pair], si
 
   zero = run.find(0) else 0
   (tail, head) = (run[..zero], run[zero + 1..])
-  prove run == tail + [0] + head
   prove not head.has(0) and not head.reversed().has(0)
   prove run.reversed() == head.reversed() + [0] + tail.reversed()
   reading_around_zero(tail, head, [], a + b, pairs, size)
-  prove [] + run + (a + b) == run + (a + b) and (a + b) + [] == a + b
   reading_around_zero(tail, head, a, b, pairs, size)
   reading_around_zero(head.reversed(), tail.reversed(), a, b, pairs, size)
-  prove are_unpaired(pairs, run) == (are_unpaired(pairs, head) and are_unpaired(pairs, tail))
   swapping_the_ends(head, a + b, b + a, tail, pairs)
 }
 
@@ -366,11 +296,6 @@ proof fn reading_around_zero(
 ) {
   require not tail.has(0), not a.has(0), are_pairs_within(pairs, 1, size)
   claim ring_keeps(a + (tail + [0] + head) + b, pairs) == keeps(head + (b + a) + tail, pairs)
-
-  prove a + (tail + [0] + head) + b == (a + tail) + [0] + (head + b)
-
-  reading_past_zero(a + tail, head + b, pairs, size)
-  prove (head + b) + (a + tail) == head + (b + a) + tail
 }
 
 // An order's two ends can only trade places and be reversed if they're in no pair.
@@ -386,11 +311,7 @@ proof fn swapping_the_ends(head: [Int], middle: [Int], other: [Int], tail: [Int]
       and are_unpaired(pairs, tail)
       and keeps(head + other + tail, pairs))
 
-  reversing_alone(head, pairs)
-  reversing_alone(tail, pairs)
-  orders.keeping_three_parts(head, middle, tail, pairs)
   orders.keeping_three_parts(head, other, tail, pairs)
-  orders.keeping_three_parts(tail.reversed(), other, head.reversed(), pairs)
   if keeps(tail.reversed() + other + head.reversed(), pairs) {
     prove every pair in pairs {
       not head.has(pair.earlier)
@@ -399,12 +320,6 @@ proof fn swapping_the_ends(head: [Int], middle: [Int], other: [Int], tail: [Int]
         and not tail.has(pair.later)
     } by {
       prove is_pair(pairs, pair.earlier, pair.later)
-    }
-
-    prove are_unpaired(pairs, head) and are_unpaired(pairs, tail)
-  } else {
-    prove if are_unpaired(pairs, head) and are_unpaired(pairs, tail) {
-      are_unpaired(pairs, head.reversed()) and are_unpaired(pairs, tail.reversed())
     }
   }
 }

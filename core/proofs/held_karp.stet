@@ -38,9 +38,6 @@ proof fn a_step_keeps_the_pairs(ring: [Int], left: NodeSet, pairs: [Pair], next:
     may_come_next(pairs, left, next),
     are_pairs_within(pairs, 1, max_nodes)
   claim may_go_on(ring + [next], without(left, next), pairs)
-
-  removal(left, next)
-  orders.keeping_a_join(ring, [next], pairs)
 }
 
 // The pairs run in no circle, so some node may come next as long as any is left.
@@ -51,12 +48,10 @@ proof fn none_is_left(pairs: [Pair], left: NodeSet, size: Int) {
 
   nodes = range_list(0, size).filter(node => is_in(left, node))
   prove every node in 0..size { nodes.has(node) == is_in(left, node) }
-  prove every node in nodes { 1 <= node < size and is_in(left, node) }
   prove every node in nodes { not is_ready(pairs, nodes, node) }
   prove every order: List<Int> {
     if is_tour(order, size, :round_trip) and keeps(order, pairs) { nodes.size == 0 }
   } by {
-    rings.counts_of_an_order(order, size)
     if nodes.size > 0 { orders.one_is_ready(order, pairs, nodes) }
   }
 }
@@ -197,12 +192,7 @@ proof fn no_finish_is_cheaper(
     no_step_is_left(table, pairs, left, from, table.size)
   } else {
     next = rest[0]
-    prove every pair in pairs {
-      is_pair(pairs, pair.earlier, pair.later)
-        and is_in(left, pair.earlier) == rest.has(pair.earlier)
-    }
 
-    prove not is_waiting(pairs, left, next)
     no_step_is_cheaper(table, pairs, left, from, next, table.size)
     no_finish_is_cheaper(table, pairs, without(left, next), next, rest[1..])
   }

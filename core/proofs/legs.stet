@@ -6,7 +6,6 @@ import ../rules {
   is_first_fixed, is_last_fixed, is_needed, is_taken, is_tour, is_usable, keeps, takes_leg,
 }
 import ../shapes { Shape }
-import ./rings
 
 pub proof fn tours_take_only_usable_legs(
   order: [Int],
@@ -30,9 +29,6 @@ pub proof fn kept_tours_take_only_needed_legs(
     every to in 0..size {
       if takes_leg(order, shape, from, to) { is_needed(from, to, size, shape, pairs) }
     }
-  } by {
-    tours_take_only_usable_legs(order, size, shape, from, to)
-    a_tour_takes_it(order, size, shape, pairs, from, to)
   }
 }
 
@@ -49,8 +45,6 @@ pub proof fn a_tour_takes_it(
     takes_leg(order, shape, from, to),
     size <= 1 << 48
   claim is_taken(from, to, size, shape, pairs)
-
-  rings.counts_of_an_order(order, size)
 }
 
 pub proof fn some_tour_takes_each_usable_leg(size: Int, shape: Shape, from: Int, to: Int) {

@@ -41,20 +41,6 @@ spec fn is_progress(order: [Int], left: [Int], size: Int, pairs: [Pair]) -> Bool
     and is_lowest_first(order, pairs)
 }
 
-proof fn nothing_is_progress(size: Int, pairs: [Pair]) {
-  require size >= 0
-  claim is_progress([], range_list(0, size), size, pairs)
-}
-
-proof fn progress_has_each_item(order: [Int], left: [Int], size: Int, pairs: [Pair]) {
-  require is_progress(order, left, size, pairs)
-  claim are_below(left, size)
-  claim every item in 0..size { order.count_of(item) + left.count_of(item) == 1 }
-
-  rings.counts_of_an_order(order + left, size)
-  prove every at in 0..left.size { (order + left)[order.size + at] == left[at] }
-}
-
 proof fn one_more_is_progress(order: [Int], left: [Int], at: Int, size: Int, pairs: [Pair]) {
   require is_progress(order, left, size, pairs),
     0 <= at < left.size,
@@ -63,29 +49,18 @@ proof fn one_more_is_progress(order: [Int], left: [Int], at: Int, size: Int, pai
   claim is_progress(order + [left[at]], left.without(at), size, pairs)
   claim is_permutation([left[at]] + left.without(at), left) and left.count_of(left[at]) == 1
 
-  progress_has_each_item(order, left, size, pairs)
   next = left[at]
   prove every other in left { not order.has(other) }
-  prove every item in 0..next {
-    order.has(item) or (left.has(item) and not is_ready(pairs, left, item))
-  }
 
   prove is_lowest(next, order, pairs)
-  orders.keeping_a_join(order, [next], pairs)
-  prove left == left[..at] + [next] + left[at + 1..]
   prove is_order(order + [next] + left.without(at), size)
-  prove every place in 0..=order.size { (order + [next])[..place] == order[..place] }
-  prove is_lowest_first(order + [next], pairs)
 }
 
 proof fn lowest_first_is_mended(order: [Int], size: Int, shape: Shape, pairs: [Pair]) {
   require is_progress(order, [], size, pairs), are_possible(pairs, size, shape), size <= 1 << 48
   claim is_mended(order, size, shape, pairs) and can_be_kept(pairs, size, shape)
 
-  prove is_order(order, size) and keeps(order, pairs) and is_lowest_first(order, pairs)
-
   ends_stay_put(order, size, shape, pairs)
-  orders.a_tour_keeps_them(order, size, shape, pairs)
   prove every other: List<Int> {
     if is_tour(other, size, shape) and keeps(other, pairs) { is_no_later(order, other) }
   } by {
@@ -97,12 +72,6 @@ proof fn ends_stay_put(order: [Int], size: Int, shape: Shape, pairs: [Pair]) {
   require size >= 0, is_order(order, size), keeps(order, pairs), is_lowest_first(order, pairs)
   require are_possible(pairs, size, shape)
   claim is_tour(order, size, shape)
-
-  orders.places_of_an_order(order, size)
-  if size > 0 and is_first_fixed(shape) {
-    prove is_lowest(order[0], order[..0], pairs)
-    prove order[0] == 0 by { lower_item_waits(order, order, size, pairs, 0, 0) }
-  }
 
   last = place_of(order, size - 1)
   if size > 0 and is_last_fixed(shape) and last < size - 1 {
@@ -128,16 +97,8 @@ proof fn lower_item_waits(
     any between in at..place { is_pair(pairs, other[between], other[place]) }
   }
 
-  orders.places_of_an_order(other, size)
   orders.keeping_by_places(other, size, pairs)
   prove is_lowest(order[at], other[..at], pairs)
-  prove not other[..at].has(other[place])
-  prove every pair in pairs {
-    if pair.later == other[place] and not other[..at].has(pair.earlier) {
-      at <= place_of(other, pair.earlier) < place
-        and is_pair(pairs, other[place_of(other, pair.earlier)], other[place])
-    }
-  }
 }
 
 proof fn no_order_is_earlier(order: [Int], other: [Int], size: Int, pairs: [Pair]) {
@@ -173,10 +134,6 @@ proof fn one_pair_conflicts(pair: Pair, pairs: [Pair], size: Int, shape: Shape) 
 proof fn more_pairs_conflict_too(told: [Pair], pairs: [Pair], size: Int, shape: Shape) {
   require not can_be_kept(told, size, shape), every pair in told { pairs.has(pair) }
   claim not can_be_kept(pairs, size, shape)
-
-  prove every order: List<Int> {
-    if keeps(order, pairs) { keeps(order, told) }
-  }
 }
 
 // Each item is paired ahead of the next, and none is there twice.
@@ -209,14 +166,11 @@ proof fn a_circle_conflicts(circle: [Pair], pairs: [Pair], size: Int, shape: Sha
   require are_possible(pairs, size, shape), size <= 1 << 48
   claim is_conflict(circle, pairs, size, shape) and not can_be_kept(pairs, size, shape)
 
-  prove are_possible(circle, size, shape)
   prove every order: List<Int> {
     if is_tour(order, size, shape) { not keeps(order, circle) }
   } by {
     no_order_keeps_a_circle(order, size, circle)
   }
-
-  prove not can_be_kept(circle, size, shape)
 
   more_pairs_conflict_too(circle, pairs, size, shape)
   prove every cut in 0..circle.size { can_be_kept(circle.without(cut), size, shape) } by {
@@ -254,17 +208,7 @@ proof fn a_cut_circle_can_be_kept(circle: [Pair], cut: Int, size: Int, shape: Sh
   ranks = range_list(0, size).map(item => rank_around(circle, cut, size, shape, item))
   prove every at in 0..circle.size {
     ranks[circle[at].earlier] == if at > cut { at - cut - 1 } else { at - cut - 1 + circle.size }
-  } by {
-    prove circle[if at == 0 { circle.size - 1 } else { at - 1 }].later == circle[at].earlier
-    prove circle.find_where(pair => pair.earlier == circle[at].earlier) == at
-  }
-
-  prove every at in 0..circle.size {
-    at == cut or ranks[circle[at].earlier] < ranks[circle[at].later]
-  } by {
-    prove circle[at].later == circle[if at == circle.size - 1 { 0 } else { at + 1 }].earlier
   }
 
   orders.ranks_make_a_tour(ranks, shape, circle.without(cut))
-  orders.a_tour_keeps_them(orders.by_rank(ranks), size, shape, circle.without(cut))
 }

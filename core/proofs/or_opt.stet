@@ -100,7 +100,6 @@ pub proof fn no_move_is_cheaper(table: [List<Int>], pairs: [Pair], ring: [Int], 
 
   placed = if move.is_reversed { run.reversed() } else { run }
   rings.counts_of_an_order(ring, ring.size)
-  prove ring == ahead + run + behind and placed.count_of(0) == run.count_of(0)
   gaps_are_shared(table, pairs, ahead, behind, placed, move.to, ring_cost(table, ring))
 }
 

@@ -2,11 +2,10 @@
 
 import ../precedence { Pair }
 import ../rules {
-  are_pairs_within, can_be_kept, is_first_fixed, is_last_fixed, is_tour, comes_before, from_first,
-  is_order, is_pair, is_ready, keeps, place_of, ring_keeps, turned,
+  are_pairs_within, can_be_kept, comes_before, is_first_fixed, is_last_fixed, is_order, is_pair,
+  is_ready, is_tour, keeps, place_of, ring_keeps, turned,
 }
 import ../shapes { Shape }
-import ./rings
 
 // No pair puts one of `from` before one of `to`.
 pub spec fn no_pair_leads(pairs: [Pair], from: [Int], to: [Int]) -> Bool {
@@ -17,10 +16,6 @@ pub spec fn no_pair_leads(pairs: [Pair], from: [Int], to: [Int]) -> Bool {
 
 pub proof fn keeping_a_join(a: [Int], b: [Int], pairs: [Pair]) {
   claim keeps(a + b, pairs) == (keeps(a, pairs) and keeps(b, pairs) and no_pair_leads(pairs, b, a))
-
-  both = a + b
-  prove every at in 0..a.size { both[at] == a[at] }
-  prove every at in 0..b.size { both[a.size + at] == b[at] }
 }
 
 pub proof fn keeping_three_parts(a: [Int], b: [Int], c: [Int], pairs: [Pair]) {
@@ -31,11 +26,6 @@ pub proof fn keeping_three_parts(a: [Int], b: [Int], c: [Int], pairs: [Pair]) {
       and no_pair_leads(pairs, b, a)
       and no_pair_leads(pairs, c, a)
       and no_pair_leads(pairs, c, b))
-
-  keeping_a_join(a + b, c, pairs)
-  keeping_a_join(a, b, pairs)
-  prove every at in 0..a.size { (a + b)[at] == a[at] }
-  prove every at in 0..b.size { (a + b)[a.size + at] == b[at] }
 }
 
 // Two neighboring parts of an order can be swapped unless a pair leads from one to the other.
@@ -43,13 +33,6 @@ pub proof fn swapping_parts(head: [Int], a: [Int], b: [Int], tail: [Int], pairs:
   require keeps(head + a + b + tail, pairs)
   claim keeps(head + b + a + tail, pairs) == no_pair_leads(pairs, a, b)
   claim no_pair_leads(pairs, b, a)
-
-  keeping_a_join(head + a + b, tail, pairs)
-  keeping_a_join(head + a, b, pairs)
-  keeping_a_join(head, a, pairs)
-  keeping_a_join(head + b + a, tail, pairs)
-  keeping_a_join(head + b, a, pairs)
-  keeping_a_join(head, b, pairs)
 }
 
 // Of any of an order's items, the one that it lists first waits for none of the others.
@@ -58,13 +41,7 @@ pub proof fn one_is_ready(order: [Int], pairs: [Pair], left: [Int]) {
   decreases order.size
   claim any item in left { is_ready(pairs, left, item) }
 
-  prove order.has(left[0])
-
-  if left.has(order[0]) {
-    prove is_ready(pairs, left, order[0])
-  } else {
-    one_is_ready(order[1..], pairs, left)
-  }
+  if not left.has(order[0]) { one_is_ready(order[1..], pairs, left) }
 }
 
 // Each item of an order has one place.
@@ -76,8 +53,6 @@ pub proof fn places_of_an_order(order: [Int], size: Int) {
   }
 
   claim every at in 0..size { 0 <= order[at] < size and place_of(order, order[at]) == at }
-
-  rings.counts_of_an_order(order, size)
 }
 
 // `keeps` means that each pair's earlier item is listed ahead of its later one.
@@ -86,14 +61,11 @@ pub proof fn keeping_by_places(order: [Int], size: Int, pairs: [Pair]) {
   claim keeps(order, pairs) == every pair in pairs { comes_before(order, pair.earlier, pair.later) }
 
   places_of_an_order(order, size)
-  prove every pair in pairs { is_pair(pairs, pair.earlier, pair.later) }
 }
 
 pub proof fn a_tour_keeps_them(order: [Int], size: Int, shape: Shape, pairs: [Pair]) {
   require is_tour(order, size, shape), keeps(order, pairs), size <= 1 << 48
   claim can_be_kept(pairs, size, shape)
-
-  rings.counts_of_an_order(order, size)
 }
 
 // The items from the lowest rank to the highest.
@@ -136,7 +108,6 @@ pub proof fn lower_ranks_come_first(ranks: [Int]) {
   }
 
   ranking_sorts(ranks, ranks.size)
-  places_of_an_order(order, ranks.size)
 }
 
 pub proof fn close_ranks_are_neighbors(ranks: [Int], a: Int, b: Int) {
@@ -149,11 +120,8 @@ pub proof fn close_ranks_are_neighbors(ranks: [Int], a: Int, b: Int) {
   claim any at in 1..order.size { order[at - 1] == a and order[at] == b }
 
   lower_ranks_come_first(ranks)
-  places_of_an_order(order, ranks.size)
   at = place_of(order, a) + 1
-  prove comes_before(order, a, b)
   prove not comes_before(order, order[at], a) and not comes_before(order, b, order[at])
-  prove order[at - 1] == a and order[at] == b
 }
 
 pub proof fn ranks_make_a_tour(ranks: [Int], shape: Shape, pairs: [Pair]) {
@@ -174,26 +142,16 @@ pub proof fn ranks_make_a_tour(ranks: [Int], shape: Shape, pairs: [Pair]) {
   order = by_rank(ranks)
   lower_ranks_come_first(ranks)
   places_of_an_order(order, size)
-  keeping_by_places(order, size, pairs)
-  prove if size > 0 {
-    not comes_before(order, 0, order[0]) and not comes_before(order, order[size - 1], size - 1)
-  }
 }
 
 pub proof fn reading_a_tour(ring: [Int], pairs: [Pair]) {
   require ring.size > 0, ring[0] == 0
   claim ring_keeps(ring, pairs) == keeps(ring, pairs)
-
-  prove from_first(ring) == ring
 }
 
 pub proof fn reading_from_first(a: [Int], b: [Int], pairs: [Pair]) {
   require not a.has(0)
   claim ring_keeps(a + [0] + b, pairs) == keeps([0] + b + a, pairs)
-
-  prove (a + [0] + b)[a.size] == 0
-  prove (a + [0] + b).find(0) == a.size
-  prove from_first(a + [0] + b) == [0] + b + a
 }
 
 // Whether a ring keeps the pairs doesn't depend on where its list starts.
@@ -211,16 +169,11 @@ proof fn zero_is_in_first(a: [Int], b: [Int], pairs: [Pair]) {
   at = a.find(0) else 0
   reading_from_first(a[..at], a[at + 1..] + b, pairs)
   reading_from_first(b + a[..at], a[at + 1..], pairs)
-  prove a + b == a[..at] + [0] + (a[at + 1..] + b)
-  prove b + a == (b + a[..at]) + [0] + a[at + 1..]
-  prove [0] + (a[at + 1..] + b) + a[..at] == [0] + a[at + 1..] + (b + a[..at])
 }
 
 pub proof fn turning_changes_nothing(ring: [Int], turn: Int, pairs: [Pair]) {
   require 0 <= turn <= ring.size, ring.count_of(0) == 1
   claim ring_keeps(turned(ring, turn), pairs) == ring_keeps(ring, pairs)
-
-  prove ring == ring[..turn] + ring[turn..]
 
   start_is_ignored(ring[..turn], ring[turn..], pairs)
 }

@@ -39,13 +39,7 @@ pub proof fn all_are_counted(precedence: Precedence, waits: [Int], left: [Int]) 
   require every pair in precedence.pairs { left.has(pair.earlier) }
   claim precedence.counts(waits, left)
 
-  prove every node in 0..waits.size {
-    count_among(precedence.earlier[node], left) == waits[node]
-  } by {
-    prove every other in precedence.earlier[node] {
-      precedence.earlier[node].has(other) and left.has(other)
-    }
-  }
+  prove every node in 0..waits.size { count_among(precedence.earlier[node], left) == waits[node] }
 }
 
 pub proof fn counts_tell_readiness(precedence: Precedence, waits: [Int], left: [Int]) {
@@ -53,8 +47,6 @@ pub proof fn counts_tell_readiness(precedence: Precedence, waits: [Int], left: [
   claim waits.size == precedence.later.size
   claim every node in 0..waits.size {
     waits[node] >= 0 and (waits[node] == 0) == is_ready(precedence.pairs, left, node)
-  } by {
-    prove (waits[node] == 0) == every other in precedence.earlier[node] { not left.has(other) }
   }
 }
 

@@ -45,13 +45,6 @@ spec fn has_end_pairs(links: [Pair], pairs: [Pair], shape: Shape, size: Int, end
 proof fn links_fix_the_ends(links: [Pair], pairs: [Pair], shape: Shape, order: [Int], size: Int) {
   require size >= 0, is_order(order, size), has_end_pairs(links, pairs, shape, size, size)
   claim keeps(order, links) == (is_tour(order, size, shape) and keeps(order, pairs))
-
-  orders.places_of_an_order(order, size)
-  if size > 0 and keeps(order, links) {
-    prove not is_pair(links, order[place_of(order, 0)], order[0])
-    prove not is_pair(links, order[size - 1], order[place_of(order, size - 1)])
-    prove is_tour(order, size, shape)
-  }
 }
 
 // The chains from the items in `order[start..]` are right.
@@ -132,14 +125,6 @@ spec fn is_next(
     and every to in 0..chains.size { is_paired[to] == is_pair(links, order[at], to) }
 }
 
-proof fn places_of_what_follows(order: [Int], size: Int, at: Int) {
-  require size >= 0, is_order(order, size), 0 <= at < order.size
-  claim every item in 0..size { order[at + 1..].has(item) == (place_of(order, item) > at) } by {
-    orders.places_of_an_order(order, size)
-    prove if place_of(order, item) > at { order[at + 1..][place_of(order, item) - at - 1] == item }
-  }
-}
-
 proof fn chains_of_an_item(
   chains: [List<Chain>],
   links: [Pair],
@@ -150,9 +135,6 @@ proof fn chains_of_an_item(
   require is_order(order, chains.size), are_chains(chains, links, order, start)
   require 0 <= item < chains.size, place_of(order, item) >= start
   claim are_chains_from(chains, links, order, item)
-
-  orders.places_of_an_order(order, chains.size)
-  prove order[place_of(order, item)] == item
 }
 
 proof fn what_follows_is_closed(
@@ -166,16 +148,6 @@ proof fn what_follows_is_closed(
   claim is_closed(chains, order[at + 1..], is_paired)
 
   orders.places_of_an_order(order, chains.size)
-  places_of_what_follows(order, chains.size, at)
-  prove every to in 0..chains.size {
-    if is_paired[to] { place_of(order, to) > at }
-  } by {
-    prove order[place_of(order, to)] == to
-  }
-
-  prove every from in order[at + 1..] {
-    are_chains_from(chains, links, order, from) and place_of(order, from) > at
-  }
 }
 
 proof fn one_more_row(
@@ -193,49 +165,6 @@ proof fn one_more_row(
   claim are_chains(after, links, order, at)
 
   orders.places_of_an_order(order, chains.size)
-  places_of_what_follows(order, chains.size, at)
-  what_follows_is_closed(chains, links, order, at, is_paired)
-  prove every to in 0..chains.size { chain_of(after, order[at], to) == row[to] }
-  prove every from in 0..chains.size {
-    every to in 0..chains.size {
-      from == order[at] or chain_of(after, from, to) == chain_of(chains, from, to)
-    }
-  }
-
-  prove every to in 0..chains.size {
-    row[to] is :no_pair or (order[at + 1..].has(to) and place_of(order, to) > at)
-  }
-
-  prove are_chains_from(after, links, order, order[at])
-  prove every place in at + 1..order.size {
-    are_chains_from(after, links, order, order[place])
-  } by {
-    other_rows_stay_right(chains, links, order, order[place], order[at], row)
-  }
-}
-
-proof fn other_rows_stay_right(
-  chains: [List<Chain>],
-  links: [Pair],
-  order: [Int],
-  from: Int,
-  item: Int,
-  row: List<Chain>,
-) {
-  require are_chains_from(chains, links, order, from),
-    0 <= item < chains.size,
-    comes_before(order, item, from)
-
-  spec after = chains.with_item_at(item, row)
-  claim are_chains_from(after, links, order, from)
-
-  prove every other in 0..chains.size {
-    every to in 0..chains.size {
-      other == item or chain_of(after, other, to) == chain_of(chains, other, to)
-    }
-  }
-
-  prove not leads(chains, from, item) and not is_pair(links, from, item)
 }
 
 // The terms that the lemmas below share.
@@ -275,9 +204,6 @@ proof fn every_order_keeps_the_chains(
   chains_of_an_item(chains, links, order, 0, from)
   prove every via in 0..size {
     if is_pair(links, from, via) { place_of(other, from) < place_of(other, via) }
-  } by {
-    orders.places_of_an_order(other, size)
-    prove other[place_of(other, from)] == from and other[place_of(other, via)] == via
   }
 
   prove every via in 0..size {
@@ -307,14 +233,10 @@ proof fn a_taken_leg_is_allowed(
 
   claim reach.allows(from, to) and is_usable(from, to, size, reach.shape)
 
-  legs.tours_take_only_usable_legs(other, size, reach.shape, from, to)
-  links_fix_the_ends(links, pairs, reach.shape, other, size)
   orders.places_of_an_order(other, size)
   if to == 0 and reach.shape is :round_trip {
-    prove place_of(other, from) == size - 1
     orders.keeping_by_places(other, size, links)
   } else {
-    prove place_of(other, from) + 1 == place_of(other, to)
     every_order_keeps_the_chains(reach.chains, links, order, other, from, to)
     every_order_keeps_the_chains(reach.chains, links, order, other, to, from)
   }
@@ -347,9 +269,6 @@ proof fn a_pair_raises_the_rank(
 
   orders.places_of_an_order(order, size)
   chains_of_an_item(chains, links, order, 0, a)
-  prove leads(chains, a, b) and comes_before(order, a, b) and not leads(chains, a, a)
-  prove if leads(chains, b, from) { chain_of(chains, a, from) is :longer }
-  prove if leads(chains, b, to) { chain_of(chains, a, to) is :longer }
 }
 
 proof fn rising_ranks_make_a_tour(ranks: [Int], links: [Pair], pairs: [Pair], shape: Shape) {
@@ -379,20 +298,15 @@ proof fn an_allowed_leg_is_taken(
 
   claim is_taken(from, to, size, reach.shape, pairs)
 
-  orders.places_of_an_order(order, size)
   ranks = range_list(0, size).map(item => rank_for(reach.chains, order, from, to, item))
   prove every pair in links { ranks[pair.earlier] < ranks[pair.later] } by {
     a_pair_raises_the_rank(reach.chains, links, order, from, to, pair.earlier, pair.later)
   }
 
   rising_ranks_make_a_tour(ranks, links, pairs, reach.shape)
-  prove every item in 0..size {
-    item == from or item == to or ranks[item] < size or ranks[item] > size + 1
-  }
 
   orders.close_ranks_are_neighbors(ranks, from, to)
   other = orders.by_rank(ranks)
-  prove takes_leg(other, reach.shape, from, to)
   legs.a_tour_takes_it(other, size, reach.shape, pairs, from, to)
 }
 
@@ -413,15 +327,12 @@ proof fn an_allowed_way_back_is_taken(
   claim is_taken(from, 0, size, reach.shape, pairs)
 
   orders.places_of_an_order(order, size)
-  orders.keeping_by_places(order, size, links)
   ranks = range_list(0, size).map(item => if item == from { size } else { place_of(order, item) })
   rising_ranks_make_a_tour(ranks, links, pairs, reach.shape)
   other = orders.by_rank(ranks)
   orders.lower_ranks_come_first(ranks)
   orders.places_of_an_order(other, size)
   prove not comes_before(other, other[size - 1], from)
-  prove other[size - 1] == from
-  legs.a_tour_takes_it(other, size, reach.shape, pairs, from, 0)
 }
 
 proof fn it_allows_the_taken_legs(reach: Reach, links: [Pair], pairs: [Pair], order: [Int]) {

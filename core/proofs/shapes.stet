@@ -147,7 +147,6 @@ pub proof fn kept_pairs_spare_the_ends(order: [Int], size: Int, shape: Shape, pa
   require is_tour(order, size, shape), are_pairs_within(pairs, 0, size), keeps(order, pairs)
   claim spare_the_ends(pairs, size, shape) and are_below(order, size)
 
-  orders.places_of_an_order(order, size)
   orders.keeping_by_places(order, size, pairs)
 }
 
@@ -174,15 +173,6 @@ pub proof fn pairs_are_kept_alike(
     leaves_node_zero(ring, node_count(size, shape))
   claim keeps(ring, links) == keeps(order_for(ring, shape, size), pairs)
   claim ring_keeps(ring, links) == keeps(ring, links)
-
-  order = order_for(ring, shape, size)
-  step = offset(shape)
-  prove every at in 1..ring.size { order[at - step] == ring[at] - step }
-  prove every at in Int(is_first_fixed(shape))..ring.size - step {
-    ring[at + step] == order[at] + step
-  }
-
-  orders.reading_a_tour(ring, links)
 }
 
 // A table of costs, with its pairs and its given order. There's one of items and one of nodes.
@@ -217,9 +207,7 @@ pub proof fn nearest_order_is_kept(nodes: Problem, items: Problem, shape: Shape)
     left = shifted(others, -1)
     same_nodes_are_ready(nodes, items, shape, others, others[0])
     prove is_ready(nodes.pairs, others, others[0])
-    prove is_ready(items.pairs, left, left[0])
     prove every n in 1..=left.size { nearest_place(items.table, items.pairs, -1, left, n) == 0 }
-    prove nearest_place(items.table, items.pairs, -1, left, left.size) == 0
   }
 }
 
@@ -260,9 +248,6 @@ proof fn same_place_is_nearest(
 
   if end > 1 {
     same_place_is_nearest(nodes, items, shape, from, left, end - 1)
-    best = nearest_place(nodes.table, nodes.pairs, from, left, end - 1)
-    same_nodes_are_ready(nodes, items, shape, left, left[best])
-    same_nodes_are_ready(nodes, items, shape, left, left[end - 1])
   }
 }
 
@@ -278,11 +263,6 @@ proof fn same_nodes_are_ready(
 
   spec step = -offset(shape)
   claim is_ready(nodes.pairs, left, node) == is_ready(items.pairs, shifted(left, step), node + step)
-
-  prove every at in 0..left.size {
-    is_pair(nodes.pairs, left[at], node)
-      == is_pair(items.pairs, shifted(left, step)[at], node + step)
-  }
 }
 
 // Inserting each node stands for inserting each item.
@@ -396,12 +376,10 @@ pub proof fn settled_ring_is_locally_optimal(
   spec order = order_for(ring, shape, table.size)
   claim is_locally_optimal(table, order, shape, items.pairs)
 
-  rings.counts_of_an_order(ring, nodes.table.size)
   if shape is :round_trip {
     prove every turn in 0..ring.size {
       no_move_helps(table, turned(ring, turn), shape, items.pairs)
     } by {
-      rings.turning_changes_nothing(table, ring, turn)
       or_opt.stays_settled(nodes.table, nodes.pairs, ring, turn)
       no_move_helps_a_round_trip(nodes, items, turned(ring, turn))
     }
@@ -416,7 +394,6 @@ pub proof fn settled_ring_is_locally_optimal(
       moves_match(ring, shape, table.size, move)
       other = moved(ring, ring_move(move, shape))
       pairs_are_kept_alike(nodes.pairs, items.pairs, table.size, shape, other)
-      rings_cost_the_same(nodes.table, table, shape, other)
       or_opt.no_move_is_cheaper(nodes.table, nodes.pairs, ring, ring_move(move, shape))
     }
   }
@@ -431,44 +408,15 @@ proof fn no_move_helps_a_round_trip(nodes: Problem, items: Problem, ring: [Int])
 
   claim no_move_helps(table, ring, :round_trip, items.pairs)
 
-  rings.counts_of_an_order(ring, nodes.table.size)
   round_trips_cost_the_same(nodes.table, table, ring)
   prove every move: Move {
     if move.is_within(1, ring.size) and ring_keeps(moved(ring, move), items.pairs) {
       ring_cost(table, ring) <= ring_cost(table, moved(ring, move))
     }
   } by {
-    moving_keeps_the_nodes(ring, move)
-    round_trips_keep_pairs_alike(nodes, items, moved(ring, move))
     or_opt.no_move_is_cheaper(nodes.table, nodes.pairs, ring, move)
     round_trips_cost_the_same(nodes.table, table, moved(ring, move))
   }
-}
-
-proof fn moving_keeps_the_nodes(ring: [Int], move: Move) {
-  require move.is_within(0, ring.size)
-  claim is_permutation(moved(ring, move), ring)
-
-  rest = ring[..move.from] + ring[move.from + move.length..]
-  prove ring
-    == ring[..move.from]
-      + ring[move.from..move.from + move.length]
-      + ring[move.from + move.length..]
-  prove rest == rest[..move.to] + rest[move.to..]
-}
-
-proof fn round_trips_keep_pairs_alike(nodes: Problem, items: Problem, ring: [Int]) {
-  spec size = nodes.table.size
-
-  require nodes.stands_for(items, :round_trip), is_order(ring, size)
-
-  claim ring_keeps(ring, nodes.pairs) == ring_keeps(ring, items.pairs) and are_below(ring, size)
-
-  orders.places_of_an_order(ring, size)
-  rings.turning_changes_nothing(nodes.table, ring, ring.find(0) else 0)
-  orders.places_of_an_order(from_first(ring), size)
-  prove from_first(ring)[0] == 0
-  pairs_are_kept_alike(nodes.pairs, items.pairs, size, :round_trip, from_first(ring))
 }
 
 proof fn round_trips_cost_the_same(nodes: [List<Int>], table: [List<Int>], ring: [Int]) {

@@ -40,13 +40,9 @@ proof fn nearness_keeps_the_pairs(
   if left.size > 0 {
     orders.one_is_ready(given, pairs, left)
     at = nearest_place(table, pairs, from, left, left.size)
-    prove is_ready(pairs, left, left[at])
     rest = left.with_item_at(at, left[0])[1..]
     nearness_keeps_the_pairs(table, pairs, given, left[at], rest)
     nearness_keeps_the_nodes(table, pairs, left[at], rest)
-    path = by_nearness(table, pairs, left[at], rest)
-    prove every node in path { rest.has(node) and left.has(node) }
-    orders.keeping_a_join([left[at]], path, pairs)
   }
 }
 
@@ -58,27 +54,5 @@ proof fn insertion_keeps_the_nodes(table: [List<Int>], pairs: [Pair], given: [In
   claim is_permutation(ring, given[..end]) and ring[0] == given[0]
   claim keeps(ring, pairs)
 
-  if end > 1 {
-    insertion_keeps_the_nodes(table, pairs, given, end - 1)
-    before = by_insertion(table, :round_trip, pairs, given, end - 1)
-    node = given[end - 1]
-    prove given[..end] == given[..end - 1] + [node]
-    prove every other in before {
-      given[..end - 1].has(other) and not is_pair(pairs, node, other)
-    }
-
-    one_insertion_keeps_the_pairs(
-      before,
-      cheapest_place(table, :round_trip, pairs, before, node, end - 1),
-      node,
-      pairs,
-    )
-  }
-}
-
-proof fn one_insertion_keeps_the_pairs(ring: [Int], at: Int, node: Int, pairs: [Pair]) {
-  require keeps(ring, pairs), 0 <= at <= ring.size, not is_pair(pairs, node, node)
-  require every other in ring { not is_pair(pairs, node, other) }
-  require every place in at..ring.size { not is_pair(pairs, ring[place], node) }
-  claim keeps(inserted(ring, at, node), pairs)
+  if end > 1 { insertion_keeps_the_nodes(table, pairs, given, end - 1) }
 }
