@@ -1,5 +1,5 @@
 # tours
-Finds a short order in which to visit some items, given the cost of going from one to another. Small inputs are solved exactly by Held-Karp, and larger ones are improved by Or-opt. The answer says which.
+Finds a short order in which to visit some items, given the cost of going from one to another. Small inputs are solved exactly by Held-Karp, and larger ones are improved by Or-opt. The answer says which. You can also say that some items have to come before others.
 
 Add it to a Stet project with `stet add PATH_TO_THIS_FOLDER acme/tours`, under any scope that you like.
 
@@ -23,7 +23,7 @@ fn main() {
   Console.print("{tour.cost} blocks, {tour.guarantee.name}")  // 14 blocks, optimal
 }
 ```
-demo/main.stet has a courier with real distances, and a paint shop whose costs differ by direction.
+demo/main.stet has a courier with real distances and with parcels, and a paint shop whose costs differ by direction.
 
 ## The call
 `find(items, cost, shape, exact_up_to = 16)` returns a `Tour`. Its `order` lists the items' positions, its `cost` is the total, and its `guarantee` is one of the two below.
@@ -53,6 +53,36 @@ An Or-opt move takes 1 to 3 neighbors and puts them elsewhere, in either directi
 - a leg out of the last item, with `:fixed_last` or `:fixed_ends`;
 - the leg from the first item straight to the last, with `:fixed_ends` and more than two items.
 
+## One item before another
+`find_with_pairs(items, cost, shape, pairs, exact_up_to = 16)` only considers the orders that keep every pair. An order keeps `Pair { earlier: a, later: b }` if it lists position a anywhere ahead of b. A round trip is read from its first item, and its way back isn't a visit.
+
+Here the courier above collects flour at the mill for the bakery, and bread there for the harbor:
+
+```stet
+flour = tours.Pair { earlier: 1, later: 2 }
+bread = tours.Pair { earlier: 2, later: 3 }
+tour = tours.find_with_pairs(stops, blocks, :round_trip, [flour, bread])
+for at in tour.order { Console.print(stops[at].name) }  // Depot, Mill, Bakery, Harbor
+Console.print("{tour.cost} blocks, {tour.guarantee.name}")  // 22 blocks, optimal
+```
+
+An item may be in many pairs. Repeated pairs, pairs that follow from others, and the sequence of the list make no difference to the tour. An empty list gives `find`'s tour.
+
+It has two more failures than `find`, which come in this sequence, before any cost is asked for:
+
+| Failure | When | It holds |
+|-|-|-|
+| `NoSuchItem` | A pair names a position that no item has. | The first such `pair`. |
+| `ConflictingPairs` | No order of your shape keeps them all. They run in a circle, or put an item before itself, before a fixed first item or after a fixed last one. | Some of your `pairs` that can't be kept together, though without any one of them the rest could. |
+
+All that's said of `find` above holds, with these changes:
+- `:optimal` means that no order which keeps the pairs costs less. The limit still counts items.
+- `:locally_optimal` means that no Or-opt move which keeps the pairs makes it cheaper. A round trip's run may include the first item, and the result is then read from that item.
+- Your own order is mended into the first order of your shape, in dictionary order, that keeps the pairs.
+- The nearest-item order starts where the mended one does, and goes to the nearest item that may come next.
+- The insertion order takes the items in the mended order, and only puts them where they keep the pairs. While it's being built, a leg that wasn't asked about counts as 0.
+- `cost` is only asked about the legs that some order takes while keeping the pairs. One chain through n items has just n − 1 of them on an open path.
+
 ## Huge legs
 A huge cost, such as the largest Int, steers a tour away from a leg, but doesn't forbid it. Say that no cost is negative, and that one huge leg costs more than two ordinary ones for every item. Then you can count on an answer with no huge leg in these cases:
 - The input is small, and some order avoids them.
@@ -60,6 +90,8 @@ A huge cost, such as the largest Int, steers a tour away from a leg, but doesn't
 - The shape is an open path, and any two items have an ordinary leg between them in at least one direction. That has to be the direction away from a fixed first item, and toward a fixed last one. A paint shop that may only go darker is such a case, however many jobs it has, so long as a fixed first job is a lightest one and a fixed last job is a darkest.
 
 Otherwise a large tour may still take a huge leg, or overflow, even though another order would fit. That can happen on a round trip, or when some pairs are huge in both directions, as on a map with few roads. tours.tests has an example with four items.
+
+**With pairs, only the first two cases hold,** and only of orders that keep the pairs. The third doesn't: one pair that puts a darker job before a lighter one makes a paint shop go lighter. Even where the pairs leave a way around the huge legs, a large tour may miss it.
 
 ## Time and memory
 These were measured with bench/main.stet, on random points and one core.
@@ -75,8 +107,10 @@ These were measured with bench/main.stet, on random points and one core.
 
 Each fixed end halves Held-Karp's figures, which are for `:any_ends`. Or-opt's time depends on the costs too. Where the nearest item is a poor guide, as when neighbors should be far apart, 4,000 items took 15 s, and no bound is known for costs that are chosen to be slow. It keeps 16 × n² bytes of costs and has no limit on n, so limit it yourself if the items come from strangers, and limit its time with `tasks.isolated`.
 
+With pairs, 2,000 parcels took 1 to 2.7 times as long as the same 4,000 stops without, on several kinds of map, and one chain through them took a quarter as long. Memory was the same. Millions of pairs add about 20 bytes each.
+
 ## What's proved
-For every shape, every size and every table of costs:
+For `find`, with every shape, every size and every table of costs:
 - Every item appears exactly once, and fixed ends stay put.
 - The reported cost is the sum of the order's legs.
 - No answer costs more than the order that you gave, the nearest-item order or the insertion order. So none is worse than the order that Or-opt starts from, which is the cheapest of those.
@@ -88,8 +122,16 @@ For every shape, every size and every table of costs:
 - If no cost is negative, and any two items that can be neighbors have a leg of at most c between them that the shape can take, then an open path of n items costs at most 2 × c × n. It doesn't overflow if that number fits in an Int.
 - `find` ends and doesn't panic, if memory lasts. But passing an `exact_up_to` outside 0 to 24 panics at your call, so check a number from outside with `ExactLimit.of`.
 
-The claims are on `find` in tours.stet, in the terms that core/rules.stet defines. proved.stet applies them to a cost function that looks its answers up in any table, to one that fails where its table has gaps, to one that panics on every leg that no order takes, and to the paint shop. It adds that `find` ends, doesn't panic, and passes a failure on unchanged.
+For `find_with_pairs`, and every list of pairs:
+- Every answer keeps every pair.
+- It fails with `NoSuchItem` exactly when a pair names no item, and tells the first such pair.
+- Otherwise it fails with `ConflictingPairs` exactly when no order of the shape keeps them all. Those that it tells are your own and can't be kept together, and none of them is to spare.
+- `cost` is never asked about anything if the pairs are refused.
+- The mended order is the first, in dictionary order, that keeps the pairs.
+- If the pairs aren't refused, all that's listed for `find` holds, counting only the orders and moves that keep the pairs, and with the mended order for the one that you gave. The exception is the bound of 2 × c × n, which is false with pairs.
 
-**Where the proofs stop:** they take `cost` to end without a panic when it's asked, and to depend only on its two items. They say nothing about time or memory, or how close a large answer comes to the best. Where several items are equally near, the nearest-item order is the one that the search builds, and an order that breaks those ties differently may be cheaper than the answer. A program that says `must not panic` can't call `find`, though one that says `claim never panics` can.
+The claims are on `find` and `find_with_pairs` in tours.stet, in the terms that core/rules.stet defines. proved.stet applies them to a cost function that looks its answers up in any table, to one that fails where its table has gaps, to one that panics on every leg that no order takes, and to the paint shop. It adds that both calls end, don't panic, and pass a failure on unchanged.
 
-**Only tested:** which of several optimal orders is returned, that Or-opt makes no move that only ties, that `cost` is called just once for each leg and in which sequence, the limit's default and range, and that Or-opt's time stays reasonable for several kinds of cost. The tests also compare small answers with trying every order, and larger ones with trying every move.
+**Where the proofs stop:** they take `cost` to end without a panic when it's asked, and to depend only on its two items. They say nothing about time or memory, or how close a large answer comes to the best. Where several items are equally near, the nearest-item order is the one that the search builds, and an order that breaks those ties differently may be cheaper than the answer. A program that says `must not panic` can't make either call, though one that says `claim never panics` can.
+
+**Only tested:** which of several optimal orders is returned, that Or-opt makes no move that only ties, that `cost` is called just once for each leg and in which sequence, the limit's default and range, and that Or-opt's time stays reasonable for several kinds of cost. With pairs, it's also only tested that repeated pairs, those that follow from others and their sequence make no difference, that an empty list gives `find`'s tour, and that 2,000 parcels or one chain take at most three times as long as no pairs. The tests also compare small answers with trying every order, and larger ones with trying every move.
