@@ -16,8 +16,11 @@ None.
 10. I'm told that my pairs can't be kept only when no order of my shape keeps them. I'm then shown some of my own that can't be kept together, with none to spare.
 11. Pairs are refused before any cost is asked for.
 12. Repeated pairs, pairs that follow from others or from the shape, and the sequence of the list make no difference to the tour. An empty list gives the same tour as a call without pairs.
+13. Every tour has one running total for each item, in the sequence of the order. Each is exactly the sum of the legs from the start of the order to that item, each in its direction of travel.
+14. My cost function is asked nothing more for the running totals.
 
 ## Other rules
+- A running total may be beyond an Int even though the tour's total fits. I still get the tour (rule 7) and the exact number (rule 13), so running totals are i128s.
 - The same input always gives the same tour.
 - Of several optimal orders, the one whose positions come first in dictionary order is returned. So a given order that's already optimal is kept.
 - Or-opt makes no move that only ties. In a round trip, a run may include the first item or wrap around the end.
