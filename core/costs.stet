@@ -108,6 +108,19 @@ pub fn Costs.path_total(self, path: [Int]) -> Total {
   total
 }
 
+// What it costs to reach each of these nodes, when they're visited in order.
+pub fn Costs.running_totals(self, path: [Int]) -> List<Total> {
+  proved require are_below(path, @rows.size)
+
+  var totals = List<Total>(), total: Total = 0
+  for at, node in path {
+    if at > 0 { total += @leg(path[at - 1], node) }
+    totals.push(total)
+  }
+
+  totals
+}
+
 // A ring is a list of nodes that's visited in order, and then from its last node back to its first.
 pub fn Costs.ring_total(self, ring: [Int]) -> Total {
   proved require are_below(ring, @rows.size)

@@ -37,3 +37,9 @@ test "a total may be larger than any Int" {
   costs = Costs.of(["a", "b"], (_, _) => Int.max_value(), :round_trip)
   expect costs.ring_total([0, 1]) == 2 * Total(Int.max_value())
 }
+
+test "running totals start at 0, and follow the direction of travel" {
+  costs = Costs.of([1, 2, 3], (from, to) => 10 * from + to * to, :round_trip)
+  expect costs.running_totals([2, 0, 1]) == [0, 31, 31 + 14]
+  expect costs.running_totals([1]) == [0] and costs.running_totals([]) == []
+}

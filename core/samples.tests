@@ -72,6 +72,11 @@ pub fn plain_total(table: [List<Int>], order: [Int], shape: Shape) -> i128 {
   total
 }
 
+// Adds up the legs to each item afresh, straight from the table.
+pub fn plain_running_totals(table: [List<Int>], order: [Int]) -> List<i128> {
+  positions(order.size).map(at => plain_total(table, order[..at + 1], :any_ends))
+}
+
 // How many places at the start and at the end of an order are fixed.
 pub table fixed_places(shape: Shape) -> (Size, Size) {
   :any_ends                   => (0, 0)

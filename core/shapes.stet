@@ -6,7 +6,7 @@
 
 part proofs/shapes
 
-import ./costs { Costs }
+import ./costs { Costs, Total }
 import ./or_opt
 import ./precedence { Pair }
 import ./proofs/orders
@@ -75,6 +75,16 @@ pub fn order_of(ring: [Int], shape: Shape, size: Size) -> List<Int> {
   var order = if shape.keeps_first { copy ring } else { ring[1..].map(node => node - 1) }
   if shape.keeps_last { order.push(size - 1) }
   order
+}
+
+// Returns what it costs to reach each item of that order, given the costs between the ring's nodes.
+pub fn running_totals(costs: Costs, ring: [Int], shape: Shape) -> List<Total> {
+  proved require ring.size > 0, are_below(ring, costs.rows.size)
+
+  // Node 0 is only an item at an end that's fixed. Coming back to it reaches a fixed last item.
+  path = if shape.keeps_last { ring + [0] } else { copy ring }
+  totals = costs.running_totals(path)
+  if shape.keeps_first { totals } else { copy totals[1..] }
 }
 
 // Returns the ring that stands for an order of at least two items.
