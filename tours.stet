@@ -46,6 +46,9 @@ pub data Tour {
   // The sum of the legs, with the way back if it's a round trip.
   cost: Int,
   guarantee: Guarantee,
+  // For each place in `order`, the sum of the legs from the start to there. A round trip's way back
+  // has no entry. With huge legs of both signs, one may be beyond an Int even though `cost` isn't.
+  running_totals: List<i128>,
 }
 
 // `Pair { earlier: a, later: b }` says that the item at position a comes anywhere ahead of that at
@@ -278,5 +281,10 @@ inline fn plan_without_pairs(
 
 fn Tour.of(take plan: planner.Plan) -> Tour {
   total = Int.of(plan.total) else fail CostOverflow {}
-  Tour { order: plan.order, cost: total, guarantee: plan.guarantee }
+  Tour {
+    order: plan.order,
+    cost: total,
+    guarantee: plan.guarantee,
+    running_totals: plan.running_totals,
+  }
 }

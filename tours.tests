@@ -1,7 +1,7 @@
 import random
 import ./core/samples {
   Spread, all_moves, all_orders, all_ring_moves, fixed_places, has_ends_in_place,
-  plain_insertion_order, plain_total, positions, random_table,
+  plain_insertion_order, plain_running_totals, plain_total, positions, random_table,
 }
 
 fn distance(from: Int, to: Int) -> Int { (from - to).abs() }
@@ -12,22 +12,50 @@ fn tour_of(table: [List<Int>], shape: Shape, exact_up_to: ExactLimit) -> Tour {
 
 test "each shape keeps its own ends" {
   places = [3, 9, 0, 7, 5]
-  expect find(places, distance, :round_trip)
-    == Tour { order: [0, 1, 3, 4, 2], cost: 18, guarantee: :optimal }
-  expect find(places, distance, :any_ends)
-    == Tour { order: [1, 3, 4, 0, 2], cost: 9, guarantee: :optimal }
-  expect find(places, distance, :fixed_first)
-    == Tour { order: [0, 2, 4, 3, 1], cost: 12, guarantee: :optimal }
-  expect find(places, distance, :fixed_last)
-    == Tour { order: [2, 0, 1, 3, 4], cost: 13, guarantee: :optimal }
-  expect find(places, distance, :fixed_ends)
-    == Tour { order: [0, 2, 1, 3, 4], cost: 16, guarantee: :optimal }
+  expect find(places, distance, :round_trip) == Tour {
+    order: [0, 1, 3, 4, 2],
+    cost: 18,
+    guarantee: :optimal,
+    running_totals: [0, 6, 8, 10, 15],
+  }
+
+  expect find(places, distance, :any_ends) == Tour {
+    order: [1, 3, 4, 0, 2],
+    cost: 9,
+    guarantee: :optimal,
+    running_totals: [0, 2, 4, 6, 9],
+  }
+
+  expect find(places, distance, :fixed_first) == Tour {
+    order: [0, 2, 4, 3, 1],
+    cost: 12,
+    guarantee: :optimal,
+    running_totals: [0, 3, 8, 10, 12],
+  }
+
+  expect find(places, distance, :fixed_last) == Tour {
+    order: [2, 0, 1, 3, 4],
+    cost: 13,
+    guarantee: :optimal,
+    running_totals: [0, 3, 9, 11, 13],
+  }
+
+  expect find(places, distance, :fixed_ends) == Tour {
+    order: [0, 2, 1, 3, 4],
+    cost: 16,
+    guarantee: :optimal,
+    running_totals: [0, 3, 12, 14, 16],
+  }
 }
 
 test "no items or one make a tour that costs nothing" {
   items = ["only"].first_items(each(0, 1))
-  expect find(items, (_, _) => 7, each(Shape.all), exact_up_to: each(0, 16))
-    == Tour { order: positions(items.size), cost: 0, guarantee: :optimal }
+  expect find(items, (_, _) => 7, each(Shape.all), exact_up_to: each(0, 16)) == Tour {
+    order: positions(items.size),
+    cost: 0,
+    guarantee: :optimal,
+    running_totals: items.map(_ => i128(0)),
+  }
 }
 
 test "equal items are each visited" {
@@ -109,9 +137,13 @@ fn road_time(from: Int, to: Int) -> Int {
 
 test "a courier needs no times for legs that no route takes" {
   expect find(stops, road_time, :fixed_ends)
-    == Tour { order: [0, 2, 1, 3], cost: 9, guarantee: :optimal }
-  expect find(stops, road_time, :fixed_ends, exact_up_to: 0)
-    == Tour { order: [0, 2, 1, 3], cost: 9, guarantee: :locally_optimal }
+    == Tour { order: [0, 2, 1, 3], cost: 9, guarantee: :optimal, running_totals: [0, 2, 6, 9] }
+  expect find(stops, road_time, :fixed_ends, exact_up_to: 0) == Tour {
+    order: [0, 2, 1, 3],
+    cost: 9,
+    guarantee: :locally_optimal,
+    running_totals: [0, 2, 6, 9],
+  }
 }
 
 test "the other shapes do need some of those times" {
@@ -158,16 +190,25 @@ fn paint(shades: [Int], going_lighter: Int, shape: Shape) -> Tour {
 
 const shuffled_shades: List<Int> = [0, 7, 14, 4, 11, 1, 8, 15, 5, 12, 2, 9, 16, 6, 13, 3, 10]
 const light_to_dark: List<Int> = [0, 5, 10, 15, 3, 8, 13, 1, 6, 11, 16, 4, 9, 14, 2, 7, 12]
+const five_apart: List<i128> = List.filled_by(17, at => i128(5 * at))
 
 test "seventeen paint jobs go from light to dark" {
-  expect paint(shuffled_shades, each(Int.max_value(), 1000), :any_ends)
-    == Tour { order: light_to_dark, cost: 80, guarantee: :locally_optimal }
+  expect paint(shuffled_shades, each(Int.max_value(), 1000), :any_ends) == Tour {
+    order: light_to_dark,
+    cost: 80,
+    guarantee: :locally_optimal,
+    running_totals: five_apart,
+  }
 }
 
 test "a round trip of paint jobs goes lighter just once" {
   expect paint(shuffled_shades, Int.max_value(), :round_trip) fails CostOverflow {}
-  expect paint(shuffled_shades, 1000, :round_trip)
-    == Tour { order: light_to_dark, cost: 1080, guarantee: :locally_optimal }
+  expect paint(shuffled_shades, 1000, :round_trip) == Tour {
+    order: light_to_dark,
+    cost: 1080,
+    guarantee: :locally_optimal,
+    running_totals: five_apart,
+  }
 }
 
 test "paint jobs of one shade stay in their given order" {
@@ -249,6 +290,7 @@ test "a small tour costs the same as the best of all orders" (seed: u64) {
   tour = tour_of(table, shape, 6)
   expect tour.guarantee == :optimal and orders.has(tour.order)
   expect tour.cost == best and plain_total(table, tour.order, shape) == best
+  expect tour.running_totals == plain_running_totals(table, tour.order)
 
   // A tie goes to the order that comes first.
   expect orders.first_where(order => plain_total(table, order, shape) == best) == tour.order
@@ -272,6 +314,7 @@ test "a large tour is no worse than the given order, and no move improves it" (s
   expect tour.guarantee == :locally_optimal
   expect tour.order.sorted() == positions(size) and has_ends_in_place(tour.order, shape)
   expect tour.cost == plain_total(table, tour.order, shape)
+  expect tour.running_totals == plain_running_totals(table, tour.order)
   expect tour.cost <= plain_total(table, positions(size), shape)
 
   (head, tail) = fixed_places(shape)

@@ -20,7 +20,7 @@ pub type Guarantee =
 // A path with free ends needs one more node than it has items.
 pub type ExactLimit = Int where 0 <= it < held_karp.max_nodes
 
-pub data Plan { order: List<Int>, total: Total, guarantee: Guarantee }
+pub data Plan { order: List<Int>, total: Total, guarantee: Guarantee, running_totals: List<Total> }
 
 // `given` is the order to start from, which has to fit the shape and keep the pairs.
 pub fn plan(
@@ -48,7 +48,12 @@ pub fn plan(
   size = item_costs.size()
   proof shapes.kept_pairs_spare_the_ends(given, size, shape, pairs)
   if size < 2 {
-    return Plan { order: List.filled(size, 0), total: 0, guarantee: :optimal }
+    return Plan {
+      order: List.filled(size, 0),
+      total: 0,
+      guarantee: :optimal,
+      running_totals: List.filled(size, Total(0)),
+    }
   }
 
   costs = shapes.ring_costs(item_costs, shape)
@@ -102,6 +107,7 @@ pub fn plan(
     order: shapes.order_of(ring, shape, size),
     total: costs.ring_total(ring),
     guarantee: if is_exact { :optimal } else { :locally_optimal },
+    running_totals: shapes.running_totals(costs, ring, shape),
   }
 }
 

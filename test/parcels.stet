@@ -18,7 +18,10 @@ fn check_road() {
   tour = tours.find_with_pairs(places, (from, to) => (from - to).abs(), :round_trip, parcels(1000))
 
   order = [0] + List.filled_by(1000, at => 2 * at + 1) + List.filled_by(1000, at => 2000 - 2 * at)
-  if tour != Tour { order, cost: 12_000, guarantee: :locally_optimal } {
+  collections = List.filled_by(1000, at => i128(5001 + at))
+  deliveries = List.filled_by(1000, at => i128(11_000 + at))
+  running_totals = [i128(0)] + collections + deliveries
+  if tour != Tour { order, cost: 12_000, guarantee: :locally_optimal, running_totals } {
     fail WrongTour { name: "road" }
   }
 }

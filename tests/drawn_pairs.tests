@@ -4,8 +4,8 @@ import random
 import tours { CostOverflow, ExactLimit, Pair, Shape, Tour, find, find_with_pairs }
 import ../core/samples {
   Spread, all_moves, all_ring_moves, fixed_places, has_ends_in_place, keeps_all, kept_orders,
-  legs_taken, next_items, plain_insertion_order, plain_mended_order, plain_total, positions,
-  random_pairs, random_table, read_from_first,
+  legs_taken, next_items, plain_insertion_order, plain_mended_order, plain_running_totals,
+  plain_total, positions, random_pairs, random_table, read_from_first,
 }
 
 // Returns none if the total doesn't fit.
@@ -28,8 +28,9 @@ test "a small tour is the first of the cheapest orders that keep the pairs" (see
   pairs = random_pairs(size, shape, seed)
   order = kept_orders(size, shape, pairs).min_by(order => plain_total(table, order, shape))
     else panic("some order keeps them")
-  best =
-    Int.of(plain_total(table, order, shape)).map(cost => Tour { order, cost, guarantee: :optimal })
+  running_totals = plain_running_totals(table, order)
+  best = Int.of(plain_total(table, order, shape))
+    .map(cost => Tour { order, cost, guarantee: :optimal, running_totals })
   expect tour_of(table, shape, pairs, 5) == best
 }
 
@@ -43,6 +44,7 @@ test "a large tour keeps the pairs, and no move that keeps them improves it" (se
   expect tour.guarantee == :locally_optimal and keeps_all(tour.order, pairs)
   expect tour.order.sorted() == positions(size) and has_ends_in_place(tour.order, shape)
   expect tour.cost == plain_total(table, tour.order, shape)
+  expect tour.running_totals == plain_running_totals(table, tour.order)
 
   (head, tail) = fixed_places(shape)
   moves = if shape == :round_trip {

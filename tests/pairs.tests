@@ -8,16 +8,16 @@ fn distance(from: Int, to: Int) -> Int { (from - to).abs() }
 const five_stops: List<Int> = [0, 2, 4, 6, 9]
 
 test "each shape has its own best order that keeps a pair" {
-  (shape, order, cost) = each<(Shape, List<Int>, Int)>(
-    (:round_trip, [0, 2, 3, 4, 1], 18),
-    (:fixed_first, [0, 2, 3, 4, 1], 16),
-    (:fixed_last, [3, 0, 1, 2, 4], 15),
-    (:fixed_ends, [0, 2, 3, 1, 4], 17),
-    (:any_ends, [4, 3, 2, 1, 0], 9),
+  (shape, order, cost, running_totals) = each<(Shape, List<Int>, Int, List<i128>)>(
+    (:round_trip, [0, 2, 3, 4, 1], 18, [0, 4, 6, 9, 16]),
+    (:fixed_first, [0, 2, 3, 4, 1], 16, [0, 4, 6, 9, 16]),
+    (:fixed_last, [3, 0, 1, 2, 4], 15, [0, 6, 8, 10, 15]),
+    (:fixed_ends, [0, 2, 3, 1, 4], 17, [0, 4, 6, 10, 17]),
+    (:any_ends, [4, 3, 2, 1, 0], 9, [0, 3, 5, 7, 9]),
   )
 
   expect find_with_pairs(five_stops, distance, shape, pairs_of([(3, 1)]))
-    == Tour { order, cost, guarantee: :optimal }
+    == Tour { order, cost, guarantee: :optimal, running_totals }
 }
 
 // No cost may be asked for on the way to a refusal.
@@ -106,7 +106,12 @@ test "the first failure on a leg that some order takes comes back as it is" {
 test "a search passes over a move that would break a pair" {
   pairs = pairs_of([(1, 2), (3, 4), (5, 6)])
   expect find_with_pairs([0, 9, 7, 10, 12, 1, 3], distance, :fixed_first, pairs, exact_up_to: 0)
-    == Tour { order: [0, 5, 6, 1, 2, 3, 4], cost: 16, guarantee: :locally_optimal }
+    == Tour {
+      order: [0, 5, 6, 1, 2, 3, 4],
+      cost: 16,
+      guarantee: :locally_optimal,
+      running_totals: [0, 1, 3, 9, 11, 14, 16],
+    }
 }
 
 test "a round trip's run may include the first item" {
@@ -117,7 +122,13 @@ test "a round trip's run may include the first item" {
     :round_trip,
     pairs_of([(1, 2), (3, 4)]),
     exact_up_to: 0,
-  ) == Tour { order: [0, 5, 3, 4, 1, 2], cost: 30, guarantee: :locally_optimal }
+  )
+    == Tour {
+      order: [0, 5, 3, 4, 1, 2],
+      cost: 30,
+      guarantee: :locally_optimal,
+      running_totals: [0, 4, 10, 16, 25, 28],
+    }
 }
 
 fn paint(going_lighter: Int, ends: [(Int, Int)]) -> Tour {
@@ -135,6 +146,7 @@ test "paint jobs go from light to dark if their pairs allow it" {
     order: [0, 5, 10, 15, 3, 8, 13, 1, 6, 11, 16, 4, 9, 14, 2, 7, 12],
     cost: 80,
     guarantee: :locally_optimal,
+    running_totals: positions(17).map(at => i128(5 * at)),
   }
 }
 
@@ -144,13 +156,19 @@ test "a pair can force paint jobs to go lighter" {
     order: [5, 10, 3, 8, 1, 6, 11, 4, 9, 2, 7, 12, 0, 15, 13, 16, 14],
     cost: 1075,
     guarantee: :locally_optimal,
+    running_totals: [0, 5, 10, 15, 20, 25, 30, 35, 40, 45, 50, 55, 1055, 1060, 1065, 1070, 1075],
   }
 }
 
 test "one chain through two hundred items leaves one order" {
   chain = List.filled_by(199, at => Pair { earlier: at + 1, later: at })
-  expect find_with_pairs(positions(200), distance, :any_ends, chain)
-    == Tour { order: positions(200).reversed(), cost: 199, guarantee: :locally_optimal }
+  expect find_with_pairs(positions(200), distance, :any_ends, chain) == Tour {
+    order: positions(200).reversed(),
+    cost: 199,
+    guarantee: :locally_optimal,
+    running_totals: positions(200).map(at => i128(at)),
+  }
+
   expect asked_legs(200, :any_ends, chain, 16).size == 199
   expect find_with_pairs(positions(200), distance, :fixed_first, chain) fails ConflictingPairs {
     pairs: pairs_of([(1, 0)]),
