@@ -13,9 +13,10 @@ import ./core/proofs/huge_legs
 import ./core/proofs/legs
 import ./core/proofs/orders
 import ./core/rules {
-  are_pairs_within, can_be_kept, comes_before, cost_table, fits_in_int, has_every_leg,
-  has_ordinary_legs, insertion_order, is_conflict, is_first_stray, is_locally_optimal, is_mended,
-  is_needed, is_optimal, is_tour, keeps, nearest_item_order, starting_order, takes_leg, tour_cost,
+  are_pairs_within, are_running_totals, can_be_kept, comes_before, cost_table, fits_in_int,
+  has_every_leg, has_ordinary_legs, insertion_order, is_conflict, is_first_stray,
+  is_locally_optimal, is_mended, is_needed, is_optimal, is_tour, keeps, nearest_item_order,
+  starting_order, takes_leg, tour_cost, way_back_cost,
 }
 import ./core/shapes
 
@@ -89,6 +90,15 @@ pub fn find<T, E>(
 
   // The cost is what the order really costs.
   claim if succeeds { result.cost == tour_cost(table, result.order, shape) }
+
+  // Each running total is the sum of the legs so far. The last lacks only a round trip's way back.
+  claim if succeeds {
+    are_running_totals(result.running_totals, table, result.order)
+  }
+
+  claim if succeeds and result.running_totals.last() is some(last) {
+    last + way_back_cost(table, result.order, shape) == result.cost
+  }
 
   // It's no worse than the order that a search starts from, nor than any order that it may be.
   spec given = range_list(0, items.size)
@@ -197,6 +207,15 @@ pub fn find_with_pairs<T, E>(
         if takes_leg(result.order, shape, from, to) { is_needed(from, to, size, shape, pairs) }
       }
     }
+  }
+
+  // Each running total is the sum of the legs so far. The last lacks only a round trip's way back.
+  claim if succeeds {
+    are_running_totals(result.running_totals, table, result.order)
+  }
+
+  claim if succeeds and result.running_totals.last() is some(last) {
+    last + way_back_cost(table, result.order, shape) == result.cost
   }
 
   // It's no worse than the mended order, the nearest-item order or the insertion order.

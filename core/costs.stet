@@ -3,8 +3,8 @@
 import ./precedence { Pair }
 import ./reach { Reach }
 import ./rules {
-  are_below, are_pairs_within, cost_row, cost_table, has_every_leg, has_legs_from, is_needed,
-  is_tour, keeps, path_cost, ring_cost,
+  are_below, are_pairs_within, are_running_totals, cost_row, cost_table, has_every_leg,
+  has_legs_from, is_needed, is_tour, keeps, path_cost, ring_cost,
 }
 import ./shapes { Shape }
 
@@ -111,9 +111,13 @@ pub fn Costs.path_total(self, path: [Int]) -> Total {
 // What it costs to reach each of these nodes, when they're visited in order.
 pub fn Costs.running_totals(self, path: [Int]) -> List<Total> {
   proved require are_below(path, @rows.size)
+  claim are_running_totals(result, @rows, path)
 
   var totals = List<Total>(), total: Total = 0
   for at, node in path {
+    invariant total == path_cost(@rows, path[..at]) and is_sum_of_legs(total, at)
+    invariant are_running_totals(totals, @rows, path[..at])
+
     if at > 0 { total += @leg(path[at - 1], node) }
     totals.push(total)
   }

@@ -6,8 +6,8 @@ import ./or_opt
 import ./precedence { Pair, Precedence }
 import ./proofs/rings
 import ./rules {
-  are_pairs_within, is_locally_optimal, is_optimal, is_tour, keeps, ring_cost, starting_order,
-  tour_cost,
+  are_pairs_within, are_running_totals, is_locally_optimal, is_optimal, is_tour, keeps, ring_cost,
+  starting_order, tour_cost,
 }
 import ./shapes { Shape }
 import ./start
@@ -35,6 +35,7 @@ pub fn plan(
   proved require are_pairs_within(pairs, 0, given.size)
   claim is_tour(result.order, table.size, shape) and keeps(result.order, pairs)
   claim result.total == tour_cost(table, result.order, shape)
+  claim are_running_totals(result.running_totals, table, result.order)
   claim (result.guarantee == :optimal) == (table.size <= max(exact_up_to, 1))
   claim if result.guarantee == :optimal { is_optimal(table, result.order, shape, pairs) }
   claim if result.guarantee == :locally_optimal {
@@ -103,11 +104,13 @@ pub fn plan(
     shapes.settled_ring_is_locally_optimal(nodes, items, shape, ring)
   }
 
+  running_totals = shapes.running_totals(costs, ring, shape)
+  proof shapes.running_totals_are_the_same(running_totals, costs.rows, table, shape, ring)
   Plan {
     order: shapes.order_of(ring, shape, size),
     total: costs.ring_total(ring),
     guarantee: if is_exact { :optimal } else { :locally_optimal },
-    running_totals: shapes.running_totals(costs, ring, shape),
+    running_totals,
   }
 }
 

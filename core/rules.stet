@@ -208,6 +208,21 @@ pub spec fn tour_cost(table: [List<Int>], order: [Int], shape: Shape) -> Int {
   }
 }
 
+// There's one for each item of the order, which is the sum of the legs from the start to there.
+pub spec fn are_running_totals(totals: [i128], table: [List<Int>], order: [Int]) -> Bool {
+  totals.size == order.size
+    and every at in 0..order.size { totals[at] == path_cost(table, order[..at + 1]) }
+}
+
+// What a tour still costs once its last item is reached.
+pub spec fn way_back_cost(table: [List<Int>], order: [Int], shape: Shape) -> Int {
+  if shape is :round_trip and order.size > 1 {
+    leg_cost(table, order[order.size - 1], order[0])
+  } else {
+    0
+  }
+}
+
 pub spec fn fits_in_int(total: Int) -> Bool { Int.min_value() <= total <= Int.max_value() }
 
 pub spec fn is_optimal(table: [List<Int>], order: [Int], shape: Shape, pairs: [Pair]) -> Bool {

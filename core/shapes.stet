@@ -12,10 +12,10 @@ import ./precedence { Pair }
 import ./proofs/orders
 import ./proofs/rings
 import ./rules {
-  Move, are_below, are_pairs_within, by_insertion, by_nearness, cheapest_place, inserted,
-  insertion_order, is_first_fixed, is_last_fixed, is_locally_optimal, is_order, is_pair, is_ready,
-  is_tour, keeps, leg_cost, moved, nearest_item_order, nearest_place, no_move_helps, path_cost,
-  ring_cost, ring_keeps, tour_cost, turned,
+  Move, are_below, are_pairs_within, are_running_totals, by_insertion, by_nearness, cheapest_place,
+  inserted, insertion_order, is_first_fixed, is_last_fixed, is_locally_optimal, is_order, is_pair,
+  is_ready, is_tour, keeps, leg_cost, moved, nearest_item_order, nearest_place, no_move_helps,
+  path_cost, ring_cost, ring_keeps, tour_cost, turned,
 }
 import ./start
 
@@ -80,6 +80,7 @@ pub fn order_of(ring: [Int], shape: Shape, size: Size) -> List<Int> {
 // Returns what it costs to reach each item of that order, given the costs between the ring's nodes.
 pub fn running_totals(costs: Costs, ring: [Int], shape: Shape) -> List<Total> {
   proved require ring.size > 0, are_below(ring, costs.rows.size)
+  claim are_ring_totals(result, costs.rows, ring, shape)
 
   // Node 0 is only an item at an end that's fixed. Coming back to it reaches a fixed last item.
   path = if shape.keeps_last { ring + [0] } else { copy ring }

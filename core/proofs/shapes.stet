@@ -112,6 +112,41 @@ pub proof fn ring_is_a_tour(nodes: [List<Int>], table: [List<Int>], shape: Shape
   rings.counts_make_an_order(order_for(ring, shape, table.size), table.size)
 }
 
+// Each item's total is what the ring costs as far as that item's node.
+pub spec fn are_ring_totals(totals: [i128], nodes: [List<Int>], ring: [Int], shape: Shape) -> Bool {
+  totals.size == ring.size + Int(is_last_fixed(shape)) - offset(shape)
+    and every at in 0..totals.size {
+      totals[at] == path_cost(nodes, (ring + [0])[..at + 1 + offset(shape)])
+    }
+}
+
+pub proof fn running_totals_are_the_same(
+  totals: [i128],
+  nodes: [List<Int>],
+  table: [List<Int>],
+  shape: Shape,
+  ring: [Int],
+) {
+  require stands_for(nodes, table, shape),
+    leaves_node_zero(ring, nodes.size),
+    ring.size == nodes.size
+  require are_ring_totals(totals, nodes, ring, shape)
+  claim are_running_totals(totals, table, order_for(ring, shape, table.size))
+
+  order = order_for(ring, shape, table.size)
+  prove every at in 0..order.size { totals[at] == path_cost(table, order[..at + 1]) } by {
+    end = at + 1 + offset(shape)
+    if end <= ring.size {
+      paths_cost_the_same(nodes, table, shape, ring[..end])
+      prove (ring + [0])[..end] == ring[..end]
+      prove items_for(ring[..end], shape) == order[..at + 1]
+    } else {
+      // A fixed last item is reached by closing the ring.
+      rings_cost_the_same(nodes, table, shape, ring)
+    }
+  }
+}
+
 pub proof fn tour_is_a_ring(nodes: [List<Int>], table: [List<Int>], shape: Shape, order: [Int]) {
   require stands_for(nodes, table, shape), is_tour(order, table.size, shape)
 
