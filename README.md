@@ -19,14 +19,18 @@ fn main() {
   ]
 
   tour = tours.find(stops, blocks, :round_trip)
-  for at in tour.order { Console.print(stops[at].name) }  // Depot, Bakery, Mill, Harbor
+  for visit, at in tour.order {
+    // Depot at 0, Bakery at 3, Mill at 7, Harbor at 10
+    Console.print("{stops[at].name} at {tour.running_totals[visit]}")
+  }
+
   Console.print("{tour.cost} blocks, {tour.guarantee.name}")  // 14 blocks, optimal
 }
 ```
 demo/main.stet has a courier with real distances and with parcels, and a paint shop whose costs differ by direction.
 
 ## The call
-`find(items, cost, shape, exact_up_to = 16)` returns a `Tour`. Its `order` lists the items' positions, its `cost` is the total, and its `guarantee` is one of the two below.
+`find(items, cost, shape, exact_up_to = 16)` returns a `Tour`. Its `order` lists the items' positions, its `cost` is the total, its `guarantee` is one of the two below, and its `running_totals` say how far along each item comes.
 
 | Shape | Starts at | Finishes at |
 |-|-|-|
@@ -52,6 +56,11 @@ An Or-opt move takes 1 to 3 neighbors and puts them elsewhere, in either directi
 - a leg into the first item, with `:fixed_first` or `:fixed_ends`;
 - a leg out of the last item, with `:fixed_last` or `:fixed_ends`;
 - the leg from the first item straight to the last, with `:fixed_ends` and more than two items.
+
+## Running totals
+`running_totals` has one number for each item, in the same sequence as `order`. So the third belongs to the third item visited, wherever that stood in your list. The first is 0, and each later one adds the leg that arrives at its item. On an open path, the last is the tour's `cost`. A round trip's way back has no entry, and shows only in `cost`. Your cost function isn't asked again for them.
+
+**They're i128s,** because huge legs of both signs can take one beyond an Int even though the total fits. You then still get the tour, and the exact numbers. If no cost is negative, they all fit, and `Int(total)` converts one. Otherwise use `Int.of(total)`, which is none if it doesn't fit.
 
 ## One item before another
 `find_with_pairs(items, cost, shape, pairs, exact_up_to = 16)` only considers the orders that keep every pair. An order keeps `Pair { earlier: a, later: b }` if it lists position a anywhere ahead of b. A round trip is read from its first item, and its way back isn't a visit.
@@ -113,6 +122,7 @@ With pairs, 2,000 parcels took 1 to 2.7 times as long as the same 4,000 stops wi
 For `find`, with every shape, every size and every table of costs:
 - Every item appears exactly once, and fixed ends stay put.
 - The reported cost is the sum of the order's legs.
+- There's one running total for each item, which is exactly the sum of the legs from the start of the order to that item. The last one is the reported cost, less a round trip's way back.
 - No answer costs more than the order that you gave, the nearest-item order or the insertion order. So none is worse than the order that Or-opt starts from, which is the cheapest of those.
 - An answer is called optimal exactly when the input is small, and then no order of that shape is cheaper.
 - No Or-opt move improves any other answer.
