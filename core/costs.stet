@@ -115,9 +115,6 @@ pub fn Costs.running_totals(self, path: [Int]) -> List<Total> {
 
   var totals = List<Total>(), total: Total = 0
   for at, node in path {
-    invariant total == path_cost(@rows, path[..at]) and is_sum_of_legs(total, at)
-    invariant are_running_totals(totals, @rows, path[..at])
-
     if at > 0 { total += @leg(path[at - 1], node) }
     totals.push(total)
   }

@@ -138,7 +138,6 @@ pub proof fn running_totals_are_the_same(
     end = at + 1 + offset(shape)
     if end <= ring.size {
       paths_cost_the_same(nodes, table, shape, ring[..end])
-      prove (ring + [0])[..end] == ring[..end]
       prove items_for(ring[..end], shape) == order[..at + 1]
     } else {
       // A fixed last item is reached by closing the ring.
