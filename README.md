@@ -123,25 +123,39 @@ For `find`, with every shape, every size and every table of costs:
 - Every item appears exactly once, and fixed ends stay put.
 - The reported cost is the sum of the order's legs.
 - There's one running total for each item, which is exactly the sum of the legs from the start of the order to that item. The last one is the reported cost, less a round trip's way back.
-- No answer costs more than the order that you gave, the nearest-item order or the insertion order. So none is worse than the order that Or-opt starts from, which is the cheapest of those.
-- An answer is called optimal exactly when the input is small, and then no order of that shape is cheaper.
-- No Or-opt move improves any other answer.
+- No answer costs more than any of the three starting orders: your own, the nearest-item order and the insertion order.
+- An answer is called optimal exactly when the input is small: at most `exact_up_to` items, or fewer than two. Then no order of that shape is cheaper.
+- No Or-opt move improves a large input's answer.
 - `cost` is never asked about a leg that no order of the shape takes.
-- If `cost` fails for any other leg, `find` fails with one of those failures.
-- Otherwise it fails, with `CostOverflow`, exactly when the total of the tour that was found doesn't fit in an Int. So a small input gets its answer if its best total fits, whatever the other legs cost. And any input gets one if its starting order costs at most the largest Int, and no tour costs less than the smallest.
-- If no cost is negative, and any two items that can be neighbors have a leg of at most c between them that the shape can take, then an open path of n items costs at most 2 × c × n. It doesn't overflow if that number fits in an Int.
+- If `cost` fails for any other leg, `find` fails with one of those failures, unchanged.
+- Otherwise it fails, with `CostOverflow`, exactly when the total of the tour that was found doesn't fit in an Int.
+  - A small input gets its answer if its best total fits, whatever the other legs cost.
+  - A large input gets one if a starting order costs at most the largest Int, and no order costs less than the smallest Int. Otherwise it may fail even though some order fits.
+- An open path gets around huge legs, if no cost is negative and any two items that can be neighbors have an ordinary leg between them, in a direction that the shape allows. If an ordinary leg costs at most c, the path through n items costs at most 2 × c × n. It doesn't overflow if that number fits in an Int.
 - `find` ends and doesn't panic, if memory lasts. But passing an `exact_up_to` outside 0 to 24 panics at your call, so check a number from outside with `ExactLimit.of`.
 
 For `find_with_pairs`, and every list of pairs:
 - Every answer keeps every pair.
-- It fails with `NoSuchItem` exactly when a pair names no item, and tells the first such pair.
-- Otherwise it fails with `ConflictingPairs` exactly when no order of the shape keeps them all. Those that it tells are your own and can't be kept together, and none of them is to spare.
+- It fails with `NoSuchItem` exactly when a pair names a position that no item has, and shows the first such pair.
+- Otherwise it fails with `ConflictingPairs` exactly when no order of the shape keeps them all. It shows some of your pairs that can't be kept together, though without any one of them the rest could.
 - `cost` is never asked about anything if the pairs are refused.
-- The mended order is the first, in dictionary order, that keeps the pairs.
-- If the pairs aren't refused, all that's listed for `find` holds, counting only the orders and moves that keep the pairs, and with the mended order for the one that you gave. The exception is the bound of 2 × c × n, which is false with pairs.
+- Your own order is mended into the first order of the shape, in dictionary order, that keeps the pairs.
+- If the pairs aren't refused, all that's listed for `find` holds, counting only the orders and moves that keep the pairs, and with the mended order in place of your own. The exception is that an open path may not get around huge legs.
 
-The claims are on `find` and `find_with_pairs` in tours.stet, in the terms that core/rules.stet defines. proved.stet applies them to a cost function that looks its answers up in any table, to one that fails where its table has gaps, to one that panics on every leg that no order takes, and to the paint shop. It adds that both calls end, don't panic, and pass a failure on unchanged.
+The claims are on `find` and `find_with_pairs` in tours.stet, in the terms that core/rules.stet defines. proved.stet applies them to any table of costs, and adds that both calls end, don't panic, ask about no needless leg, and pass a failure on unchanged.
 
-**Where the proofs stop:** they take `cost` to end without a panic when it's asked, and to depend only on its two items. They say nothing about time or memory, or how close a large answer comes to the best. Where several items are equally near, the nearest-item order is the one that the search builds, and an order that breaks those ties differently may be cheaper than the answer. A program that says `must not panic` can't make either call, though one that says `claim never panics` can.
+**Where the proofs stop:**
+- They assume that `cost` ends without a panic, and depends only on its two items.
+- They say nothing about time or memory, or how close a large answer comes to the best. REVIEWS.md has some bad cases.
+- They cover just one nearest-item order. It starts where your own order does, even if the start is free, and breaks ties as NOTES.md says. One that starts elsewhere, or breaks ties differently, may be cheaper than the answer.
+- A program that says `must not panic` can't be released with either call, though one that says `claim never panics` can.
 
-**Only tested:** which of several optimal orders is returned, that Or-opt makes no move that only ties, that `cost` is called just once for each leg and in which sequence, the limit's default and range, and that Or-opt's time stays reasonable for several kinds of cost. With pairs, it's also only tested that repeated pairs, those that follow from others and their sequence make no difference, that an empty list gives `find`'s tour, and that 2,000 parcels or one chain take at most three times as long as no pairs. The tests also compare small answers with trying every order, and larger ones with trying every move.
+**Only tested:**
+- Which of several optimal orders is returned, and that Or-opt makes no move that only ties.
+- That `cost` is called just once for each leg, and in which sequence.
+- That `exact_up_to` is 16 by default, and may be 0 to 24.
+- That repeated pairs, pairs that follow from others and the sequence of the list make no difference, and that an empty list gives `find`'s tour.
+- Or-opt's time without pairs, for six kinds of cost on random points.
+- That 2,000 parcels or one chain take at most three times as long as no pairs, on one round trip with ordinary distances. With other costs, pairs can make a call ten or more times slower.
+
+The tests also compare small answers with trying every order, and larger ones with trying every move.
