@@ -38,3 +38,61 @@ README.md allows each of these, so they aren't bugs, but they could hurt a user.
 4. **Should pairs make an exact answer cheaper to find?** With `exact_up_to` at 24 and `:any_ends`, one chain through 24 items leaves just one order, yet took 27 s and 7.6 GB.
 
 You've already settled that a large input has no limit on its size or time. `tasks.isolated` did stop 40,000 items at its limit on memory, and the bug's input at its limit on time.
+
+## 2027-01-06, a second review, at 2c2c3c6
+I found no wrong answer, but three more inputs on which pairs turn a second into minutes. They may be the same bug as the one above. If so, it isn't confined to one chain or to products, and **it does happen on ordinary distances.**
+
+### What I tried
+- 54,264 timed calls of 400 items, to see whether the sequence in which items are listed matters. They crossed 12 such sequences with 17 maps, 14 costs and 19 kinds of pairs, counting none. About 4,700 more calls, of 1,000 to 4,002 items, followed up the slowest. None was slow without pairs.
+- Items that are unique, borrowed, optional or 80 MB each, or hold a Map and a NaN. Cost functions that wait, are canceled, panic inside `tasks.isolated`, call `find` themselves or change their answers as they go. Five calls at once. All behaved as they should.
+- 3,000 drawn calls with costs around 2^31, 2^53 and 2^63. An optimized build, a development build and JavaScript printed the same answers and failures.
+- Known answers, with 17 to 200 items: 3,600 sets of stops on a road, and over 14,000 paint shops whose pairs allow going from light to dark. Each road got its best tour, and no shop went lighter.
+- Time and memory before and after running totals, which are the same. Each fixed end does halve Held-Karp's. Millions of pairs added 16 to 31 bytes each.
+- Saving a tour as JSON, and reading it back after an upgrade.
+
+### Bug: with separate pairs, batches or two chains, 4,000 items take two to seven minutes
+**Input 1: an oven, with 2,000 separate pairs.** Each job starts at one temperature and ends at another. Between jobs, heating costs 1 a degree, and cooling costs 3.
+
+```stet
+jobs = List.filled_by(4000, at => Job { start: at, end: 4000 - at })
+pairs = List.filled_by(2000, at => Pair { earlier: 2 * at, later: 2 * at + 1 })
+// reheat(from, to) is max(to.start - from.end, 3 * (from.end - to.start)).
+tour = tours.find_with_pairs(jobs, reheat, :any_ends, pairs)
+```
+
+**Input 2: the demo's paint shop, in batches.** Each batch of five jobs comes before the next five, and the shades fan out from the middle.
+
+```stet
+shades = List.filled_by(4000, at => if at % 2 == 0 { 2000 + at / 2 } else { 2000 - at / 2 })
+pairs = List.filled_by(5 * 3995, at => Pair { earlier: at / 5, later: at / 25 * 5 + 5 + at % 5 })
+// changeover(from, to) is 5 if to >= from, and otherwise 15 + 3 * (from - to).
+tour = tours.find_with_pairs(shades, changeover, :fixed_first, pairs)
+```
+
+**Input 3: a courier on two parallel roads, with two chains.** The stops are evenly spaced, and listed farthest first from one point. Each half of the list has to stay in its order.
+
+```stet
+var stops = List.filled_by(4000, at => Stop { x: 250 * at, y: 100_000 * (at % 2) })
+stops.sort_by(stop => -(stop.x - 500_000).pow(2) - (stop.y - 1_000_000).pow(2))
+chain = List.filled_by(3999, at => Pair { earlier: at, later: at + 1 })
+// distance(from, to) is the straight line's length, rounded to the nearest whole number.
+tour = tours.find_with_pairs(stops, distance, :round_trip, chain.filter(pair => pair.later != 2000))
+```
+
+**Right answer:** a tour in seconds, as without the pairs. README.md gives 15 s for 4,000 hard items, and excuses "costs that are chosen to be slow". But inputs 2 and 3 use the demo's own kinds of cost, and all three are quick without pairs. It also warns that pairs can make a call "ten or more times slower", but only with costs other than distances, and these are 100 to 600 times slower.
+
+**What it did,** in an optimized build: each answered in the end. The time grows about eightfold when the items double, with the numbers above scaled to match.
+
+| Input | 1,000 items | 2,000 | 4,000 | 4,000 without pairs | Confirming the answer for 4,000 |
+|-|-:|-:|-:|-:|-:|
+| 1. Oven | 7.4 s | 56 s | 413 s | 0.7 s | 0.7 s |
+| 2. Paint shop | 2.8 s | 23 s | 181 s | 0.7 s | 0.5 s |
+| 3. Courier | 1.7 s | 14 s | 110 s | 1.1 s | 0.6 s |
+
+Such inputs are rare: I found them by searching, and all three are evenly spaced and sorted. Small changes matter, too. Input 1 takes 1.5 s as a round trip.
+
+### For the owner to decide
+These follow the four above, which are still open.
+
+5. **Should a tour that was saved before running totals still load?** A caller that keeps a whole `Tour` in its JSON builds unchanged after the upgrade, even if it reads only the order. But decoding its old `{"order":[0,1,3,4,2],"cost":18,"guarantee":"optimal"}` now fails with `"tour.running_totals": is needed`. The ticket says that such a reader "needs no rewriting". I don't call it a bug, since the failure is plain and an old tour has no true totals to give, but README.md doesn't warn of it. New totals are also written in quotes, as `["0","6","8","11","15"]`, while `cost` is a number.
+6. **Should "about three times as long" hold for 2,000 parcels on every map?** Put 4,000 stops on a spiral, with stop k at a radius of 125 × k and an angle of k / 100 radians. List them by falling x, pair each of the first 2,000 with the one 2,000 places on, and use straight distances and `:any_ends`. That took 4.9 s, against 1.2 s without pairs, and a like spiral of 4,002 stops took 9.1 s against 1.1 s. With stops at random places on spirals and ring roads, it took at most 2.3 times as long.
