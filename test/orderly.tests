@@ -1,0 +1,16 @@
+test "with 10 items, each hard input gets its best order" {
+  (trade, order, cost) = each<(Trade, List<Int>, Int)>(
+    (:oven, [0, 8, 2, 6, 4, 5, 7, 3, 9, 1], 19),
+    (:paint_shop, [0, 1, 2, 4, 3, 9, 7, 5, 6, 8], 83),
+    (:courier, [0, 5, 1, 2, 6, 7, 3, 4, 8, 9], 2_817_007),
+    (:products, [9, 0, 8, 1, 7, 2, 5, 3, 4, 6], 90),
+  )
+
+  tour = Input.hard(trade, 10).solve()
+  expect tour.order == order and tour.cost == cost and tour.guarantee == :optimal
+}
+
+test "an open path's mirror image has the same best cost" {
+  input = Input.hard(each<Trade>(:oven, :paint_shop, :products), 10)
+  expect input.mirrored().solve().cost == input.solve().cost
+}
