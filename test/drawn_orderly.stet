@@ -1,0 +1,73 @@
+// Draws evenly spaced inputs of every trade, listed and paired in regular ways, and checks that
+// none takes far longer than it does without its pairs.
+
+import random
+import tours { Pair, Shape }
+import ./orderly { Input, Item, TooSlow, Trade, batches, chains }
+
+const size = 700
+const draws = 400
+const most_times_as_long = 20
+
+type Layout = opposite_jobs | shifted_jobs | shades | roads | numbers
+
+fn Layout.items(self) -> (Trade, List<Item>) {
+  match self {
+    :opposite_jobs => (:oven, orderly.oven_jobs(size))
+    :shifted_jobs => (:oven, List.filled_by(size, k => Item { x: k, y: (k + size / 2) % size }))
+    :shades => (:paint_shop, orderly.numbers(size))
+    :roads => (:courier, orderly.two_roads(size))
+    :numbers => (:products, orderly.numbers(size))
+  }
+}
+
+type Listing = rising | falling | inward | outward | farthest_first
+
+fn Listing.of(self, items: [Item]) -> List<Item> {
+  middle = items[size / 2].x
+  match self {
+    :rising => copy items
+    :falling => items.reversed()
+    :inward => items.sorted_by(item => -(item.x - middle).abs())
+    :outward => items.sorted_by(item => (item.x - middle).abs())
+    :farthest_first => orderly.farthest_first(items, Item { x: middle, y: 2 * middle })
+  }
+}
+
+type Pairing = separate | one_chain | two_chains | two_strands | three_strands | twos | fives
+
+fn Pairing.pairs(self) -> List<Pair> {
+  match self {
+    :separate => chains(size, 2)
+    :one_chain => chains(size / 2, size)
+    :two_chains => chains(size, size / 2)
+    :two_strands => strands(2)
+    :three_strands => strands(3)
+    :twos => batches(size, 2)
+    :fives => batches(size, 5)
+  }
+}
+
+// Each item comes before the one this many places on.
+fn strands(count: Size) -> List<Pair> {
+  List.filled_by(size - count, at => Pair { earlier: at, later: at + count })
+}
+
+fn main() {
+  var rng = random.new(1), slow = List<Text>()
+  for _ in 0..draws {
+    layout = Layout.all[rng.below(Layout.all.size)]
+    listing = Listing.all[rng.below(Listing.all.size)]
+    pairing = Pairing.all[rng.below(Pairing.all.size)]
+    shape = Shape.all[rng.below(Shape.all.size)]
+    (trade, items) = layout.items()
+    var input = Input { trade, items: listing.of(items), shape, pairs: pairing.pairs() }
+    if rng.below(2) == 0 { input = input.mirrored() }
+
+    name = "{layout.name}, {listing.name}, {pairing.name}, {shape.name}"
+      + if input.is_mirrored { ", mirrored" } else { "" }
+    if not input.is_quick(name, most_times_as_long) { slow.push(name) }
+  }
+
+  if not slow.is_empty() { fail TooSlow { names: slow } }
+}
