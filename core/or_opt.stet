@@ -52,12 +52,13 @@ pub fn improve(costs: Costs, precedence: Precedence, edit ring: List<Int>) {
     legs: legs_of(costs, ring),
   }
 
-  var idle_turns = 0
+  var idle_turns = 0, margin = 0
   spec var last_moved = ring[..]
   while idle_turns < ring.size {
     // The lookup keeps up with the ring.
     invariant identical(lookup.costs, costs) and identical(lookup.precedence, precedence)
     invariant lookup.describes(ring) and is_permutation(ring, old ring)
+    invariant 0 <= margin <= ring.size
 
     // Since the last move, the ring has only been turned, and no turn had a move to make.
     invariant 0 <= idle_turns <= ring.size and last_moved.size == ring.size
@@ -73,7 +74,10 @@ pub fn improve(costs: Costs, precedence: Precedence, edit ring: List<Int>) {
     if move_front(lookup, ring) is some(better) {
       ring = better
       lookup.legs = legs_of(costs, ring)
-      follow_chains(edit lookup, edit ring)
+      follow_chains(edit lookup, edit ring, margin)
+
+      // If the next circle finds a move, a chain got away. So look twice as far for its links.
+      margin = min(2 * margin + 1, ring.size)
       idle_turns = 0
       spec last_moved = ring[..]
     } else {
@@ -86,9 +90,10 @@ pub fn improve(costs: Costs, precedence: Precedence, edit ring: List<Int>) {
   }
 }
 
-// Tries the runs that start at each node, and tries them again only if a move changes a leg that
-// they touch. That may miss a move into a new gap far away, which the next circle finds.
-fn follow_chains(edit lookup: Lookup, edit ring: List<Int>) {
+// Tries the runs that start at each node, and tries them again only if a move changes a leg within
+// `margin` places of them. That may miss a move into a new gap further away, which the next circle
+// finds.
+fn follow_chains(edit lookup: Lookup, edit ring: List<Int>, margin: Size) {
   spec table = old lookup.costs.rows
   proved require lookup.describes(ring), are_below(ring, table.size)
   claim identical(lookup.costs, old lookup.costs)
@@ -107,7 +112,7 @@ fn follow_chains(edit lookup: Lookup, edit ring: List<Int>) {
     ring.rotate_left(turn)
     lookup.legs.rotate_left(turn)
     if move_front(lookup, ring) is some(better) {
-      mark_changed_runs(edit is_due, ring, better)
+      mark_changed_runs(edit is_due, ring, better, margin)
       ring = better
       lookup.legs = legs_of(lookup.costs, ring)
     } else {
@@ -116,15 +121,18 @@ fn follow_chains(edit lookup: Lookup, edit ring: List<Int>) {
   }
 }
 
-// Marks the first node of each run that's reached, crossed or left by a leg that only `after` has.
-fn mark_changed_runs(edit is_due: [Bool], before: [Int], after: [Int]) {
+// Marks the first node of each run that's reached, crossed or left by a leg that only `after` has,
+// and `margin` more nodes on either side.
+fn mark_changed_runs(edit is_due: [Bool], before: [Int], after: [Int], margin: Size) {
   proved require are_below(before, is_due.size), are_below(after, is_due.size)
 
   var came_from = List.filled(is_due.size, 0)
   for at, node in before { came_from[node] = node_before(before, at) }
   for at, node in after {
     if came_from[node] == node_before(after, at) { continue }
-    for back in 0..=longest_run { is_due[after[(at - back).floor_mod(after.size)]] = true }
+    for place in at - longest_run - margin..=at + margin {
+      is_due[after[place.floor_mod(after.size)]] = true
+    }
   }
 }
 

@@ -70,9 +70,16 @@ test "with pairs, it keeps them, and ends where no move that keeps them helps" (
   expect not cheaper.any(moved => keeps_all(read_from_first(moved), pairs))
 }
 
-test "a move marks just the runs that touch a new leg" {
+test "a move marks just the runs that touch a new leg, and the margin around them" {
+  (margin, due) = each<(Size, List<Int>)>(
+    (0, [0, 1, 5, 6, 7, 8, 11, 12, 13]),
+    (1, [0, 1, 2, 4, 5, 6, 7, 8, 9, 10, 11, 12, 13]),
+    (14, positions(14)),
+  )
+
   // Node 0 moves to between 7 and 8, so the new legs reach 1, 0 and 8.
+  after = [1, 2, 3, 4, 5, 6, 7, 0, 8, 9, 10, 11, 12, 13]
   var is_due = List.filled(14, false)
-  mark_changed_runs(edit is_due, positions(14), [1, 2, 3, 4, 5, 6, 7, 0, 8, 9, 10, 11, 12, 13])
-  expect positions(14).filter(node => is_due[node]) == [0, 1, 5, 6, 7, 8, 11, 12, 13]
+  mark_changed_runs(edit is_due, positions(14), after, margin)
+  expect positions(14).filter(node => is_due[node]) == due
 }
