@@ -7,6 +7,10 @@
 // Only a full circle of turns without a move shows that the search is over. But one move often
 // opens up just one more beside it, and a full circle for each link of such a chain would take
 // cubic time. So between circles, the search follows those chains.
+//
+// That's still cubic if most nodes have far to go, and only get there a few places at a time. So
+// when the search is crawling like that, it hands the chains to short_moves. It doesn't do so
+// sooner, since taking a short move where a long one is better gives worse tours.
 
 part proofs/or_opt
 
@@ -18,6 +22,7 @@ import ./proofs/rings { detour_cost }
 import ./rules {
   Move, are_below, is_order, leg_cost, moved, path_cost, ring_cost, ring_keeps, turned,
 }
+import ./short_moves { Crawl }
 
 pub const longest_run = 3
 
@@ -101,7 +106,7 @@ fn follow_chains(edit lookup: Lookup, edit ring: List<Int>, margin: Size) {
   claim lookup.describes(ring)
   claim is_permutation(ring, old ring) and ring_cost(table, ring) <= ring_cost(table, old ring)
 
-  var is_due = List.filled(lookup.costs.size(), true)
+  var is_due = List.filled(lookup.costs.size(), true), crawl = Crawl()
   while ring.find_where(node => is_due[node]) is some(turn) {
     invariant lookup.describes(ring)
     decreases (ring_cost(table, ring) - rings.cost_floor(ring.size), is_due.count_of(true))
@@ -113,7 +118,9 @@ fn follow_chains(edit lookup: Lookup, edit ring: List<Int>, margin: Size) {
     lookup.legs.rotate_left(turn)
     if move_front(lookup, ring) is some(better) {
       mark_changed_runs(edit is_due, ring, better, margin)
+      place = better.find(ring[0]) else never
       ring = better
+      crawl.follow(lookup.costs, lookup.precedence, edit ring, place)
       lookup.legs = legs_of(lookup.costs, ring)
     } else {
       is_due[ring[0]] = false

@@ -8,19 +8,46 @@ import ./or_opt { longest_run }
 import ./precedence { Pair, Precedence }
 
 // The most nodes that a short move takes a run past.
-pub const reach = 8
+const reach = 8
 
 // Tells in one step whether two nodes are a pair, however many pairs they're in.
-pub type PairTable { rows: List<List<Bool>> }
+type PairTable { rows: List<List<Bool>> }
 
-pub fn PairTable.of(precedence: Precedence) -> PairTable {
+fn PairTable.of(precedence: Precedence) -> PairTable {
   PairTable { rows: precedence.later.map(later => precedence.marks(later)) }
 }
 
 inline fn PairTable.has(self, earlier: Int, later: Int) -> Bool { @rows[earlier][later] }
 
+// Watches a search's own moves, to tell when nearly all of them are short.
+pub type Crawl {
+  // A short move adds 1 and a long one takes off 3. The search is crawling at one for each node.
+  score: Size,
+  // This takes a byte for each leg, so it's only made once it's needed.
+  paired: PairTable?,
+}
+
+pub fn Crawl.new() -> Crawl { Crawl { score: 0, paired: none } }
+
+// Notes that the ring's first node has moved to this place. If the search is crawling, it goes on
+// from there with short moves.
+pub fn Crawl.follow(
+  edit self,
+  costs: Costs,
+  precedence: Precedence,
+  edit ring: List<Int>,
+  place: Int,
+) {
+  is_short = min(place, ring.size - place) <= reach
+  @score = if is_short { min(@score + 1, ring.size) } else { max(@score - 3, 0) }
+  if @score < ring.size { return }
+
+  if @paired is none { @paired = PairTable.of(precedence) }
+  follow_in_ring(costs, @paired else never, edit ring, place)
+}
+
 // Makes the short moves around one place of the ring, and those that they open up in turn.
-pub fn follow(costs: Costs, paired: PairTable, edit ring: List<Int>, place: Int) {
+fn follow_in_ring(costs: Costs, paired: PairTable, edit ring: List<Int>, place: Int) {
   turn = ring.find(0) else never
   ring.rotate_left(turn)
   follow_in_order(costs, paired, edit ring, (place - turn).floor_mod(ring.size))

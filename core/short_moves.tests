@@ -10,7 +10,7 @@ fn counting_costs(size: Size) -> Costs {
 
 fn followed(costs: Costs, precedence: Precedence, ring: [Int], place: Int) -> List<Int> {
   var after = copy ring
-  follow(costs, PairTable.of(precedence), edit after, place)
+  follow_in_ring(costs, PairTable.of(precedence), edit after, place)
   after
 }
 
@@ -56,4 +56,24 @@ test "the ring keeps its nodes and its pairs, and only changes to get cheaper" (
   ring = followed(costs, Precedence.of(size, pairs), given, 0)
   expect ring.sorted() == positions(size) and keeps_all(read_from_first(ring), pairs)
   expect ring == given or costs.ring_total(ring) < costs.ring_total(given)
+}
+
+test "short moves only begin once the search has made nearly nothing else for a while" {
+  // Each list has the places that a ring of 30 nodes had its first node moved to.
+  (places, is_crawling) = each<(List<Int>, Bool)>(
+    (List.filled(29, 1), false),
+    (List.filled(30, 1), true),
+    (List.filled(100, 15), false),
+    (List.filled(100, 15) + List.filled(30, 28), true),
+    (List.filled(29, 1) + [15, 1, 1, 1], false),
+    (List.filled(29, 1) + [15, 1, 1, 1, 1], true),
+  )
+
+  given = [0, 2, 1] + positions(30)[3..27] + [28, 27, 29]
+  var ring = copy given, crawl = Crawl()
+  for place in places {
+    crawl.follow(counting_costs(30), no_pairs(30), edit ring, place)
+  }
+
+  expect (ring != given) == is_crawling and (crawl.paired is not none) == is_crawling
 }
