@@ -3,7 +3,7 @@
 
 import random
 import tours { Pair, Shape }
-import ./orderly { Input, Item, TooSlow, Trade, batches, chains }
+import ./orderly { Input, Item, TooSlow, Trade, batches, chains, strands }
 
 const size = 700
 const draws = 400
@@ -14,7 +14,7 @@ type Layout = opposite_jobs | shifted_jobs | shades | roads | numbers
 fn Layout.items(self) -> (Trade, List<Item>) {
   match self {
     :opposite_jobs => (:oven, orderly.oven_jobs(size))
-    :shifted_jobs => (:oven, List.filled_by(size, k => Item { x: k, y: (k + size / 2) % size }))
+    :shifted_jobs => (:oven, orderly.shifted_jobs(size))
     :shades => (:paint_shop, orderly.numbers(size))
     :roads => (:courier, orderly.two_roads(size))
     :numbers => (:products, orderly.numbers(size))
@@ -41,16 +41,11 @@ fn Pairing.pairs(self) -> List<Pair> {
     :separate => chains(size, 2)
     :one_chain => chains(size / 2, size)
     :two_chains => chains(size, size / 2)
-    :two_strands => strands(2)
-    :three_strands => strands(3)
+    :two_strands => strands(size, 2)
+    :three_strands => strands(size, 3)
     :twos => batches(size, 2)
     :fives => batches(size, 5)
   }
-}
-
-// Each item comes before the one this many places on.
-fn strands(count: Size) -> List<Pair> {
-  List.filled_by(size - count, at => Pair { earlier: at, later: at + count })
 }
 
 fn main() {

@@ -49,6 +49,10 @@ pub fn numbers(size: Size) -> List<Item> { List.filled_by(size, k => Item { x: k
 
 pub fn oven_jobs(size: Size) -> List<Item> { List.filled_by(size, k => Item { x: k, y: size - k }) }
 
+pub fn shifted_jobs(size: Size) -> List<Item> {
+  List.filled_by(size, k => Item { x: k, y: (k + size / 2) % size })
+}
+
 pub fn two_roads(size: Size) -> List<Item> {
   List.filled_by(size, k => Item { x: 1_000_000 * k / size, y: 100_000 * (k % 2) })
 }
@@ -65,6 +69,11 @@ pub fn chains(size: Size, length: Size) -> List<Pair> {
   }
 
   pairs
+}
+
+// Each item comes before the one `count` places on.
+pub fn strands(size: Size, count: Size) -> List<Pair> {
+  List.filled_by(size - count, at => Pair { earlier: at, later: at + count })
 }
 
 // Each `length` items in the list all come before the next that many.
