@@ -96,8 +96,8 @@ pub fn improve(costs: Costs, precedence: Precedence, edit ring: List<Int>) {
 }
 
 // Tries the runs that start at each node, and tries them again only if a move changes a leg within
-// `margin` places of them. That may miss a move into a new gap further away, which the next circle
-// finds.
+// `margin` places of them. If there's any margin, it also does if a partner gets out of their way.
+// That may miss a move into a new gap further away, which the next circle finds.
 fn follow_chains(edit lookup: Lookup, edit ring: List<Int>, margin: Size) {
   spec table = old lookup.costs.rows
   proved require lookup.describes(ring), are_below(ring, table.size)
@@ -118,6 +118,7 @@ fn follow_chains(edit lookup: Lookup, edit ring: List<Int>, margin: Size) {
     lookup.legs.rotate_left(turn)
     if move_front(lookup, ring) is some(better) {
       mark_changed_runs(edit is_due, ring, better, margin)
+      if margin > 0 { mark_freed_runs(edit is_due, lookup.precedence, ring) }
       place = better.find(ring[0]) else never
       ring = better
       crawl.follow(lookup.costs, lookup.precedence, edit ring, place)
@@ -137,10 +138,32 @@ fn mark_changed_runs(edit is_due: [Bool], before: [Int], after: [Int], margin: S
   for at, node in before { came_from[node] = node_before(before, at) }
   for at, node in after {
     if came_from[node] == node_before(after, at) { continue }
-    for place in at - longest_run - margin..=at + margin {
-      is_due[after[place.floor_mod(after.size)]] = true
-    }
+    mark_places(edit is_due, after, at - longest_run - margin, at + margin)
   }
+}
+
+// Marks the runs that hold the first node's nearest partner on either side, which may go further
+// once it has moved. Marking its other partners would let pairs that follow from others change the
+// tour.
+fn mark_freed_runs(edit is_due: [Bool], precedence: Precedence, ring: [Int]) {
+  proved require ring.size > 0, are_below(ring, is_due.size), precedence.later.size == is_due.size
+
+  is_later = precedence.marks(precedence.later[ring[0]])
+  if ring.find_where(node => is_later[node]) is some(at) {
+    mark_places(edit is_due, ring, at - longest_run + 1, at)
+  }
+
+  is_earlier = precedence.marks(precedence.earlier[ring[0]])
+  if ring.find_last_where(node => is_earlier[node]) is some(at) {
+    mark_places(edit is_due, ring, at - longest_run + 1, at)
+  }
+}
+
+// Marks the nodes at the places `first..=last`, which may wrap around the ring.
+fn mark_places(edit is_due: [Bool], ring: [Int], first: Int, last: Int) {
+  proved require ring.size > 0, are_below(ring, is_due.size)
+
+  for place in first..=last { is_due[ring[place.floor_mod(ring.size)]] = true }
 }
 
 inline fn node_before(ring: [Int], at: Int) -> Int {

@@ -83,3 +83,11 @@ test "a move marks just the runs that touch a new leg, and the margin around the
   mark_changed_runs(edit is_due, positions(14), after, margin)
   expect positions(14).filter(node => is_due[node]) == due
 }
+
+test "a move marks the runs that hold its node's nearest partners, and no others" {
+  var is_due = List.filled(14, false), ring = positions(14)
+  ring.rotate_left(7)
+  precedence = Precedence.of(14, pairs_of([(1, 7), (4, 7), (7, 11), (7, 13), (2, 12)]))
+  mark_freed_runs(edit is_due, precedence, ring)
+  expect positions(14).filter(node => is_due[node]) == [2, 3, 4, 9, 10, 11]
+}
