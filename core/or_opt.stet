@@ -108,7 +108,7 @@ fn follow_chains(edit lookup: Lookup, edit ring: List<Int>, margin: Size) {
 
   var is_due = List.filled(lookup.costs.size(), true), crawl = Crawl()
   while ring.find_where(node => is_due[node]) is some(turn) {
-    invariant lookup.describes(ring)
+    invariant lookup.describes(ring) and crawl.is_for(lookup.precedence.pairs, table.size)
     decreases (ring_cost(table, ring) - rings.cost_floor(ring.size), is_due.count_of(true))
 
     proof rings.has_a_floor(table, ring)

@@ -3,18 +3,31 @@
 //
 // It may leave some, and it never moves node 0 or the node before it. or_opt finds those moves.
 
+part proofs/short_moves
+
 import ./costs { Costs, Total }
+import ./gaps { is_kept_ring }
 import ./or_opt { longest_run }
 import ./precedence { Pair, Precedence }
+import ./proofs/orders { no_pair_leads }
+import ./proofs/rings
+import ./rules { are_below, is_pair, keeps, path_cost, ring_cost, ring_keeps }
 
 // The most nodes that a short move takes a run past.
 const reach = 8
 
 // Tells in one step whether two nodes are a pair, however many pairs they're in.
-type PairTable { rows: List<List<Bool>> }
+type PairTable { rows: List<List<Bool>>, pairs: ProofOnly<List<Pair>> }
+  claim every earlier in 0..@rows.size {
+    @rows[earlier].size == @rows.size
+      and every later in 0..@rows.size { @rows[earlier][later] == is_pair(@pairs, earlier, later) }
+  }
 
 fn PairTable.of(precedence: Precedence) -> PairTable {
-  PairTable { rows: precedence.later.map(later => precedence.marks(later)) }
+  claim result.is_for(precedence.pairs, precedence.later.size)
+
+  rows = precedence.later.map(later => precedence.marks(later))
+  PairTable { rows, pairs: precedence.pairs }
 }
 
 inline fn PairTable.has(self, earlier: Int, later: Int) -> Bool { @rows[earlier][later] }
@@ -38,6 +51,14 @@ pub fn Crawl.follow(
   edit ring: List<Int>,
   place: Int,
 ) {
+  spec table = costs.rows
+  spec pairs = precedence.pairs
+  proved require is_kept_ring(ring, pairs, table.size), 0 <= place < ring.size
+  proved require precedence.later.size == table.size, @is_for(pairs, table.size)
+  claim @is_for(pairs, table.size)
+  claim is_permutation(ring, old ring) and ring_keeps(ring, pairs)
+  claim ring_cost(table, ring) <= ring_cost(table, old ring)
+
   is_short = min(place, ring.size - place) <= reach
   @score = if is_short { min(@score + 1, ring.size) } else { max(@score - 3, 0) }
   if @score < ring.size { return }
@@ -48,17 +69,41 @@ pub fn Crawl.follow(
 
 // Makes the short moves around one place of the ring, and those that they open up in turn.
 fn follow_in_ring(costs: Costs, paired: PairTable, edit ring: List<Int>, place: Int) {
+  spec table = costs.rows
+  proved require is_kept_ring(ring, paired.pairs, table.size), 0 <= place < ring.size
+  proved require paired.rows.size == table.size
+  claim is_permutation(ring, old ring) and ring_keeps(ring, paired.pairs)
+  claim ring_cost(table, ring) <= ring_cost(table, old ring)
+
+  proof rings.counts_of_an_order(ring, ring.size)
   turn = ring.find(0) else never
+  proof rings.turning_changes_nothing(table, ring, turn)
+  proof or_opt.turning_keeps_the_pairs(ring, turn, paired.pairs)
   ring.rotate_left(turn)
+  proof orders.reading_a_tour(ring, paired.pairs)
   follow_in_order(costs, paired, edit ring, (place - turn).floor_mod(ring.size))
+  proof orders.reading_a_tour(ring, paired.pairs)
+  proof rings.turning_changes_nothing(table, ring, ring.size - turn)
+  proof or_opt.turning_keeps_the_pairs(ring, ring.size - turn, paired.pairs)
   ring.rotate_left(ring.size - turn)
 }
 
 // The same for an order whose two ends stay where they are.
 fn follow_in_order(costs: Costs, paired: PairTable, edit order: [Int], place: Int) {
+  spec table = costs.rows
+  proved require are_below(order, table.size), paired.rows.size == table.size
+  proved require keeps(order, paired.pairs), 0 <= place < order.size
+  claim is_rearranged(order, old order, paired.pairs)
+  claim path_cost(table, order) <= path_cost(table, old order)
+
   // The runs that start in `at..end` are still to be tried.
   var at = max(place - reach - longest_run, 1), end = place + reach + longest_run + 1
   while at < min(end, order.size - 1) {
+    invariant at >= 1 and is_rearranged(order, old order, paired.pairs)
+    invariant path_cost(table, order) <= path_cost(table, old order)
+    decreases (ring_cost(table, order) - rings.cost_floor(order.size), order.size - at)
+
+    proof rings.has_a_floor(table, order)
     if move_from(costs, paired, edit order, at) is some(to) {
       end = max(end, max(at, to) + longest_run + 1)
       at = max(min(at, to) - longest_run, 1)
@@ -71,6 +116,18 @@ fn follow_in_order(costs: Costs, paired: PairTable, edit order: [Int], place: In
 // Moves a run that starts at this place, if that makes the order cheaper, and returns its new
 // place.
 fn move_from(costs: Costs, paired: PairTable, edit order: [Int], at: Int) -> Int? {
+  spec table = costs.rows
+  spec pairs = paired.pairs
+  proved require are_below(order, table.size), paired.rows.size == table.size
+  proved require keeps(order, pairs), 0 < at < order.size
+  claim if result is some(to) {
+    0 < to < order.size
+      and is_rearranged(order, old order, pairs)
+      and path_cost(table, order) < path_cost(table, old order)
+  } else {
+    order == old order
+  }
+
   for length in 1..min(longest_run + 1, order.size - at) {
     // The run can pass all of `rest` but its ends.
     run = order[at..at + length]
@@ -78,6 +135,7 @@ fn move_from(costs: Costs, paired: PairTable, edit order: [Int], at: Int) -> Int
     rest = order[start..at] + order[at + length..end]
     current = added_cost(costs, rest, at - start, run)
     if gap_below(costs, rest, run, current) is some(after) {
+      proof moving_in_a_stretch(table, pairs, order, start, at, at + length, end, after, run)
       order[start..end].copy_from(rest[..after] + run + rest[after..])
       return start + after
     }
@@ -85,6 +143,7 @@ fn move_from(costs: Costs, paired: PairTable, edit order: [Int], at: Int) -> Int
     if length == 1 or not may_reverse(paired, run) { continue }
     backward = run.reversed()
     if gap_below(costs, rest, backward, current) is some(after) {
+      proof moving_in_a_stretch(table, pairs, order, start, at, at + length, end, after, backward)
       order[start..end].copy_from(rest[..after] + backward + rest[after..])
       return start + after
     }
@@ -95,6 +154,9 @@ fn move_from(costs: Costs, paired: PairTable, edit order: [Int], at: Int) -> Int
 
 // Widens the run at `from..to` by the nodes that it can pass, and by one more on each side.
 fn open_stretch(paired: PairTable, order: [Int], from: Int, to: Int) -> (Int, Int) {
+  proved require are_below(order, paired.rows.size), 0 < from < to < order.size
+  claim is_open_stretch(order, paired.pairs, result.0, from, to, result.1)
+
   run = order[from..to]
   var first = from - 1, last = to
   while first > max(from - 1 - reach, 0) and not run.any(node => paired.has(order[first], node)) {
@@ -110,11 +172,20 @@ fn open_stretch(paired: PairTable, order: [Int], from: Int, to: Int) -> (Int, In
 }
 
 fn may_reverse(paired: PairTable, run: [Int]) -> Bool {
+  proved require are_below(run, paired.rows.size)
+  claim result == no_pair_leads(paired.pairs, run, run)
+
   not run.any(node => run.any(other => paired.has(node, other)))
 }
 
 // Returns how many nodes of `rest` the run adds least after, if that's less than `limit`.
 fn gap_below(costs: Costs, rest: [Int], run: [Int], limit: Total) -> Int? {
+  spec table = costs.rows
+  proved require are_below(rest, table.size), are_below(run, table.size), run.size > 0
+  claim if result is some(after) {
+    0 < after < rest.size and cost_with(table, rest, after, run) < path_cost(table, rest) + limit
+  }
+
   var best: Int? = none, least = limit
   for after in 1..rest.size {
     added = added_cost(costs, rest, after, run)
@@ -126,6 +197,12 @@ fn gap_below(costs: Costs, rest: [Int], run: [Int], limit: Total) -> Int? {
 
 // What it adds to a path to go through a run after this many of its nodes.
 inline fn added_cost(costs: Costs, rest: [Int], after: Int, run: [Int]) -> Total {
+  spec table = costs.rows
+  proved require are_below(rest, table.size), are_below(run, table.size)
+  proved require 0 < after < rest.size, run.size > 0
+  claim cost_with(table, rest, after, run) == path_cost(table, rest) + result
+
+  proof cost_of_insertion(table, rest, after, run)
   (from, to) = (rest[after - 1], rest[after])
   costs.leg(from, run[0])
     + costs.path_total(run)

@@ -260,7 +260,7 @@ proof fn reversing_in_a_ring(run: [Int], a: [Int], b: [Int], pairs: [Pair], size
   }
 }
 
-proof fn reversing_in_an_order(head: [Int], run: [Int], tail: [Int], pairs: [Pair]) {
+pub proof fn reversing_in_an_order(head: [Int], run: [Int], tail: [Int], pairs: [Pair]) {
   claim if keeps(head + run + tail, pairs) { keeps(run, pairs) }
   claim if keeps(run, pairs) {
     keeps(head + run.reversed() + tail, pairs)
