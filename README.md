@@ -62,6 +62,29 @@ An Or-opt move takes 1 to 3 neighbors and puts them elsewhere, in either directi
 
 **They're i128s,** because huge legs of both signs can take one beyond an Int even though the total fits. You then still get the tour, and the exact numbers. If no cost is negative, they all fit, and `Int(total)` converts one. Otherwise use `Int.of(total)`, which is none if it doesn't fit.
 
+## Saving a tour
+You can keep a `Tour` inside a JSON record of your own. **Its running totals are written in quotes,** as every i128 is, while `order` and `cost` are plain numbers:
+
+```json
+{"tour":{"order":[0,1,3,4,2],"cost":18,"guarantee":"optimal","running_totals":["0","6","8","11","15"]}}
+```
+
+**A tour that was saved before there were running totals doesn't load as a `Tour`.** It has no true totals to give, so the record is refused with `"tour.running_totals": is needed`. To read its order, total and guarantee, declare a type with just those. This reads newer records too, but drops their running totals.
+
+```stet
+import json { Json }
+import acme/tours
+
+data OldTour { order: List<Int>, cost: Int, guarantee: tours.Guarantee }
+data OldRecord is Json { tour: OldTour }
+
+fn main() {
+  saved = `{"tour":{"order":[0,1,3,4,2],"cost":18,"guarantee":"optimal"}}`
+  tour = json.decode<OldRecord>(saved).tour
+  Console.print("{tour.order} for {tour.cost}, {tour.guarantee.name}")  // [0, 1, 3, 4, 2] for 18, optimal
+}
+```
+
 ## One item before another
 `find_with_pairs(items, cost, shape, pairs, exact_up_to = 16)` only considers the orders that keep every pair. An order keeps `Pair { earlier: a, later: b }` if it lists position a anywhere ahead of b. A round trip is read from its first item, and its way back isn't a visit.
 
@@ -153,6 +176,7 @@ The claims are on `find` and `find_with_pairs` in tours.stet, in the terms that 
 **Only tested:**
 - Which of several optimal orders is returned, and that Or-opt makes no move that only ties.
 - That `cost` is called just once for each leg, and in which sequence.
+- How a tour is saved as JSON and loaded, and what becomes of one without running totals.
 - That `exact_up_to` is 16 by default, and may be 0 to 24.
 - That repeated pairs, pairs that follow from others and the sequence of the list make no difference, and that an empty list gives `find`'s tour.
 - Or-opt's time without pairs, for six kinds of cost on random points.

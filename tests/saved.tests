@@ -1,0 +1,33 @@
+// What a caller sees when it keeps tours inside its own JSON records.
+
+import json { Json }
+import tours
+
+data Record is Json { tour: tours.Tour }
+
+// README.md shows these, for records that were saved without running totals.
+data OldTour { order: List<Int>, cost: Int, guarantee: tours.Guarantee }
+data OldRecord is Json { tour: OldTour }
+
+const saved = `{"tour":{"order":[0,1,3,4,2],"cost":18,"guarantee":"optimal",`
+  + `"running_totals":["0","6","8","11","15"]}}`
+
+const saved_without_totals = `{"tour":{"order":[0,1,3,4,2],"cost":18,"guarantee":"optimal"}}`
+
+test "a tour is saved with its running totals in quotes, and loads as the same tour" {
+  tour = tours.find([3, 9, 0, 7, 4], (from, to) => (from - to).abs(), :round_trip)
+  expect json.encode(Record { tour }) == saved
+  expect json.decode<Record>(saved).tour == tour
+}
+
+test "a tour without running totals is refused" {
+  expect json.decode<Record>(saved_without_totals) fails json.Error {
+    path: "tour.running_totals",
+    ..,
+  }
+}
+
+test "the order, total and guarantee can be read with or without running totals" {
+  expect json.decode<OldRecord>(each<Str>(saved, saved_without_totals)).tour
+    == OldTour { order: [0, 1, 3, 4, 2], cost: 18, guarantee: :optimal }
+}
