@@ -18,10 +18,12 @@ None.
 12. Repeated pairs, pairs that follow from others or from the shape, and the sequence of the list make no difference to the tour. An empty list gives the same tour as a call without pairs.
 13. Every tour has one running total for each item, in the sequence of the order. Each is exactly the sum of the legs from the start of the order to that item, each in its direction of travel.
 14. My cost function is asked nothing more for the running totals.
+15. A tour that I saved as JSON with its running totals keeps loading. One without them is refused, and never given made-up totals.
 
 ## Other rules
 - A running total may be beyond an Int even though the tour's total fits. I still get the tour (rule 7) and the exact number (rule 13), so running totals are i128s.
 - The same input always gives the same tour.
+- With 4,000 items, the oven, the paint shop and the courier in test/orderly.stet take at most about twenty times as long as without their pairs, and the products about three times. So do their mirror images.
 - Of several optimal orders, the one whose positions come first in dictionary order is returned. So a given order that's already optimal is kept.
 - Or-opt makes no move that only ties. In a round trip, a run may include the first item or wrap around the end.
 - The nearest-item order starts where the given order does, once that's mended to keep the pairs, even if the start is free. A fixed last item is left for last.

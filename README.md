@@ -137,9 +137,29 @@ These were measured with bench/main.stet, on random points and one core.
 | 5,000 | Or-opt | 6 s | 400 MB |
 | 10,000 | Or-opt | 29 s | 1.6 GB |
 
-Each fixed end halves Held-Karp's figures, which are for `:any_ends`. Or-opt's time depends on the costs too. Where the nearest item is a poor guide, as when neighbors should be far apart, 4,000 items took 15 s, and no bound is known for costs that are chosen to be slow. It keeps 16 × n² bytes of costs and has no limit on n, so limit it yourself if the items come from strangers, and limit its time with `tasks.isolated`.
+Each fixed end halves Held-Karp's figures, which are for `:any_ends`. Or-opt keeps 16 × n² bytes of costs, and n² more in some long searches. It has no limit on n, so limit that yourself if the items come from strangers.
 
-With pairs, 2,000 parcels took 1 to 2.7 times as long as the same 4,000 stops without, on several kinds of map, and one chain through them took a quarter as long. Memory was the same. Millions of pairs add about 20 bytes each.
+**No bound on Or-opt's time is promised, on any map, with or without pairs.** It depends on the costs, the pairs, the shape and the sequence of the items, and a small change to any of them can matter a lot. If a call mustn't run long, limit it with `tasks.isolated`.
+
+Without pairs, 4,000 items took 15 s where the nearest item is a poor guide, as when neighbors should be far apart. The worst known for its size is a round trip of just 1,000 evenly spaced points on a parabola, with squared distances, which took 10 s.
+
+These calls with pairs each had about 4,000 items. The times vary by a third from run to run.
+
+| Input | With pairs | Without | Times as long |
+|-|-:|-:|-:|
+| Random stops, in one chain | 0.5 s | 1.8 s | 0.3 |
+| Random stops, as 2,000 parcels | 4.3 s | 1.8 s | 2.4 |
+| Stops on a spiral, listed by falling x, each of the first 2,000 before the one 2,000 places on | 6 s | 1.4 s | 4 |
+| Sorted stops on two roads, in two chains | 2.9 s | 0.9 s | 3 |
+| An oven's sorted jobs, in separate pairs | 3.3 s | 0.8 s | 4 |
+| A paint shop's sorted shades, in batches of five | 3.8 s | 0.6 s | 7 |
+| A paint shop's scattered shades, in separate pairs, on a round trip | 7 s | 0.9 s | 8 |
+| The same with a free start | 36 s | 0.8 s | 45 |
+| A paint shop's shades listed from both extremes inward, in separate pairs | **58 s** | 0.8 s | **70** |
+| The numbers from 0, where a leg costs their product, with the first half in a chain | 3.8 s | 12 s | 0.3 |
+| The same, with each number before the one 20 places on | **81 s** | 14 s | 6 |
+
+The figures in bold are the worst known with pairs, and the spiral is the worst known with ordinary distances. Slower inputs may well exist. slow/hard_pairs.stet times the two roads, the oven, the batches and the half chain, and their mirror images, which took 1.2 to 3.2 s. Millions of pairs add about 20 bytes each.
 
 ## What's proved
 For `find`, with every shape, every size and every table of costs:
@@ -180,6 +200,7 @@ The claims are on `find` and `find_with_pairs` in tours.stet, in the terms that 
 - That `exact_up_to` is 16 by default, and may be 0 to 24.
 - That repeated pairs, pairs that follow from others and the sequence of the list make no difference, and that an empty list gives `find`'s tour.
 - Or-opt's time without pairs, for six kinds of cost on random points.
-- That 2,000 parcels or one chain take at most three times as long as no pairs, on one round trip with ordinary distances. With other costs, pairs can make a call ten or more times slower.
+- That 2,000 parcels or one chain take at most three times as long as no pairs, on one round trip of random stops.
+- That pairs take at most twenty times as long as none on the two roads, the oven and the batches above, and three times on the half chain, and the same for their mirror images. Twenty times also holds for 400 drawn inputs like those, of 700 items.
 
 The tests also compare small answers with trying every order, and larger ones with trying every move.

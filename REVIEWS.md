@@ -1,4 +1,5 @@
 # Reviews
+The four inputs under "Bug" below have since been mended, and slow/hard_pairs.stet times them. The twenty chains that the first review mentions are still slow. Questions 3, 5 and 6 are settled: README.md has today's figures, and says how to read an old tour.
 
 ## 2027-01-06, at 5c59abb
 One bug, which is about time. I found no wrong answer.

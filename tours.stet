@@ -75,7 +75,7 @@ CostOverflow is Shown {
 //
 // `cost(from, to)` may be any Int, and may differ by direction. It's called once for each leg that
 // some order of this shape takes, and for no other. If it fails, so does this. Or-opt keeps 16
-// bytes for each leg.
+// bytes for each leg, or 17 in some long searches.
 pub fn find<T, E>(
   items: [T],
   cost: fn(T, T) -> Int fails E,
