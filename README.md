@@ -155,11 +155,11 @@ These calls with pairs each had about 4,000 items. The times vary by a third fro
 | A paint shop's sorted shades, in batches of five | 3.8 s | 0.6 s | 7 |
 | A paint shop's scattered shades, in separate pairs, on a round trip | 7 s | 0.9 s | 8 |
 | The same with a free start | 36 s | 0.8 s | 45 |
-| A paint shop's shades listed from both extremes inward, in separate pairs | **58 s** | 0.8 s | **70** |
+| A paint shop's shades listed roughly from both extremes inward, in separate pairs | **58 s** | 0.8 s | **70** |
 | The numbers from 0, where a leg costs their product, with the first half in a chain | 3.8 s | 12 s | 0.3 |
 | The same, with each number before the one 20 places on | **81 s** | 14 s | 6 |
 
-The figures in bold are the worst known with pairs, and the spiral is the worst known with ordinary distances. Slower inputs may well exist. slow/hard_pairs.stet times the two roads, the oven, the batches and the half chain, and their mirror images, which took 1.2 to 3.2 s. Millions of pairs add about 20 bytes each.
+The figures in bold are the worst known with pairs, and slower inputs may well exist. With ordinary distances, the spiral is the worst of these, but a review once saw a similar one take eight times as long. slow/hard_pairs.stet times the two roads, the oven, the batches and the half chain, and their mirror images, which took 1.2 to 3.2 s. Millions of pairs add about 20 bytes each.
 
 ## What's proved
 For `find`, with every shape, every size and every table of costs:
