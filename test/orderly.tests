@@ -1,3 +1,5 @@
+import random
+
 test "with 10 items, each hard input gets its best order" {
   (trade, order, cost) = each<(Trade, List<Int>, Int)>(
     (:oven, [0, 8, 2, 6, 4, 5, 7, 3, 9, 1], 19),
@@ -13,4 +15,35 @@ test "with 10 items, each hard input gets its best order" {
 test "an open path's mirror image has the same best cost" {
   input = Input.hard(each<Trade>(:oven, :paint_shop, :products), 10)
   expect input.mirrored().solve().cost == input.solve().cost
+}
+
+// These inputs are large enough for the search to widen its margin and to make short moves.
+test "adding every pair that follows, and shuffling them, doesn't change a long search's tour" {
+  size = 100
+  oven = Input {
+    trade: :oven,
+    items: shifted_jobs(size),
+    shape: :any_ends,
+    pairs: strands(size, 3),
+  }
+
+  base = if each(true, false) { Input.hard(each(Trade.all), size) } else { oven }
+  input = if each(true, false) { base.mirrored() } else { base }
+
+  var more = List<Pair>(), rng = random.new(1)
+  for earlier in 0..size {
+    var reached: List<Int> = [earlier], at = 0
+    while at < reached.size {
+      for pair in input.pairs.filter(pair => pair.earlier == reached[at]) {
+        reached.push_unique(pair.later)
+      }
+
+      at += 1
+    }
+
+    for later in reached[1..] { more.push(Pair { earlier, later }) }
+  }
+
+  rng.shuffle(edit more)
+  expect Input { ..input, pairs: more }.solve() == input.solve()
 }
