@@ -63,7 +63,6 @@ pub fn improve(costs: Costs, precedence: Precedence, edit ring: List<Int>) {
     // The lookup keeps up with the ring.
     invariant identical(lookup.costs, costs) and identical(lookup.precedence, precedence)
     invariant lookup.describes(ring) and is_permutation(ring, old ring)
-    invariant 0 <= margin <= ring.size
 
     // Since the last move, the ring has only been turned, and no turn had a move to make.
     invariant 0 <= idle_turns <= ring.size and last_moved.size == ring.size

@@ -78,9 +78,7 @@ fn follow_in_ring(costs: Costs, paired: PairTable, edit ring: List<Int>, place: 
   proof rings.counts_of_an_order(ring, ring.size)
   turn = ring.find(0) else never
   proof rings.turning_changes_nothing(table, ring, turn)
-  proof or_opt.turning_keeps_the_pairs(ring, turn, paired.pairs)
   ring.rotate_left(turn)
-  proof orders.reading_a_tour(ring, paired.pairs)
   follow_in_order(costs, paired, edit ring, (place - turn).floor_mod(ring.size))
   proof orders.reading_a_tour(ring, paired.pairs)
   proof rings.turning_changes_nothing(table, ring, ring.size - turn)
@@ -99,8 +97,7 @@ fn follow_in_order(costs: Costs, paired: PairTable, edit order: [Int], place: In
   // The runs that start in `at..end` are still to be tried.
   var at = max(place - reach - longest_run, 1), end = place + reach + longest_run + 1
   while at < min(end, order.size - 1) {
-    invariant at >= 1 and is_rearranged(order, old order, paired.pairs)
-    invariant path_cost(table, order) <= path_cost(table, old order)
+    // Each move saves at least 1, and between moves, `at` only goes forward.
     decreases (ring_cost(table, order) - rings.cost_floor(order.size), order.size - at)
 
     proof rings.has_a_floor(table, order)

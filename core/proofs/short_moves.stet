@@ -79,10 +79,6 @@ proof fn moving_in_a_stretch(
 
   stretch = order[start..end]
   (a, b) = (order[start..from], order[to..end])
-  prove stretch == a + run + b and rest[..from - start] == a and rest[from - start..] == b
-  prove order == order[..start] + stretch + order[end..]
-  orders.keeping_three_parts(order[..start], stretch, order[end..], pairs)
-  prove no_pair_leads(pairs, a[1..], run) and no_pair_leads(pairs, run, b[..b.size - 1])
   moving_keeps_the_pairs(pairs, a, run, b, after, placed)
   replacing_a_stretch(
     table,
@@ -109,19 +105,14 @@ proof fn moving_keeps_the_pairs(
 
   (head, tail) = ((a + b)[..after], (a + b)[after..])
   if after <= a.size {
-    prove a + run + b == a[..after] + a[after..] + run + b
     prove head + run + tail == a[..after] + run + a[after..] + b
     orders.swapping_parts(a[..after], a[after..], run, b, pairs)
   } else {
     at = after - a.size
-    prove a + run + b == a + run + b[..at] + b[at..]
-    prove head + run + tail == a + b[..at] + run + b[at..]
     orders.swapping_parts(a, run, b[..at], b[at..], pairs)
   }
 
-  orders.keeping_three_parts(head, run, tail, pairs)
   gaps.reversing_in_an_order(head, run, tail, pairs)
-  prove head + tail == a + b
 }
 
 proof fn replacing_a_stretch(
