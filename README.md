@@ -159,7 +159,7 @@ These calls with pairs each had about 4,000 items. The times vary by a third fro
 | The numbers from 0, where a leg costs their product, with the first half in a chain | 3.8 s | 12 s | 0.3 |
 | The same, with each number before the one 20 places on | **81 s** | 14 s | 6 |
 
-The figures in bold are the worst known with pairs, and slower inputs may well exist. With ordinary distances, the spiral is the worst of these, but a review once saw a similar one take eight times as long. slow/hard_pairs.stet times the two roads, the oven, the batches and the half chain, and their mirror images, which took 1.2 to 3.2 s. Millions of pairs add about 20 bytes each.
+The figures in bold are the worst known with pairs, and slower inputs may well exist. With ordinary distances, the spiral is the worst of these, but a review once saw a similar one take eight times as long. slow/hard_pairs.stet times the two roads, the oven, the batches and the half chain, and their mirror images, which took 1 to 3.3 s. Millions of pairs add about 20 bytes each.
 
 ## What's proved
 For `find`, with every shape, every size and every table of costs:
