@@ -376,3 +376,32 @@ test "an open path takes no huge leg if any two items have an ordinary one" (see
 test "a large tour whose orders all tie stays as it was given" {
   expect find(positions(9), (_, _) => 5, each(Shape.all), exact_up_to: 0).order == positions(9)
 }
+
+test "of orders that tie, a search and the exact method may return different ones" {
+  (limit, order, guarantee) = each<(ExactLimit, List<Int>, Guarantee)>(
+    (0, [0, 3, 2, 1], :locally_optimal),
+    (default_exact_limit, [0, 3, 1, 2], :optimal),
+  )
+
+  tour = find([0, 2, 2, 1], distance, :fixed_first, limit)
+  expect tour.order == order and tour.cost == 2 and tour.guarantee == guarantee
+}
+
+// Item i is at crossing 5 × i of a grid with 3 rows of 6, and only neighbors have a road.
+fn grid_trip(off_road: Int, exact_up_to: ExactLimit = default_exact_limit) -> Tour {
+  crossings = positions(18).map(item => 5 * item % 18)
+  find(crossings, (from, to) => {
+    if distance(from / 6, to / 6) + distance(from % 6, to % 6) == 1 { 1 } else { off_road }
+  }, :round_trip, exact_up_to)
+}
+
+test "on a grid of 18 crossings, a search takes a road that isn't there" {
+  expect grid_trip(1_000_000).cost == 1_000_017
+  expect grid_trip(Int.max_value()) fails CostOverflow {}
+  expect "{CostOverflow {}}" == "the tour's total cost doesn't fit in an Int"
+}
+
+test "solved exactly, that grid's trip keeps to the roads" {
+  tour = grid_trip(each(1_000_000, Int.max_value()), exact_up_to: 18)
+  expect tour.cost == 18 and tour.guarantee == :optimal
+}

@@ -47,3 +47,15 @@ test "adding every pair that follows, and shuffling them, doesn't change a long 
   rng.shuffle(edit more)
   expect Input { ..input, pairs: more }.solve() == input.solve()
 }
+
+test "with 200 items, each hard input gets its known tour" {
+  (trade, cost, start) = each<(Trade, Int, List<Int>)>(
+    (:oven, 399, [0, 198, 2, 196]),
+    (:paint_shop, 7512, []),
+    (:courier, 65_189_041, [0, 1, 100, 101]),
+    (:products, 1_296_381, []),
+  )
+
+  tour = Input.hard(trade, 200).solve()
+  expect tour.cost == cost and tour.order[..start.size] == start
+}

@@ -1,6 +1,8 @@
 // What a caller sees of pairs.
 
-import tours { ConflictingPairs, CostOverflow, NoSuchItem, Pair, Shape, Tour, find_with_pairs }
+import tours {
+  ConflictingPairs, CostOverflow, Guarantee, NoSuchItem, Pair, Shape, Tour, find, find_with_pairs,
+}
 import ../core/samples { pairs_of, positions }
 
 fn distance(from: Int, to: Int) -> Int { (from - to).abs() }
@@ -173,4 +175,57 @@ test "one chain through two hundred items leaves one order" {
   expect find_with_pairs(positions(200), distance, :fixed_first, chain) fails ConflictingPairs {
     pairs: pairs_of([(1, 0)]),
   }
+}
+
+test "a pair that can't be kept even alone is told ahead of a circle" {
+  ends: List<(Int, Int)> = [(1, 2), (2, 1), (4, 3), (2, 0)]
+  expect refused(5, :fixed_ends, ends) fails ConflictingPairs { pairs: pairs_of([(4, 3)]) }
+  expect refused(5, :any_ends, ends) fails ConflictingPairs { pairs: pairs_of([(2, 1), (1, 2)]) }
+}
+
+test "nothing more is asked after the first failure" {
+  var asked = List<(Int, Int)>()
+  has_pairs = each(false, true)
+  if has_pairs {
+    expect find_with_pairs(
+      positions(4),
+      (from, to) => {
+        asked.push((from, to))
+        if (from, to) is (1, 2) | (2, 1) { fail NoRoad { from, to } }
+        1
+      },
+      :any_ends,
+      pairs_of([(0, 3)]),
+    ) fails NoRoad { from: 1, to: 2 }
+  } else {
+    expect find(positions(4), (from, to) => {
+      asked.push((from, to))
+      if (from, to) is (1, 2) | (2, 1) { fail NoRoad { from, to } }
+      1
+    }, :any_ends) fails NoRoad { from: 1, to: 2 }
+  }
+
+  expect asked == [(0, 1), (0, 2), (0, 3), (1, 0), (1, 2)]
+}
+
+test "the limit counts items, even if the pairs leave just one order" {
+  (size, guarantee) = each<(Size, Guarantee)>((16, :optimal), (17, :locally_optimal))
+  chain = List.filled_by(size - 1, at => Pair { earlier: at + 1, later: at })
+  tour = find_with_pairs(positions(size), distance, :any_ends, chain)
+  expect tour.order == positions(size).reversed()
+  expect tour.cost == size - 1 and tour.guarantee == guarantee
+}
+
+fn blocks(from: (Int, Int), to: (Int, Int)) -> Int {
+  distance(from.0, to.0) + distance(from.1, to.1)
+}
+
+test "300 scattered stops get their known tours, with and without parcels" {
+  stops = positions(300).map(k => (7919 * k * k % 1009, 104_729 * k % 1013))
+  plain = find(stops, blocks, :round_trip)
+  expect plain.cost == 17_370 and plain.order[..6] == [0, 226, 195, 60, 21, 169]
+
+  parcels = positions(149).map(k => Pair { earlier: 2 * k + 1, later: 2 * k + 2 })
+  paired = find_with_pairs(stops, blocks, :round_trip, parcels)
+  expect paired.cost == 22_700 and paired.order[..6] == [0, 47, 195, 21, 169, 143]
 }
