@@ -3,7 +3,9 @@
 
 import random
 import tours { Pair, Shape }
-import ./orderly { Input, Item, TooSlow, Trade, batches, chains, strands }
+import ./support/orderly { Input, Trade, batches, chains, strands }
+import ./support/points { Point }
+import ./support/timing { Report }
 
 const size = 700
 const draws = 400
@@ -11,7 +13,7 @@ const most_times_as_long = 20
 
 type Layout = opposite_jobs | shifted_jobs | shades | roads | numbers
 
-fn Layout.items(self) -> (Trade, List<Item>) {
+fn Layout.items(self) -> (Trade, List<Point>) {
   match self {
     :opposite_jobs => (:oven, orderly.oven_jobs(size))
     :shifted_jobs => (:oven, orderly.shifted_jobs(size))
@@ -23,14 +25,14 @@ fn Layout.items(self) -> (Trade, List<Item>) {
 
 type Listing = rising | falling | inward | outward | farthest_first
 
-fn Listing.of(self, items: [Item]) -> List<Item> {
+fn Listing.of(self, items: [Point]) -> List<Point> {
   middle = items[size / 2].x
   match self {
     :rising => copy items
     :falling => items.reversed()
     :inward => items.sorted_by(item => -(item.x - middle).abs())
     :outward => items.sorted_by(item => (item.x - middle).abs())
-    :farthest_first => orderly.farthest_first(items, Item { x: middle, y: 2 * middle })
+    :farthest_first => orderly.farthest_first(items, Point { x: middle, y: 2 * middle })
   }
 }
 
@@ -49,7 +51,7 @@ fn Pairing.pairs(self) -> List<Pair> {
 }
 
 fn main() {
-  var rng = random.new(1), slow = List<Text>()
+  var rng = random.new(1), report = Report()
   for _ in 0..draws {
     layout = Layout.all[rng.below(Layout.all.size)]
     listing = Listing.all[rng.below(Listing.all.size)]
@@ -61,8 +63,8 @@ fn main() {
 
     name = "{layout.name}, {listing.name}, {pairing.name}, {shape.name}"
       + if input.is_mirrored { ", mirrored" } else { "" }
-    if not input.is_quick(name, most_times_as_long) { slow.push(name) }
+    report.check_pairs(name, input, most_times_as_long)
   }
 
-  if not slow.is_empty() { fail TooSlow { names: slow } }
+  report.finish()
 }

@@ -1,10 +1,9 @@
 // Checks that a search doesn't take far longer than confirming its own answer, which is one look at
-// every move. Comparing those two times leaves the machine's speed out of it.
+// every move.
 
-import random
 import tours { Shape }
-
-data Point { x: Int, y: Int }
+import ./support/points { Point, random_points, squared_distance }
+import ./support/timing { Report, Times, timed }
 
 // After the first two, the nearest item is a poor guide, and each move tends to open up one more.
 type Goal = near | one_way | far_apart | unlike | small_products | balanced_pairs
@@ -22,40 +21,31 @@ fn cost(goal: Goal, from: Point, to: Point) -> Int {
   }
 }
 
-fn distance(from: Point, to: Point) -> Int {
-  ((from.x - to.x).pow(2) + (from.y - to.y).pow(2)).isqrt()
-}
+fn distance(from: Point, to: Point) -> Int { squared_distance(from, to).isqrt() }
 
 // At this size, ordinary distances take up to 10 times as long as confirming, and the hardest 40.
 const size = 2000
 const most_times_as_long = 80
 
-// A busy machine can spoil one measurement, but a slow search is slow every time.
-const attempts = 3
-
-fn is_quick(points: [Point], goal: Goal, shape: Shape) -> Bool {
-  start = Clock.monotonic()
-  tour = tours.find(points, (from, to) => cost(goal, from, to), shape)
-  found = Clock.monotonic()
-  _ = tours.find(tour.order.map(at => points[at]), (from, to) => cost(goal, from, to), shape)
-  (search, confirm) = (found - start, Clock.monotonic() - found)
-
-  Log.line("{goal.name}, {shape.name}: {search.ms()} ms to search, {confirm.ms()} ms to confirm")
-  search <= confirm * most_times_as_long
+fn time_search(points: [Point], goal: Goal, shape: Shape) -> Times {
+  (tour, measured) = timed(() => tours.find(points, (from, to) => cost(goal, from, to), shape))
+  route = tour.order.map(at => points[at])
+  (_, baseline) = timed(() => tours.find(route, (from, to) => cost(goal, from, to), shape))
+  Times { measured, baseline }
 }
 
-data TooSlow { goals: List<Goal> }
-
 fn main() {
-  var rng = random.new(1), slow = List<Goal>()
-  points = List.filled_by(size, _ => Point { x: rng.below(side), y: rng.below(side) })
+  var report = Report()
+  points = random_points(size, side)
   for at, goal in Goal.all {
     // Every shape becomes a ring for the same search, so the goals can share the shapes out.
     shape = Shape.all[(at + 3) % Shape.all.size]
-    var failures = 0
-    while failures < attempts and not is_quick(points, goal, shape) { failures += 1 }
-    if failures == attempts { slow.push(goal) }
+    report.check(
+      "{goal.name}, {shape.name}",
+      most_times_as_long,
+      () => time_search(points, goal, shape),
+    )
   }
 
-  if not slow.is_empty() { fail TooSlow { goals: slow } }
+  report.finish()
 }

@@ -2,8 +2,8 @@
 
 import random
 import tours { Guarantee, Shape }
-
-data WrongTour { size: Int, shape: Shape }
+import ./support/checks { WrongTour, is_right }
+import ./support/points { Point, random_points }
 
 // The items are a shuffled circle of places. Each step forward costs 1, and any other leg costs
 // more, so the only best round trip goes straight around.
@@ -16,11 +16,9 @@ fn check_circle(size: Size, shape: Shape, guarantee: Guarantee) {
   visited = tour.order.map(at => places[at])
   is_straight = visited.all(place => visited[(place - visited[0]).floor_mod(size)] == place)
   if visited.size != size or not is_straight or tour.cost != legs or tour.guarantee != guarantee {
-    fail WrongTour { size, shape }
+    fail WrongTour { name: "circle of {size}, {shape.name}" }
   }
 }
-
-data Point { x: Int, y: Int }
 
 // Going up costs three times what going down does.
 fn effort(from: Point, to: Point) -> Int {
@@ -29,18 +27,13 @@ fn effort(from: Point, to: Point) -> Int {
 
 // Scattered points give Or-opt many moves to make.
 fn check_scatter(size: Size) {
-  var rng = random.new(1)
-  points = List.filled_by(size, _ => Point { x: rng.below(100_000), y: rng.below(100_000) })
+  points = random_points(size, 100_000)
   tour = tours.find(points, effort, :fixed_ends)
 
-  route = tour.order.map(at => points[at])
-  total = List.filled_by(size - 1, at => effort(route[at], route[at + 1])).sum()
-  is_complete = tour.order.sorted() == List.filled_by(size, at => at)
-
   // No move is left, so a second search has nothing to change.
-  again = tours.find(route, effort, :fixed_ends)
-  if not is_complete or tour.cost != total or not again.order.is_sorted() {
-    fail WrongTour { size, shape: :fixed_ends }
+  again = tours.find(tour.order.map(at => points[at]), effort, :fixed_ends)
+  if not is_right(tour, points, effort, :fixed_ends) or not again.order.is_sorted() {
+    fail WrongTour { name: "scatter of {size}" }
   }
 }
 
@@ -51,7 +44,7 @@ fn check_paint(size: Size, shape: Shape) {
   tour = tours.find(shades, (from, to) => if to >= from { 5 } else { Int.max_value() }, shape)
 
   if not tour.order.map(at => shades[at]).is_sorted() or tour.cost != 5 * (size - 1) {
-    fail WrongTour { size, shape }
+    fail WrongTour { name: "paint of {size}, {shape.name}" }
   }
 }
 

@@ -1,11 +1,10 @@
 // Runs pairs at sizes that are too slow for the ordinary tests, and compares their time with that
 // of the same stops without pairs.
 
-import random
 import tours { Pair, Tour }
-
-data WrongTour { name: Text }
-data TooSlow { name: Text }
+import ./support/checks { WrongTour }
+import ./support/points { Point, random_points }
+import ./support/timing { Report, time_pairs }
 
 // Item 0 is the depot, and each parcel's two stops follow it.
 fn parcels(count: Size) -> List<Pair> {
@@ -26,46 +25,24 @@ fn check_road() {
   }
 }
 
-data Point { x: Int, y: Int }
-
 fn blocks(from: Point, to: Point) -> Int { (from.x - to.x).abs() + (from.y - to.y).abs() }
 
 const most_times_as_long = 3
 
-// A busy machine can spoil one measurement, but a slow search is slow every time.
-const attempts = 3
-
-fn check_scatter(name: Str, stops: [Point], pairs: [Pair]) {
-  for _ in 0..attempts {
-    start = Clock.monotonic()
-    _ = tours.find(stops, blocks, :round_trip)
-    middle = Clock.monotonic()
-    tour = tours.find_with_pairs(stops, blocks, :round_trip, pairs)
-    (plain, paired) = (middle - start, Clock.monotonic() - middle)
-
-    Log.line("{name}: {paired.ms()} ms with pairs, {plain.ms()} ms without")
-    if not is_right(tour, stops, pairs) { fail WrongTour { name } }
-    if paired <= plain * most_times_as_long { return }
-  }
-
-  fail TooSlow { name }
-}
-
-fn is_right(tour: Tour, stops: [Point], pairs: [Pair]) -> Bool {
-  route = tour.order.map(at => stops[at]) + [stops[0]]
-  tour.order.sorted() == List.filled_by(stops.size, at => at)
-    and tour.order[0] == 0
-    and tour.cost == List.filled_by(stops.size, at => blocks(route[at], route[at + 1])).sum()
-    and pairs.all(
-      pair => tour.order.find(pair.later) is some(at) and tour.order[..at].has(pair.earlier)
-    )
+fn check_scatter(edit report: Report, name: Str, pairs: [Pair]) {
+  stops = random_points(4001, 1_000_000)
+  report.check(name, most_times_as_long, () => time_pairs(name, stops, blocks, :round_trip, pairs))
 }
 
 fn main() {
   check_road()
 
-  var rng = random.new(1)
-  stops = List.filled_by(4001, _ => Point { x: rng.below(1_000_000), y: rng.below(1_000_000) })
-  check_scatter("parcels", stops, parcels(2000))
-  check_scatter("chain", stops, List.filled_by(3999, at => Pair { earlier: at + 2, later: at + 1 }))
+  var report = Report()
+  check_scatter(edit report, "parcels", parcels(2000))
+  check_scatter(edit report, "chain", List.filled_by(3999, at => Pair {
+    earlier: at + 2,
+    later: at + 1,
+  }))
+
+  report.finish()
 }
