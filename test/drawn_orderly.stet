@@ -3,7 +3,7 @@
 
 import random
 import tours { Pair, Shape }
-import ./support/orderly { Input, Trade, batches, chains, strands }
+import ./support/orderly { Input, Trade, batches, chains, half_chain, strands }
 import ./support/points { Point }
 import ./support/timing { Report }
 
@@ -36,12 +36,12 @@ fn Listing.of(self, items: [Point]) -> List<Point> {
   }
 }
 
-type Pairing = separate | one_chain | two_chains | two_strands | three_strands | twos | fives
+type Pairing = separate | half_chain | two_chains | two_strands | three_strands | twos | fives
 
 fn Pairing.pairs(self) -> List<Pair> {
   match self {
     :separate => chains(size, 2)
-    :one_chain => chains(size / 2, size)
+    :half_chain => half_chain(size)
     :two_chains => chains(size, size / 2)
     :two_strands => strands(size, 2)
     :three_strands => strands(size, 3)

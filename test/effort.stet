@@ -5,8 +5,17 @@ import tours { Shape }
 import ./support/points { Point, random_points, squared_distance }
 import ./support/timing { Report, Times, timed }
 
-// After the first two, the nearest item is a poor guide, and each move tends to open up one more.
-type Goal = near | one_way | far_apart | unlike | small_products | balanced_pairs
+// After the first two goals, the nearest item is a poor guide, and each move tends to open up one
+// more. Every shape becomes a ring for the same search, so one shape for each goal is enough, so
+// long as each shape has a goal.
+table Goal       | shape: Shape {
+  near           | :fixed_last
+  one_way        | :fixed_ends
+  far_apart      | :round_trip
+  unlike         | :any_ends
+  small_products | :fixed_first
+  balanced_pairs | :fixed_last
+}
 
 const side = 10_000_000
 
@@ -27,24 +36,18 @@ fn distance(from: Point, to: Point) -> Int { squared_distance(from, to).isqrt() 
 const size = 2000
 const most_times_as_long = 80
 
-fn time_search(points: [Point], goal: Goal, shape: Shape) -> Times {
-  (tour, measured) = timed(() => tours.find(points, (from, to) => cost(goal, from, to), shape))
+fn time_search(points: [Point], goal: Goal) -> Times {
+  (tour, measured) = timed(() => tours.find(points, (from, to) => cost(goal, from, to), goal.shape))
   route = tour.order.map(at => points[at])
-  (_, baseline) = timed(() => tours.find(route, (from, to) => cost(goal, from, to), shape))
+  (_, baseline) = timed(() => tours.find(route, (from, to) => cost(goal, from, to), goal.shape))
   Times { measured, baseline }
 }
 
 fn main() {
   var report = Report()
   points = random_points(size, side)
-  for at, goal in Goal.all {
-    // Every shape becomes a ring for the same search, so the goals can share the shapes out.
-    shape = Shape.all[(at + 3) % Shape.all.size]
-    report.check(
-      "{goal.name}, {shape.name}",
-      most_times_as_long,
-      () => time_search(points, goal, shape),
-    )
+  for goal in Goal.all {
+    report.check(goal.name, most_times_as_long, () => time_search(points, goal))
   }
 
   report.finish()

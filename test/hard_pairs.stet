@@ -21,16 +21,9 @@ pub fn check_trades(edit report: Report, size: Size, known_costs: [(Trade, Int, 
   }
 }
 
-// Here each move lets a job far away follow its partner.
-fn check_strands(edit report: Report, size: Size) {
-  (items, pairs) = (orderly.shifted_jobs(size), orderly.strands(size, 3))
-  input = Input { trade: :oven, items, shape: :any_ends, pairs }
-  report.check_pairs("strands", input.mirrored(), 20)
-}
-
 fn main() {
   var report = Report()
-  check_strands(edit report, 1600)
+  report.check_pairs("strands", Input.stranded_oven(1600).mirrored(), 20)
   check_trades(edit report, 2000, [
     (:oven, 3999, 3999),
     (:paint_shop, 615_192, 615_192),

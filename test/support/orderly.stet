@@ -37,9 +37,14 @@ pub fn Input.hard(trade: Trade, size: Size) -> Input {
       Input { trade, items: stops, shape: :round_trip, pairs: chains(size, size / 2) }
     }
     :products => {
-      Input { trade, items: numbers(size), shape: :any_ends, pairs: chains(size / 2, size) }
+      Input { trade, items: numbers(size), shape: :any_ends, pairs: half_chain(size) }
     }
   }
+}
+
+// An oven with three strands of pairs, where each move lets a job far away follow its partner.
+pub fn Input.stranded_oven(size: Size) -> Input {
+  Input { trade: :oven, items: shifted_jobs(size), shape: :any_ends, pairs: strands(size, 3) }
 }
 
 pub fn numbers(size: Size) -> List<Point> { List.filled_by(size, k => Point { x: k }) }
@@ -68,6 +73,11 @@ pub fn chains(size: Size, length: Size) -> List<Pair> {
   }
 
   pairs
+}
+
+// The first half of the items have to stay in their order, and the rest are in no pair.
+pub fn half_chain(size: Size) -> List<Pair> {
+  List.filled_by(size / 2 - 1, at => Pair { earlier: at, later: at + 1 })
 }
 
 // Each item comes before the one `count` places on.

@@ -20,14 +20,12 @@ test "an open path's mirror image has the same best cost" {
 // These inputs are large enough for the search to widen its margin and to make short moves.
 test "adding every pair that follows, and shuffling them, doesn't change a long search's tour" {
   size = 100
-  oven = Input {
-    trade: :oven,
-    items: shifted_jobs(size),
-    shape: :any_ends,
-    pairs: strands(size, 3),
+  base = if each(true, false) {
+    Input.hard(each(Trade.all), size)
+  } else {
+    Input.stranded_oven(size)
   }
 
-  base = if each(true, false) { Input.hard(each(Trade.all), size) } else { oven }
   input = if each(true, false) { base.mirrored() } else { base }
 
   var more = List<Pair>(), rng = random.new(1)
