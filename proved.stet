@@ -49,19 +49,19 @@ fn changeover(from: Int, to: Int) -> Int {
 
 pub data MissingLeg { from: Int, to: Int }
 
-// The same for a cost function that may fail, which this one does where its table has a gap.
+// The same for a cost function that may fail, which this one does where its table lacks a cost.
 pub fn find_by_partial_table(table: [List<Int?>], shape: Shape, exact_up_to: ExactLimit) -> Tour {
   require table.all(row => row.size == table.size)
   claim terminates
   claim never panics
 
   // A failure comes back as it is, and only ever from a usable leg.
-  claim if fails MissingLeg(leg) { is_gap(table, shape, leg.from, leg.to) }
+  claim if fails MissingLeg(leg) { lacks_usable_cost(table, shape, leg.from, leg.to) }
 
   // No failure is passed over.
   claim every from in 0..table.size {
     every to in 0..table.size {
-      if is_gap(table, shape, from, to) { fails MissingLeg(_) }
+      if lacks_usable_cost(table, shape, from, to) { fails MissingLeg(_) }
     }
   }
 
@@ -74,12 +74,12 @@ pub fn find_by_partial_table(table: [List<Int?>], shape: Shape, exact_up_to: Exa
   )
 }
 
-// This cost function panics at a gap. Its table may have one at every leg that isn't usable, so
-// none of those is ever asked about.
+// This cost function panics where its table lacks a cost. That may be so at every leg that isn't
+// usable, so none of those is ever asked about.
 pub fn find_by_usable_legs(table: [List<Int?>], shape: Shape, exact_up_to: ExactLimit) -> Tour {
   require table.all(row => row.size == table.size)
   proved require every from in 0..table.size {
-    every to in 0..table.size { not is_gap(table, shape, from, to) }
+    every to in 0..table.size { not lacks_usable_cost(table, shape, from, to) }
   }
 
   claim never panics
@@ -93,11 +93,11 @@ pub fn find_by_usable_legs(table: [List<Int?>], shape: Shape, exact_up_to: Exact
   )
 }
 
-spec fn is_gap(table: [List<Int?>], shape: Shape, from: Int, to: Int) -> Bool {
+spec fn lacks_usable_cost(table: [List<Int?>], shape: Shape, from: Int, to: Int) -> Bool {
   is_usable(from, to, table.size, shape) and to < table[from].size and table[from][to] is none
 }
 
-// The same with pairs. The table may have gaps, or none.
+// The same with pairs. The table may lack some costs, or none.
 pub fn find_with_pairs_by_partial_table(
   table: [List<Int?>],
   shape: Shape,
@@ -113,12 +113,12 @@ pub fn find_with_pairs_by_partial_table(
   claim if fails ConflictingPairs(_) { not can_be_kept(pairs, table.size, shape) }
 
   // A failure comes back as it is, and only ever from a leg that's needed.
-  claim if fails MissingLeg(leg) { is_needed_gap(table, shape, pairs, leg.from, leg.to) }
+  claim if fails MissingLeg(leg) { lacks_needed_cost(table, shape, pairs, leg.from, leg.to) }
 
   // No failure is passed over.
   claim every from in 0..table.size {
     every to in 0..table.size {
-      if is_needed_gap(table, shape, pairs, from, to) { fails MissingLeg(_) }
+      if lacks_needed_cost(table, shape, pairs, from, to) { fails MissingLeg(_) }
     }
   }
 
@@ -132,8 +132,9 @@ pub fn find_with_pairs_by_partial_table(
   )
 }
 
-// This one panics at a gap. There may be one at every leg that no order takes while keeping the
-// pairs, and at every leg if they're refused, so none of those is ever asked about.
+// This one panics where its table lacks a cost. That may be so at every leg that no order takes
+// while keeping the pairs, and at every leg if they're refused, so none of those is ever asked
+// about.
 pub fn find_with_pairs_by_needed_legs(
   table: [List<Int?>],
   shape: Shape,
@@ -142,7 +143,7 @@ pub fn find_with_pairs_by_needed_legs(
 ) -> Tour {
   require table.all(row => row.size == table.size)
   proved require every from in 0..table.size {
-    every to in 0..table.size { not is_needed_gap(table, shape, pairs, from, to) }
+    every to in 0..table.size { not lacks_needed_cost(table, shape, pairs, from, to) }
   }
 
   claim never panics
@@ -157,7 +158,7 @@ pub fn find_with_pairs_by_needed_legs(
   )
 }
 
-spec fn is_needed_gap(
+spec fn lacks_needed_cost(
   table: [List<Int?>],
   shape: Shape,
   pairs: [Pair],

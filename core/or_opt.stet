@@ -4,12 +4,12 @@
 // Only runs at the front of the list are tried, and the list is turned to bring each node there. So
 // a run that wraps around the end is no special case.
 //
-// Only a full circle of turns without a move shows that the search is over. But one move often
-// opens up just one more beside it, and a full circle for each link of such a chain would take
-// cubic time. So between circles, the search follows those chains.
+// Only a whole lap of turns without a move shows that the search is over. But one move often opens
+// up just one more beside it, and a lap for each move of such a cascade would take cubic time. So
+// between laps, the search follows those cascades.
 //
 // That's still cubic if most nodes have far to go, and only get there a few places at a time. So
-// when the search is crawling like that, it hands the chains to short_moves. It doesn't do so
+// when the search is crawling like that, it hands the cascades to short_moves. It doesn't do so
 // sooner, since taking a short move where a long one is better gives worse tours.
 
 part proofs/or_opt
@@ -71,21 +71,21 @@ pub fn improve(costs: Costs, precedence: Precedence, edit ring: List<Int>) {
       is_front_settled(costs.rows, pairs, turned(last_moved, turn))
     }
 
-    // Each move saves at least 1, and between moves there's at most one full circle of turns.
+    // Each move saves at least 1, and between moves there's at most one lap of turns.
     decreases (ring_cost(costs.rows, ring) - rings.cost_floor(ring.size), ring.size - idle_turns)
 
     proof rings.has_a_floor(costs.rows, ring)
     if move_front(lookup, ring) is some(better) {
       ring = better
       lookup.legs = legs_of(costs, ring)
-      follow_chains(edit lookup, edit ring, margin)
+      follow_cascades(edit lookup, edit ring, margin)
 
-      // If the next circle finds a move, a chain got away. So look twice as far for its links.
+      // If the next lap finds a move, a cascade got away. So look twice as far for its moves.
       margin = min(2 * margin + 1, ring.size)
       idle_turns = 0
       spec last_moved = ring[..]
     } else {
-      proof rings.turning_changes_nothing(costs.rows, ring, 1)
+      proof rings.turning_keeps_the_cost(costs.rows, ring, 1)
       proof turning_keeps_the_pairs(ring, 1, precedence.pairs)
       ring.rotate_left(1)
       lookup.legs.rotate_left(1)
@@ -96,8 +96,8 @@ pub fn improve(costs: Costs, precedence: Precedence, edit ring: List<Int>) {
 
 // Tries the runs that start at each node, and tries them again only if a move changes a leg within
 // `margin` places of them. If there's any margin, it also does if a partner gets out of their way.
-// That may miss a move into a new gap further away, which the next circle finds.
-fn follow_chains(edit lookup: Lookup, edit ring: List<Int>, margin: Size) {
+// That may miss a move into a new gap further away, which the next lap finds.
+fn follow_cascades(edit lookup: Lookup, edit ring: List<Int>, margin: Size) {
   spec table = old lookup.costs.rows
   proved require lookup.describes(ring), are_below(ring, table.size)
   claim identical(lookup.costs, old lookup.costs)
@@ -111,7 +111,7 @@ fn follow_chains(edit lookup: Lookup, edit ring: List<Int>, margin: Size) {
     decreases (ring_cost(table, ring) - rings.cost_floor(ring.size), is_due.count_of(true))
 
     proof rings.has_a_floor(table, ring)
-    proof rings.turning_changes_nothing(table, ring, turn)
+    proof rings.turning_keeps_the_cost(table, ring, turn)
     proof turning_keeps_the_pairs(ring, turn, lookup.precedence.pairs)
     ring.rotate_left(turn)
     lookup.legs.rotate_left(turn)

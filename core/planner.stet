@@ -129,7 +129,7 @@ fn short_ring(costs: Costs, precedence: Precedence, given: [Int]) -> List<Int> {
   var ring = start.starting_ring(costs, precedence, given)
   or_opt.improve(costs, precedence, edit ring)
   turn = ring.find(0) else never
-  proof rings.turning_changes_nothing(costs.rows, ring, turn)
+  proof rings.turning_keeps_the_cost(costs.rows, ring, turn)
   proof or_opt.stays_settled(costs.rows, precedence.pairs, ring, turn)
   ring.rotate_left(turn)
   ring

@@ -14,7 +14,7 @@ import ./proofs/rings
 import ./rules { are_below, is_pair, keeps, path_cost, ring_cost, ring_keeps }
 
 // The most nodes that a short move takes a run past.
-const reach = 8
+const longest_shift = 8
 
 // Tells in one step whether two nodes are a pair, however many pairs they're in.
 type PairTable { rows: List<List<Bool>>, pairs: ProofOnly<List<Pair>> }
@@ -59,7 +59,7 @@ pub fn Crawl.follow(
   claim is_permutation(ring, old ring) and ring_keeps(ring, pairs)
   claim ring_cost(table, ring) <= ring_cost(table, old ring)
 
-  is_short = min(place, ring.size - place) <= reach
+  is_short = min(place, ring.size - place) <= longest_shift
   @score = if is_short { min(@score + 1, ring.size) } else { max(@score - 3, 0) }
   if @score < ring.size { return }
 
@@ -77,11 +77,11 @@ fn follow_in_ring(costs: Costs, paired: PairTable, edit ring: List<Int>, place: 
 
   proof rings.counts_of_an_order(ring, ring.size)
   turn = ring.find(0) else never
-  proof rings.turning_changes_nothing(table, ring, turn)
+  proof rings.turning_keeps_the_cost(table, ring, turn)
   ring.rotate_left(turn)
   follow_in_order(costs, paired, edit ring, (place - turn).floor_mod(ring.size))
   proof orders.reading_a_tour(ring, paired.pairs)
-  proof rings.turning_changes_nothing(table, ring, ring.size - turn)
+  proof rings.turning_keeps_the_cost(table, ring, ring.size - turn)
   proof or_opt.turning_keeps_the_pairs(ring, ring.size - turn, paired.pairs)
   ring.rotate_left(ring.size - turn)
 }
@@ -95,7 +95,8 @@ fn follow_in_order(costs: Costs, paired: PairTable, edit order: [Int], place: In
   claim path_cost(table, order) <= path_cost(table, old order)
 
   // The runs that start in `at..end` are still to be tried.
-  var at = max(place - reach - longest_run, 1), end = place + reach + longest_run + 1
+  var at = max(place - longest_shift - longest_run, 1)
+  var end = place + longest_shift + longest_run + 1
   while at < min(end, order.size - 1) {
     // Each move saves at least 1, and between moves, `at` only goes forward.
     decreases (ring_cost(table, order) - rings.cost_floor(order.size), order.size - at)
@@ -156,11 +157,12 @@ fn open_stretch(paired: PairTable, order: [Int], from: Int, to: Int) -> (Int, In
 
   run = order[from..to]
   var first = from - 1, last = to
-  while first > max(from - 1 - reach, 0) and not run.any(node => paired.has(order[first], node)) {
+  while first > max(from - 1 - longest_shift, 0)
+      and not run.any(node => paired.has(order[first], node)) {
     first -= 1
   }
 
-  while last < min(to + reach, order.size - 1)
+  while last < min(to + longest_shift, order.size - 1)
       and not run.any(node => paired.has(node, order[last])) {
     last += 1
   }
@@ -199,7 +201,7 @@ inline fn added_cost(costs: Costs, rest: [Int], after: Int, run: [Int]) -> Total
   proved require 0 < after < rest.size, run.size > 0
   claim cost_with(table, rest, after, run) == path_cost(table, rest) + result
 
-  proof cost_of_insertion(table, rest, after, run)
+  proof cost_of_insertion_in_a_path(table, rest, after, run)
   (from, to) = (rest[after - 1], rest[after])
   costs.leg(from, run[0])
     + costs.path_total(run)

@@ -24,7 +24,7 @@ test "a run of up to three is moved either way, and may be reversed" {
   expect followed(counting_costs(12), no_pairs(12), ring, 1) == positions(12)
 }
 
-test "a chain of moves is followed far beyond its start, in either direction" {
+test "a cascade of moves is followed far beyond its start, in either direction" {
   // The last number but one has to sink past all the others, or the second has to rise.
   numbers = positions(100)
   costs = Costs.of(numbers, (from, to) => (from - to).pow(2), :round_trip)

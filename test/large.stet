@@ -5,9 +5,9 @@ import tours { Guarantee, Shape }
 import ./support/checks { WrongTour, is_right }
 import ./support/points { Point, random_points }
 
-// The items are a shuffled circle of places. Each step forward costs 1, and any other leg costs
+// The items are a shuffled loop of places. Each step forward costs 1, and any other leg costs
 // more, so the only best round trip goes straight around.
-fn check_circle(size: Size, shape: Shape, guarantee: Guarantee) {
+fn check_loop(size: Size, shape: Shape, guarantee: Guarantee) {
   var places = List.filled_by(size, at => at), rng = random.new(1)
   rng.shuffle(edit places[1..size - 1])
   tour = tours.find(places, (from, to) => (to - from).floor_mod(size), shape, exact_up_to: 19)
@@ -16,7 +16,7 @@ fn check_circle(size: Size, shape: Shape, guarantee: Guarantee) {
   visited = tour.order.map(at => places[at])
   is_straight = visited.all(place => visited[(place - visited[0]).floor_mod(size)] == place)
   if visited.size != size or not is_straight or tour.cost != legs or tour.guarantee != guarantee {
-    fail WrongTour { name: "circle of {size}, {shape.name}" }
+    fail WrongTour { name: "loop of {size}, {shape.name}" }
   }
 }
 
@@ -51,8 +51,8 @@ fn check_paint(size: Size, shape: Shape) {
 fn main() {
   check_scatter(2000)
   for shape in Shape.all {
-    check_circle(19, shape, :optimal)
-    check_circle(2000, shape, :locally_optimal)
+    check_loop(19, shape, :optimal)
+    check_loop(2000, shape, :locally_optimal)
     if shape != :round_trip { check_paint(2000, shape) }
   }
 }

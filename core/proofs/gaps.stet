@@ -48,7 +48,7 @@ proof fn parts_of_a_ring(run: [Int], rest: [Int], pairs: [Pair], size: Int) {
 
   ring = run + rest
   rings.counts_of_an_order(ring, size)
-  orders.start_is_ignored(run, rest, pairs)
+  orders.keeping_ignores_the_start(run, rest, pairs)
 }
 
 // Since node 0 is in no pair, only what follows it matters.

@@ -71,7 +71,7 @@ pub proof fn turning_keeps_the_pairs(ring: [Int], turn: Int, pairs: [Pair]) {
   claim ring_keeps(turned(ring, turn), pairs) == ring_keeps(ring, pairs)
 
   rings.counts_of_an_order(ring, ring.size)
-  orders.turning_changes_nothing(ring, turn, pairs)
+  orders.turning_keeps_the_pairs(ring, turn, pairs)
 }
 
 pub proof fn stays_settled(table: [List<Int>], pairs: [Pair], ring: [Int], turn: Int) {
@@ -95,7 +95,7 @@ pub proof fn no_move_is_cheaper(table: [List<Int>], pairs: [Pair], ring: [Int], 
   run = ring[move.from..move.from + move.length]
   behind = ring[move.from + move.length..]
   front = turned(ring, move.from)
-  rings.turning_changes_nothing(table, ring, move.from)
+  rings.turning_keeps_the_cost(table, ring, move.from)
   prove front[..move.length] == run and front[move.length..] == behind + ahead
 
   placed = if move.is_reversed { run.reversed() } else { run }
@@ -122,14 +122,14 @@ proof fn gaps_are_shared(
     filled = a[..to] + run + a[to..]
     prove (b + a)[..b.size + to] + run + (b + a)[b.size + to..] == b + filled
     prove (a + b)[..to] + run + (a + b)[to..] == filled + b and a == a[..to] + a[to..]
-    rings.start_is_ignored(table, filled, b)
-    orders.start_is_ignored(filled, b, pairs)
+    rings.cost_ignores_the_start(table, filled, b)
+    orders.keeping_ignores_the_start(filled, b, pairs)
   } else {
     at = to - a.size
     filled = b[..at] + run + b[at..]
     prove (b + a)[..at] + run + (b + a)[at..] == filled + a
     prove (a + b)[..to] + run + (a + b)[to..] == a + filled and b == b[..at] + b[at..]
-    rings.start_is_ignored(table, filled, a)
-    orders.start_is_ignored(filled, a, pairs)
+    rings.cost_ignores_the_start(table, filled, a)
+    orders.keeping_ignores_the_start(filled, a, pairs)
   }
 }

@@ -155,7 +155,7 @@ pub proof fn reading_from_first(a: [Int], b: [Int], pairs: [Pair]) {
 }
 
 // Whether a ring keeps the pairs doesn't depend on where its list starts.
-pub proof fn start_is_ignored(a: [Int], b: [Int], pairs: [Pair]) {
+pub proof fn keeping_ignores_the_start(a: [Int], b: [Int], pairs: [Pair]) {
   require (a + b).count_of(0) == 1
   claim ring_keeps(a + b, pairs) == ring_keeps(b + a, pairs)
 
@@ -171,9 +171,9 @@ proof fn zero_is_in_first(a: [Int], b: [Int], pairs: [Pair]) {
   reading_from_first(b + a[..at], a[at + 1..], pairs)
 }
 
-pub proof fn turning_changes_nothing(ring: [Int], turn: Int, pairs: [Pair]) {
+pub proof fn turning_keeps_the_pairs(ring: [Int], turn: Int, pairs: [Pair]) {
   require 0 <= turn <= ring.size, ring.count_of(0) == 1
   claim ring_keeps(turned(ring, turn), pairs) == ring_keeps(ring, pairs)
 
-  start_is_ignored(ring[..turn], ring[turn..], pairs)
+  keeping_ignores_the_start(ring[..turn], ring[turn..], pairs)
 }

@@ -12,18 +12,18 @@ pub proof fn cost_of_join(table: [List<Int>], a: [Int], b: [Int]) {
 }
 
 // A ring costs the same wherever its list starts.
-pub proof fn start_is_ignored(table: [List<Int>], a: [Int], b: [Int]) {
+pub proof fn cost_ignores_the_start(table: [List<Int>], a: [Int], b: [Int]) {
   claim ring_cost(table, a + b) == ring_cost(table, b + a)
 
   if a.size > 0 and b.size > 0 { cost_of_join(table, a, b) }
 }
 
-pub proof fn turning_changes_nothing(table: [List<Int>], ring: [Int], turn: Int) {
+pub proof fn turning_keeps_the_cost(table: [List<Int>], ring: [Int], turn: Int) {
   require 0 <= turn <= ring.size
   claim ring_cost(table, turned(ring, turn)) == ring_cost(table, ring)
   claim is_permutation(turned(ring, turn), ring)
 
-  start_is_ignored(table, ring[..turn], ring[turn..])
+  cost_ignores_the_start(table, ring[..turn], ring[turn..])
 }
 
 pub proof fn turns_add_up(ring: [Int], a: Int, b: Int) {

@@ -43,7 +43,7 @@ spec fn cost_with(table: [List<Int>], rest: [Int], after: Int, run: [Int]) -> In
   path_cost(table, rest[..after] + run + rest[after..])
 }
 
-proof fn cost_of_insertion(table: [List<Int>], rest: [Int], after: Int, run: [Int]) {
+proof fn cost_of_insertion_in_a_path(table: [List<Int>], rest: [Int], after: Int, run: [Int]) {
   require 0 < after < rest.size, run.size > 0
   claim cost_with(table, rest, after, run)
     == path_cost(table, rest)

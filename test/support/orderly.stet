@@ -1,5 +1,5 @@
 // Evenly spaced, sorted inputs with pairs. On these, each move tends to open up just one more, so
-// they show whether the search can follow a long chain of moves cheaply.
+// they show whether the search can follow a long cascade of moves cheaply.
 
 import tours { Pair, Shape, Tour }
 import ./points { Point, squared_distance }
@@ -24,7 +24,7 @@ pub data Input {
   is_mirrored: Bool = false,
 }
 
-// An input of this trade that's known to need a long chain of moves.
+// An input of this trade that's known to need a long cascade of moves.
 pub fn Input.hard(trade: Trade, size: Size) -> Input {
   match trade {
     :oven => Input { trade, items: oven_jobs(size), shape: :any_ends, pairs: chains(size, 2) }
