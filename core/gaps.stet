@@ -9,6 +9,9 @@ import ./proofs/orders { no_pair_leads }
 import ./proofs/rings
 import ./rules { are_below, are_pairs_within, is_order, is_pair, keeps, ring_keeps }
 
+// The most nodes that an Or-opt move takes.
+pub const longest_run = 3
+
 // `[after]` is whether the run may go after that many of the rest, in its present direction.
 pub fn open_gaps(precedence: Precedence, run: [Int], rest: [Int]) -> List<Bool> {
   spec pairs = precedence.pairs

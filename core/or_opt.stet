@@ -15,7 +15,7 @@
 part proofs/or_opt
 
 import ./costs { Costs, Total }
-import ./gaps { are_open_gaps, is_kept_ring, is_open_at }
+import ./gaps { are_open_gaps, is_kept_ring, is_open_at, longest_run }
 import ./precedence { Pair, Precedence }
 import ./proofs/orders
 import ./proofs/rings { detour_cost }
@@ -23,8 +23,6 @@ import ./rules {
   Move, are_below, is_order, leg_cost, moved, path_cost, ring_cost, ring_keeps, turned,
 }
 import ./short_moves { Crawl }
-
-pub const longest_run = 3
 
 // The costs, laid out so that a search for a gap reads only two rows and one list. Reading down a
 // column, or along the ring, would miss the cache at each step of a large ring.
@@ -86,7 +84,7 @@ pub fn improve(costs: Costs, precedence: Precedence, edit ring: List<Int>) {
       spec last_moved = ring[..]
     } else {
       proof rings.turning_keeps_the_cost(costs.rows, ring, 1)
-      proof turning_keeps_the_pairs(ring, 1, precedence.pairs)
+      proof orders.turning_keeps_the_pairs(ring, 1, precedence.pairs)
       ring.rotate_left(1)
       lookup.legs.rotate_left(1)
       idle_turns += 1
@@ -112,7 +110,7 @@ fn follow_cascades(edit lookup: Lookup, edit ring: List<Int>, margin: Size) {
 
     proof rings.has_a_floor(table, ring)
     proof rings.turning_keeps_the_cost(table, ring, turn)
-    proof turning_keeps_the_pairs(ring, turn, lookup.precedence.pairs)
+    proof orders.turning_keeps_the_pairs(ring, turn, lookup.precedence.pairs)
     ring.rotate_left(turn)
     lookup.legs.rotate_left(turn)
     if move_front(lookup, ring) is some(better) {

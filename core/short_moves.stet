@@ -6,8 +6,7 @@
 part proofs/short_moves
 
 import ./costs { Costs, Total }
-import ./gaps { is_kept_ring }
-import ./or_opt { longest_run }
+import ./gaps { is_kept_ring, longest_run }
 import ./precedence { Pair, Precedence }
 import ./proofs/orders { no_pair_leads }
 import ./proofs/rings
@@ -82,7 +81,7 @@ fn follow_in_ring(costs: Costs, paired: PairTable, edit ring: List<Int>, place: 
   follow_in_order(costs, paired, edit ring, (place - turn).floor_mod(ring.size))
   proof orders.reading_a_tour(ring, paired.pairs)
   proof rings.turning_keeps_the_cost(table, ring, ring.size - turn)
-  proof or_opt.turning_keeps_the_pairs(ring, ring.size - turn, paired.pairs)
+  proof orders.turning_keeps_the_pairs(ring, ring.size - turn, paired.pairs)
   ring.rotate_left(ring.size - turn)
 }
 

@@ -66,14 +66,6 @@ spec fn Lookup.describes_end(self, rest: [Int]) -> Bool {
     }
 }
 
-pub proof fn turning_keeps_the_pairs(ring: [Int], turn: Int, pairs: [Pair]) {
-  require is_order(ring, ring.size), 0 <= turn <= ring.size, ring.size > 0
-  claim ring_keeps(turned(ring, turn), pairs) == ring_keeps(ring, pairs)
-
-  rings.counts_of_an_order(ring, ring.size)
-  orders.turning_keeps_the_pairs(ring, turn, pairs)
-}
-
 pub proof fn stays_settled(table: [List<Int>], pairs: [Pair], ring: [Int], turn: Int) {
   require is_settled(table, pairs, ring), 0 <= turn < ring.size
   claim is_settled(table, pairs, turned(ring, turn))

@@ -6,6 +6,7 @@ import ../rules {
   is_ready, is_tour, keeps, place_of, ring_keeps, turned,
 }
 import ../shapes { Shape }
+import ./rings
 
 // No pair puts one of `from` before one of `to`.
 pub spec fn no_pair_leads(pairs: [Pair], from: [Int], to: [Int]) -> Bool {
@@ -172,8 +173,9 @@ proof fn zero_is_in_first(a: [Int], b: [Int], pairs: [Pair]) {
 }
 
 pub proof fn turning_keeps_the_pairs(ring: [Int], turn: Int, pairs: [Pair]) {
-  require 0 <= turn <= ring.size, ring.count_of(0) == 1
+  require is_order(ring, ring.size), 0 <= turn <= ring.size, ring.size > 0
   claim ring_keeps(turned(ring, turn), pairs) == ring_keeps(ring, pairs)
 
+  rings.counts_of_an_order(ring, ring.size)
   keeping_ignores_the_start(ring[..turn], ring[turn..], pairs)
 }
