@@ -4,13 +4,24 @@
 // Only runs at the front of the list are tried, and the list is turned to bring each node there. So
 // a run that wraps around the end is no special case.
 //
-// Only a whole lap of turns without a move shows that the search is over. But one move often opens
-// up just one more beside it, and a lap for each move of such a cascade would take cubic time. So
-// between laps, the search follows those cascades.
+// The search has four stages. The first decides when it's over, and the others only save time.
 //
-// That's still cubic if most nodes have far to go, and only get there a few places at a time. So
-// when the search is crawling like that, it hands the cascades to short_moves. It doesn't do so
-// sooner, since taking a short move where a long one is better gives worse tours.
+// 1. Laps. `improve` tries each node's runs in turn, and stops after a whole lap without a move.
+//
+// 2. Cascades begin after each move that a lap finds. One move often opens up just one more beside
+//    it, and a lap for each move of such a cascade would take cubic time. So `follow_cascades`
+//    tries every node once, and then just those that a move may have helped. Then the laps start
+//    again.
+//
+// 3. Wider cascades begin when the laps find a second move, which shows that a cascade got away.
+//    From then on, the `Watch` takes in a moved node's nearest partners, and a margin around each
+//    new leg, which doubles whenever another gets away.
+//
+// 4. Short moves begin when nearly all of the cascades' moves have been short for a while, which
+//    `Crawl` tells. Most nodes then have far to go, a few places at a time, and it's still cubic to
+//    go through the whole ring for each move. So while that lasts, short_moves goes on from each
+//    move. It doesn't begin sooner, since taking a short move where a long one is better gives
+//    worse tours.
 
 part proofs/or_opt
 
@@ -22,7 +33,7 @@ import ./proofs/rings { detour_cost }
 import ./rules {
   Move, are_below, is_order, leg_cost, moved, path_cost, ring_cost, ring_keeps, turned,
 }
-import ./short_moves { Crawl }
+import ./short_moves { ShortMoves, longest_shift }
 
 // The costs, laid out so that a search for a gap reads only two rows and one list. Reading down a
 // column, or along the ring, would miss the cache at each step of a large ring.
@@ -37,6 +48,35 @@ type Lookup {
 // A place for a run, which is after this many of the other nodes, and what the ring gains in cost
 // by going through the run there.
 type Gap { after: Int, detour: Total }
+
+// Which runs are tried again after a move, besides those that touch a new leg.
+type Watch {
+  // Those within this many places of a new leg.
+  margin: Size = 0,
+  // Those that hold one of the moved node's nearest partners.
+  has_partners: Bool = false,
+}
+
+fn Watch.widened(self, ring_size: Size) -> Watch {
+  Watch { margin: min(2 * @margin + 1, ring_size), has_partners: true }
+}
+
+// Keeps a score of the recent moves, which a short one raises by 1 and a long one lowers.
+type Crawl { score: Size = 0 }
+
+// With this, the score only climbs while more than three moves in four are short. So the short
+// moves that an ordinary search makes among its long ones don't add up, and one long move doesn't
+// end a crawl for long. The hard inputs take much the same time with anything from 1 to 30.
+const long_move_penalty = 3
+
+// Notes that the ring's first node has moved to this place.
+fn Crawl.note(edit self, place: Int, ring_size: Size) {
+  is_short = min(place, ring_size - place) <= longest_shift
+  @score = if is_short { min(@score + 1, ring_size) } else { max(@score - long_move_penalty, 0) }
+}
+
+// The score has to reach one for each node.
+fn Crawl.is_crawling(self, ring_size: Size) -> Bool { @score >= ring_size }
 
 // Makes moves until none is left that lowers the ring's cost. The ring may then start at any node.
 pub fn improve(costs: Costs, precedence: Precedence, edit ring: List<Int>) {
@@ -55,7 +95,7 @@ pub fn improve(costs: Costs, precedence: Precedence, edit ring: List<Int>) {
     legs: legs_of(costs, ring),
   }
 
-  var idle_turns = 0, margin = 0
+  var idle_turns = 0, watch = Watch {}
   spec var last_moved = ring[..]
   while idle_turns < ring.size {
     // The lookup keeps up with the ring.
@@ -76,10 +116,8 @@ pub fn improve(costs: Costs, precedence: Precedence, edit ring: List<Int>) {
     if move_front(lookup, ring) is some(better) {
       ring = better
       lookup.legs = legs_of(costs, ring)
-      follow_cascades(edit lookup, edit ring, margin)
-
-      // If the next lap finds a move, a cascade got away. So look twice as far for its moves.
-      margin = min(2 * margin + 1, ring.size)
+      follow_cascades(edit lookup, edit ring, watch)
+      watch = watch.widened(ring.size)
       idle_turns = 0
       spec last_moved = ring[..]
     } else {
@@ -92,10 +130,9 @@ pub fn improve(costs: Costs, precedence: Precedence, edit ring: List<Int>) {
   }
 }
 
-// Tries the runs that start at each node, and tries them again only if a move changes a leg within
-// `margin` places of them. If there's any margin, it also does if a partner gets out of their way.
-// That may miss a move into a new gap further away, which the next lap finds.
-fn follow_cascades(edit lookup: Lookup, edit ring: List<Int>, margin: Size) {
+// Tries the runs that start at each node, and tries them again only if `watch` says so after a
+// move. That may miss a move into a new gap further away, which the next lap finds.
+fn follow_cascades(edit lookup: Lookup, edit ring: List<Int>, watch: Watch) {
   spec table = old lookup.costs.rows
   proved require lookup.describes(ring), are_below(ring, table.size)
   claim identical(lookup.costs, old lookup.costs)
@@ -103,9 +140,10 @@ fn follow_cascades(edit lookup: Lookup, edit ring: List<Int>, margin: Size) {
   claim lookup.describes(ring)
   claim is_permutation(ring, old ring) and ring_cost(table, ring) <= ring_cost(table, old ring)
 
-  var is_due = List.filled(lookup.costs.size(), true), crawl = Crawl()
+  var is_due = List.filled(lookup.costs.size(), true)
+  var crawl = Crawl {}, short = ShortMoves()
   while ring.find_where(node => is_due[node]) is some(turn) {
-    invariant lookup.describes(ring) and crawl.is_for(lookup.precedence.pairs, table.size)
+    invariant lookup.describes(ring) and short.is_for(lookup.precedence.pairs, table.size)
     decreases (ring_cost(table, ring) - rings.cost_floor(ring.size), is_due.count_of(true))
 
     proof rings.has_a_floor(table, ring)
@@ -114,11 +152,15 @@ fn follow_cascades(edit lookup: Lookup, edit ring: List<Int>, margin: Size) {
     ring.rotate_left(turn)
     lookup.legs.rotate_left(turn)
     if move_front(lookup, ring) is some(better) {
-      mark_changed_runs(edit is_due, ring, better, margin)
-      if margin > 0 { mark_freed_runs(edit is_due, lookup.precedence, ring) }
+      mark_changed_runs(edit is_due, ring, better, watch.margin)
+      if watch.has_partners { mark_freed_runs(edit is_due, lookup.precedence, ring) }
       place = better.find(ring[0]) else never
       ring = better
-      crawl.follow(lookup.costs, lookup.precedence, edit ring, place)
+      crawl.note(place, ring.size)
+      if crawl.is_crawling(ring.size) {
+        short.follow(lookup.costs, lookup.precedence, edit ring, place)
+      }
+
       lookup.legs = legs_of(lookup.costs, ring)
     } else {
       is_due[ring[0]] = false

@@ -91,3 +91,32 @@ test "a move marks the runs that hold its node's nearest partners, and no others
   mark_freed_runs(edit is_due, precedence, ring)
   expect positions(14).filter(node => is_due[node]) == [2, 3, 4, 9, 10, 11]
 }
+
+test "the watch takes in partners once a cascade gets away, and its margin doubles up to the ring" {
+  var watch = Watch {}
+  expect watch.margin == 0 and not watch.has_partners
+  for margin in [1, 3, 7, 10, 10] {
+    watch = watch.widened(10)
+    expect watch.margin == margin and watch.has_partners
+  }
+}
+
+test "a search is only crawling once it has made nearly nothing but short moves for a while" {
+  // Each list has the places that a ring of 30 nodes had its first node moved to.
+  (places, is_crawling) = each<(List<Int>, Bool)>(
+    (List.filled(29, 1), false),
+    (List.filled(30, 1), true),
+    (List.filled(100, 15), false),
+    (List.filled(100, 15) + List.filled(30, 28), true),
+    (List.filled(29, 1) + [15, 1, 1, 1], false),
+    (List.filled(29, 1) + [15, 1, 1, 1, 1], true),
+  )
+
+  var crawl = Crawl {}
+  for place in places {
+    expect not crawl.is_crawling(30)
+    crawl.note(place, 30)
+  }
+
+  expect crawl.is_crawling(30) == is_crawling
+}

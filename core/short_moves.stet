@@ -1,7 +1,8 @@
 // Makes the Or-opt moves that take a run just a few places. Trying or making one takes the same
 // time however large the ring is, so a search can afford millions of them.
 //
-// It may leave some, and it never moves node 0 or the node before it. or_opt finds those moves.
+// It may leave some, and it never moves node 0 or the node before it. or_opt finds those moves,
+// and says when these begin.
 
 part proofs/short_moves
 
@@ -12,8 +13,11 @@ import ./proofs/orders { no_pair_leads }
 import ./proofs/rings
 import ./rules { are_below, is_pair, keeps, path_cost, ring_cost, ring_keeps }
 
-// The most nodes that a short move takes a run past.
-const longest_shift = 8
+// The most nodes that a short move takes a run past. Each try looks at that many gaps on either
+// side, so more is slower. With too few, a crawl's moves don't count as short: at 2, the paint shop
+// in test/hard_pairs.stet takes over twenty times as long. Any change may change which tour is
+// found.
+pub const longest_shift = 8
 
 // Tells in one step whether two nodes are a pair, however many pairs they're in.
 type PairTable { rows: List<List<Bool>>, pairs: ProofOnly<List<Pair>> }
@@ -31,19 +35,15 @@ fn PairTable.of(precedence: Precedence) -> PairTable {
 
 inline fn PairTable.has(self, earlier: Int, later: Int) -> Bool { @rows[earlier][later] }
 
-// Watches a search's own moves, to tell when nearly all of them are short.
-pub type Crawl {
-  // A short move adds 1 and a long one takes off 3. The search is crawling at one for each node.
-  score: Size,
+pub type ShortMoves {
   // This takes a byte for each leg, so it's only made once it's needed.
   paired: PairTable?,
 }
 
-pub fn Crawl.new() -> Crawl { Crawl { score: 0, paired: none } }
+pub fn ShortMoves.new() -> ShortMoves { ShortMoves { paired: none } }
 
-// Notes that the ring's first node has moved to this place. If the search is crawling, it goes on
-// from there with short moves.
-pub fn Crawl.follow(
+// Makes the short moves around one place of the ring, and those that they open up in turn.
+pub fn ShortMoves.follow(
   edit self,
   costs: Costs,
   precedence: Precedence,
@@ -58,15 +58,11 @@ pub fn Crawl.follow(
   claim is_permutation(ring, old ring) and ring_keeps(ring, pairs)
   claim ring_cost(table, ring) <= ring_cost(table, old ring)
 
-  is_short = min(place, ring.size - place) <= longest_shift
-  @score = if is_short { min(@score + 1, ring.size) } else { max(@score - 3, 0) }
-  if @score < ring.size { return }
-
   if @paired is none { @paired = PairTable.of(precedence) }
   follow_in_ring(costs, @paired else never, edit ring, place)
 }
 
-// Makes the short moves around one place of the ring, and those that they open up in turn.
+// The same, given the table. It reads the ring from node 0, where the pairs are a plain order.
 fn follow_in_ring(costs: Costs, paired: PairTable, edit ring: List<Int>, place: Int) {
   spec table = costs.rows
   proved require is_kept_ring(ring, paired.pairs, table.size), 0 <= place < ring.size

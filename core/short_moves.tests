@@ -58,22 +58,10 @@ test "the ring keeps its nodes and its pairs, and only changes to get cheaper" (
   expect ring == given or costs.ring_total(ring) < costs.ring_total(given)
 }
 
-test "short moves only begin once the search has made nearly nothing else for a while" {
-  // Each list has the places that a ring of 30 nodes had its first node moved to.
-  (places, is_crawling) = each<(List<Int>, Bool)>(
-    (List.filled(29, 1), false),
-    (List.filled(30, 1), true),
-    (List.filled(100, 15), false),
-    (List.filled(100, 15) + List.filled(30, 28), true),
-    (List.filled(29, 1) + [15, 1, 1, 1], false),
-    (List.filled(29, 1) + [15, 1, 1, 1, 1], true),
-  )
+test "the table of pairs is only made when short moves are first followed" {
+  var ring: List<Int> = [0, 2, 1, 3, 4, 5], short = ShortMoves()
+  expect short.paired is none
 
-  given = [0, 2, 1] + positions(30)[3..27] + [28, 27, 29]
-  var ring = copy given, crawl = Crawl()
-  for place in places {
-    crawl.follow(counting_costs(30), no_pairs(30), edit ring, place)
-  }
-
-  expect (ring != given) == is_crawling and (crawl.paired is not none) == is_crawling
+  short.follow(counting_costs(6), no_pairs(6), edit ring, 1)
+  expect short.paired is not none and ring == positions(6)
 }

@@ -7,7 +7,7 @@ spec fn PairTable.is_for(self, pairs: [Pair], size: Int) -> Bool {
 }
 
 // Its table, if it has made one, is of these pairs.
-pub spec fn Crawl.is_for(self, pairs: [Pair], size: Int) -> Bool {
+pub spec fn ShortMoves.is_for(self, pairs: [Pair], size: Int) -> Bool {
   if @paired is some(paired) { paired.is_for(pairs, size) }
 }
 

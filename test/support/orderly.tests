@@ -57,3 +57,15 @@ test "with 200 items, each hard input gets its known tour" {
   tour = Input.hard(trade, 200).solve()
   expect tour.cost == cost and tour.order[..start.size] == start
 }
+
+// Without short moves, this total would be 7,699,904. With them from the start, it'd be 7,713,572.
+test "a search that crawls gets its known tour, by short moves" {
+  input = Input {
+    trade: :products,
+    items: numbers(300),
+    shape: :round_trip,
+    pairs: strands(300, 3),
+  }
+
+  expect input.solve().cost == 7_693_694
+}
