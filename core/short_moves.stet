@@ -126,23 +126,41 @@ fn move_from(costs: Costs, paired: PairTable, edit order: [Int], at: Int) -> Int
     run = order[at..at + length]
     (start, end) = open_stretch(paired, order, at, at + length)
     rest = order[start..at] + order[at + length..end]
-    current = added_cost(costs, rest, at - start, run)
-    if gap_below(costs, rest, run, current) is some(after) {
-      proof moving_in_a_stretch(table, pairs, order, start, at, at + length, end, after, run)
-      order[start..end].copy_from(rest[..after] + run + rest[after..])
-      return start + after
-    }
-
-    if length == 1 or not may_reverse(paired, run) { continue }
-    backward = run.reversed()
-    if gap_below(costs, rest, backward, current) is some(after) {
-      proof moving_in_a_stretch(table, pairs, order, start, at, at + length, end, after, backward)
-      order[start..end].copy_from(rest[..after] + backward + rest[after..])
-      return start + after
-    }
+    (after, is_reversed) = better_placing(costs, paired, rest, at - start, run) else continue
+    placed = if is_reversed { run.reversed() } else { run }
+    proof moving_in_a_stretch(table, pairs, order, start, at, at + length, end, after, placed)
+    order[start..end].copy_from(rest[..after] + placed + rest[after..])
+    return start + after
   }
 
   none
+}
+
+// Finds a gap where the run costs less than after `now` nodes of `rest`, trying it forward and then
+// backward. Returns how many nodes it should be after, and whether it's reversed.
+inline fn better_placing(
+  costs: Costs,
+  paired: PairTable,
+  rest: [Int],
+  now: Int,
+  run: [Int],
+) -> (Int, Bool)? {
+  spec table = costs.rows
+  proved require are_below(rest, table.size),
+    are_below(run, table.size),
+    paired.rows.size == table.size
+  proved require 0 < now < rest.size, run.size > 0
+  claim if result is some((after, is_reversed)) {
+    placed = if is_reversed { run.reversed() } else { run }
+    0 < after < rest.size
+      and (if is_reversed { no_pair_leads(paired.pairs, run, run) })
+      and cost_with(table, rest, after, placed) < cost_with(table, rest, now, run)
+  }
+
+  current = added_cost(costs, rest, now, run)
+  if gap_below(costs, rest, run, current) is some(after) { return (after, false) }
+  if run.size == 1 or not may_reverse(paired, run) { return none }
+  (try gap_below(costs, rest, run.reversed(), current), true)
 }
 
 // Widens the run at `from..to` by the nodes that it can pass, and by one more on each side.
