@@ -8,6 +8,8 @@ import ./core/rules {
 }
 import ./tours { ConflictingPairs, ExactLimit, NoSuchItem, Pair, Shape, Tour }
 
+pub data MissingLeg { from: Int, to: Int }
+
 pub fn find_by_table(table: [List<Int>], shape: Shape, exact_up_to: ExactLimit) -> Tour {
   require table.all(row => row.size == table.size)
   claim terminates
@@ -27,27 +29,6 @@ pub fn find_by_table(table: [List<Int>], shape: Shape, exact_up_to: ExactLimit) 
   positions = List.filled_by(table.size, at => at)
   tours.find(positions, (from, to) => table[from][to], shape, exact_up_to)
 }
-
-// However many jobs a paint shop has, it gets an order, and never pays for going lighter.
-pub fn paint_jobs(shades: [Int]) -> Tour {
-  claim succeeds and result.cost <= 10 * shades.size
-
-  order_jobs(shades, changeover)
-}
-
-// Passing `cost` on lets the prover see that this table is the one in `find`'s claims.
-fn order_jobs(shades: [Int], cost: fn(Int, Int) -> Int) -> Tour {
-  claim succeeds and result.cost <= 10 * shades.size
-
-  prove has_ordinary_legs(cost_table(shades, cost, :any_ends, []), :any_ends, 5)
-  tours.find(shades, cost, :any_ends)
-}
-
-fn changeover(from: Int, to: Int) -> Int {
-  if to >= from { 5 } else { Int.max_value() }
-}
-
-pub data MissingLeg { from: Int, to: Int }
 
 // The same for a cost function that may fail, which this one does where its table lacks a cost.
 pub fn find_by_partial_table(table: [List<Int?>], shape: Shape, exact_up_to: ExactLimit) -> Tour {
@@ -170,4 +151,24 @@ spec fn lacks_needed_cost(
     and is_needed(from, to, table.size, shape, pairs)
     and to < table[from].size
     and table[from][to] is none
+}
+
+// Unlike those above, this is about one user's costs. However many jobs a paint shop has, it gets
+// an order, and never pays for going lighter.
+pub fn paint_jobs(shades: [Int]) -> Tour {
+  claim succeeds and result.cost <= 10 * shades.size
+
+  order_jobs(shades, changeover)
+}
+
+// Passing `cost` on lets the prover see that this table is the one in `find`'s claims.
+fn order_jobs(shades: [Int], cost: fn(Int, Int) -> Int) -> Tour {
+  claim succeeds and result.cost <= 10 * shades.size
+
+  prove has_ordinary_legs(cost_table(shades, cost, :any_ends, []), :any_ends, 5)
+  tours.find(shades, cost, :any_ends)
+}
+
+fn changeover(from: Int, to: Int) -> Int {
+  if to >= from { 5 } else { Int.max_value() }
 }

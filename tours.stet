@@ -5,6 +5,8 @@
 
 pub module
 
+part promises
+
 import ./core/costs { Costs }
 import ./core/mending
 import ./core/planner
@@ -83,48 +85,14 @@ pub fn find<T, E>(
   exact_up_to: ExactLimit = default_exact_limit,
 ) -> Tour fails E | CostOverflow {
   spec table = cost_table(items, cost, shape, [])
-  spec is_small = items.size <= max(exact_up_to, 1)
-
-  // Every item appears exactly once, and fixed ends stay put.
-  claim if succeeds { is_tour(result.order, items.size, shape) }
-
-  // The cost is what the order really costs.
-  claim if succeeds { result.cost == tour_cost(table, result.order, shape) }
-
-  // Each running total is the sum of the legs so far. The last lacks only a round trip's way back.
-  claim if succeeds {
-    are_running_totals(result.running_totals, table, result.order)
-  }
-
-  claim if succeeds and result.running_totals.last() is some(last) {
-    last + way_back_cost(table, result.order, shape) == result.cost
-  }
-
-  // It's no worse than the order that a search starts from, nor than any order that it may be.
   spec given = range_list(0, items.size)
-  spec start_cost = tour_cost(table, starting_order(table, shape, [], given), shape)
-  claim if succeeds { result.cost <= start_cost }
-  claim if succeeds {
-    result.cost <= tour_cost(table, nearest_item_order(table, shape, [], given), shape)
-  }
-
-  claim if succeeds {
-    result.cost <= tour_cost(table, insertion_order(table, shape, [], given), shape)
-  }
-
-  claim if succeeds { result.cost <= tour_cost(table, given, shape) }
-
-  // Just the small inputs are called optimal, and each guarantee is true.
-  claim if succeeds { (result.guarantee == :optimal) == is_small }
-  claim if succeeds and result.guarantee == :optimal { is_optimal(table, result.order, shape, []) }
-
-  claim if succeeds and result.guarantee == :locally_optimal {
-    is_locally_optimal(table, result.order, shape, [])
-  }
-
-  // No failure of `cost` is passed over.
   spec has_costs = has_every_leg(items, cost, shape, [])
-  claim if succeeds { has_costs }
+
+  // Both calls keep the promises in promises.stet, and pass over no failure of `cost`.
+  claim if succeeds { is_tour_of(result, items.size, shape, exact_up_to) }
+  claim if succeeds { has_costs and has_true_totals(result, table, shape) }
+  claim if succeeds { is_short(result, table, shape, [], given) }
+  claim if fails and has_costs { may_overflow(table, shape, [], given, exact_up_to) }
 
   // Otherwise it fails exactly when the total of the tour that was found doesn't fit in an Int.
   claim if has_costs {
@@ -136,23 +104,7 @@ pub fn find<T, E>(
     }
   }
 
-  // Huge legs elsewhere never cost a small input its answer, if its best total fits.
-  claim if fails and has_costs and is_small {
-    every best: List<Int> {
-      if is_tour(best, items.size, shape) and is_optimal(table, best, shape, []) {
-        not fits_in_int(tour_cost(table, best, shape))
-      }
-    }
-  }
-
-  // Nor any input whose starting order isn't too dear, unless a tour is too far below zero.
-  claim if fails and has_costs {
-    start_cost > Int.max_value() or any order: List<Int> {
-      is_tour(order, items.size, shape) and tour_cost(table, order, shape) < Int.min_value()
-    }
-  }
-
-  // An open path gets around huge legs if any two items have an ordinary one.
+  // Only without pairs: an open path gets around huge legs if any two items have an ordinary one.
   claim if has_costs and shape is not :round_trip {
     every most: Int {
       if has_ordinary_legs(table, shape, most) and fits_in_int(2 * most * items.size) {
@@ -181,10 +133,29 @@ pub fn find_with_pairs<T, E>(
   spec size = items.size
   spec are_named = are_pairs_within(pairs, 0, size)
   spec is_accepted = are_named and can_be_kept(pairs, size, shape)
+  spec given = mending.mend(size, shape, pairs)
   spec table = cost_table(items, cost, shape, pairs)
-  spec is_small = size <= max(exact_up_to, 1)
+  spec has_costs = is_accepted and has_every_leg(items, cost, shape, pairs)
 
-  // Pairs are refused if one names no item, or else if no order keeps them.
+  // Both calls keep the promises in promises.stet, and pass over no failure of `cost`.
+  claim if succeeds { is_tour_of(result, items.size, shape, exact_up_to) }
+  claim if succeeds { has_costs and has_true_totals(result, table, shape) }
+  claim if succeeds { is_short(result, table, shape, pairs, given) }
+  claim if fails and has_costs { may_overflow(table, shape, pairs, given, exact_up_to) }
+
+  // Otherwise it fails exactly when the total of the tour that was found doesn't fit in an Int.
+  claim if has_costs {
+    costs = Costs.of(items, cost, shape, pairs, given)
+    found = planner.plan(costs, shape, pairs, given, exact_up_to).order
+    if fits_in_int(tour_cost(table, found, shape)) {
+      succeeds and result.order == found
+    } else {
+      fails CostOverflow(_)
+    }
+  }
+
+  // The rest are only about pairs. They're refused if one names no item, or else if no order keeps
+  // them.
   claim if not are_named {
     fails NoSuchItem(refusal) and is_first_stray(refusal.pair, pairs, size)
   }
@@ -193,92 +164,18 @@ pub fn find_with_pairs<T, E>(
     fails ConflictingPairs(refusal) and is_conflict(refusal.pairs, pairs, size, shape)
   }
 
-  // Every item appears exactly once, fixed ends stay put, and every pair is kept.
-  claim if succeeds { is_tour(result.order, size, shape) }
+  // The caller's order is mended, every pair is kept, and each of the tour's legs was asked about.
+  claim if succeeds { is_mended(given, size, shape, pairs) }
   claim if succeeds {
     every pair in pairs { comes_before(result.order, pair.earlier, pair.later) }
   }
 
-  // The cost is what the order really costs, and each of its legs was asked about.
-  claim if succeeds { result.cost == tour_cost(table, result.order, shape) }
   claim if succeeds {
     every from in 0..size {
       every to in 0..size {
         if takes_leg(result.order, shape, from, to) { is_needed(from, to, size, shape, pairs) }
       }
     }
-  }
-
-  // Each running total is the sum of the legs so far. The last lacks only a round trip's way back.
-  claim if succeeds {
-    are_running_totals(result.running_totals, table, result.order)
-  }
-
-  claim if succeeds and result.running_totals.last() is some(last) {
-    last + way_back_cost(table, result.order, shape) == result.cost
-  }
-
-  // It's no worse than the mended order, the nearest-item order or the insertion order.
-  spec given = mending.mend(size, shape, pairs)
-  claim if succeeds { is_mended(given, size, shape, pairs) }
-  claim if succeeds { result.cost <= tour_cost(table, given, shape) }
-  claim if succeeds {
-    result.cost <= tour_cost(table, nearest_item_order(table, shape, pairs, given), shape)
-  }
-
-  claim if succeeds {
-    result.cost <= tour_cost(table, insertion_order(table, shape, pairs, given), shape)
-  }
-
-  // Just the small inputs are called optimal, and each guarantee is true.
-  claim if succeeds { (result.guarantee == :optimal) == is_small }
-  claim if succeeds and result.guarantee == :optimal {
-    is_optimal(table, result.order, shape, pairs)
-  }
-
-  claim if succeeds and result.guarantee == :locally_optimal {
-    is_locally_optimal(table, result.order, shape, pairs)
-  }
-
-  // No failure of `cost` is passed over.
-  spec has_costs = is_accepted and has_every_leg(items, cost, shape, pairs)
-  claim if succeeds { has_costs }
-
-  // Otherwise it fails exactly when the total of the tour that was found doesn't fit in an Int.
-  claim if has_costs {
-    found = planner.plan(
-      Costs.of(items, cost, shape, pairs, given),
-      shape,
-      pairs,
-      given,
-      exact_up_to,
-    ).order
-    if fits_in_int(tour_cost(table, found, shape)) {
-      succeeds and result.order == found
-    } else {
-      fails CostOverflow(_)
-    }
-  }
-
-  // Huge legs elsewhere never cost a small input its answer, if its best total fits.
-  claim if fails and has_costs and is_small {
-    every best: List<Int> {
-      if is_tour(best, size, shape)
-          and keeps(best, pairs)
-          and is_optimal(table, best, shape, pairs) {
-        not fits_in_int(tour_cost(table, best, shape))
-      }
-    }
-  }
-
-  // Nor any input whose starting order isn't too dear, unless a tour is too far below zero.
-  claim if fails and has_costs {
-    tour_cost(table, starting_order(table, shape, pairs, given), shape) > Int.max_value()
-      or any order: List<Int> {
-        is_tour(order, size, shape)
-          and keeps(order, pairs)
-          and tour_cost(table, order, shape) < Int.min_value()
-      }
   }
 
   mended = mending.mend(items.size, shape, pairs)
