@@ -90,7 +90,8 @@ pub fn find<T, E>(
 
   // Both calls keep the promises in promises.stet, and pass over no failure of `cost`.
   claim if succeeds { is_tour_of(result, items.size, shape, exact_up_to) }
-  claim if succeeds { has_costs and has_true_totals(result, table, shape) }
+  claim if succeeds { has_costs }
+  claim if succeeds { has_true_totals(result, table, shape) }
   claim if succeeds { is_short(result, table, shape, [], given) }
   claim if fails and has_costs { may_overflow(table, shape, [], given, exact_up_to) }
 
@@ -139,7 +140,8 @@ pub fn find_with_pairs<T, E>(
 
   // Both calls keep the promises in promises.stet, and pass over no failure of `cost`.
   claim if succeeds { is_tour_of(result, items.size, shape, exact_up_to) }
-  claim if succeeds { has_costs and has_true_totals(result, table, shape) }
+  claim if succeeds { has_costs }
+  claim if succeeds { has_true_totals(result, table, shape) }
   claim if succeeds { is_short(result, table, shape, pairs, given) }
   claim if fails and has_costs { may_overflow(table, shape, pairs, given, exact_up_to) }
 
@@ -180,6 +182,9 @@ pub fn find_with_pairs<T, E>(
 
   mended = mending.mend(items.size, shape, pairs)
   costs = Costs.of(items, cost, shape, pairs, mended)
+
+  // These are the claims' own terms. Without this step, the proof only just passes.
+  prove has_costs and mended == given and costs.rows == table
   plan = planner.plan(costs, shape, pairs, mended, exact_up_to)
   proof orders.keeping_by_places(plan.order, items.size, pairs)
   proof legs.kept_tours_take_only_needed_legs(plan.order, items.size, shape, pairs)

@@ -1,15 +1,17 @@
 // Plans a tour from a table of costs. Nothing here depends on the caller's types.
 
+part proofs/planner
+
 import ./costs { Costs, Total }
 import ./held_karp
 import ./or_opt
 import ./precedence { Pair, Precedence }
 import ./proofs/rings
 import ./rules {
-  are_pairs_within, are_running_totals, is_locally_optimal, is_optimal, is_tour, keeps, ring_cost,
-  starting_order, tour_cost,
+  are_pairs_within, are_running_totals, insertion_order, nearest_item_order, is_locally_optimal,
+  is_optimal, is_tour, keeps, ring_cost, starting_order, tour_cost,
 }
-import ./shapes { Shape }
+import ./shapes { Problem, Shape }
 import ./start
 
 // What's known of an answer.
@@ -60,11 +62,10 @@ pub fn plan(
   costs = shapes.ring_costs(item_costs, shape)
   precedence = Precedence.of(costs.size(), shapes.ring_pairs(pairs, shape, size))
   given_ring = shapes.ring_of(given, shape)
-  spec links = precedence.pairs
-  spec items = shapes.Problem { table, pairs, given }
-  spec nodes = shapes.Problem { table: costs.rows, pairs: links, given: given_ring }
+  spec items = Problem { table, pairs, given }
+  spec nodes = Problem { table: costs.rows, pairs: precedence.pairs, given: given_ring }
   proof shapes.tour_is_a_ring(costs.rows, table, shape, given)
-  proof shapes.pairs_are_kept_alike(links, pairs, size, shape, given_ring)
+  proof shapes.pairs_are_kept_alike(nodes.pairs, pairs, size, shape, given_ring)
 
   is_exact = size <= exact_up_to
   ring = if is_exact {
@@ -73,37 +74,7 @@ pub fn plan(
     short_ring(costs, precedence, given_ring)
   }
 
-  proof shapes.ring_is_a_tour(costs.rows, table, shape, ring)
-  proof shapes.pairs_are_kept_alike(links, pairs, size, shape, ring)
-  proof shapes.nearest_order_is_kept(nodes, items, shape)
-  proof shapes.insertion_order_is_kept(nodes, items, shape)
-  proof if is_exact {
-    // An exact answer has no start, but is no worse than any ring that a search may start from.
-    start.both_are_orders(costs.rows, links, given_ring)
-    held_karp.no_ring_is_cheaper(costs.rows, links, given_ring)
-    held_karp.no_ring_is_cheaper(
-      costs.rows,
-      links,
-      start.nearest_ring(costs.rows, links, given_ring),
-    )
-    held_karp.no_ring_is_cheaper(
-      costs.rows,
-      links,
-      start.insertion_ring(costs.rows, links, given_ring),
-    )
-    prove every other: List<Int> {
-      if is_tour(other, size, shape) and keeps(other, pairs) {
-        ring_cost(costs.rows, ring) <= tour_cost(table, other, shape)
-      }
-    } by {
-      // Any other tour is a ring of the same cost, which can't beat this one.
-      shapes.tour_is_a_ring(costs.rows, table, shape, other)
-      shapes.pairs_are_kept_alike(links, pairs, size, shape, shapes.ring_for(other, shape))
-    }
-  } else {
-    shapes.settled_ring_is_locally_optimal(nodes, items, shape, ring)
-  }
-
+  proof solved_ring_is_a_plan(nodes, items, shape, ring, is_exact)
   running_totals = shapes.running_totals(costs, ring, shape)
   proof shapes.running_totals_are_the_same(running_totals, costs.rows, table, shape, ring)
   Plan {
@@ -120,10 +91,8 @@ fn short_ring(costs: Costs, precedence: Precedence, given: [Int]) -> List<Int> {
   spec pairs = precedence.pairs
   proved require start.is_given(given, pairs, table.size), precedence.later.size == table.size
   claim start.is_given(result, pairs, table.size)
-  claim ring_cost(table, result) <= ring_cost(table, given)
   claim ring_cost(table, result) <= ring_cost(table, start.starting_ring(costs, precedence, given))
-  claim ring_cost(table, result) <= ring_cost(table, start.nearest_ring(table, pairs, given))
-  claim ring_cost(table, result) <= ring_cost(table, start.insertion_ring(table, pairs, given))
+  claim beats_the_starts(table, pairs, given, result)
   claim or_opt.is_settled(table, pairs, result)
 
   var ring = start.starting_ring(costs, precedence, given)
