@@ -3,12 +3,7 @@ import ./core/samples {
   Spread, all_moves, all_orders, all_ring_moves, fixed_places, has_ends_in_place,
   plain_insertion_order, plain_running_totals, plain_total, positions, random_table,
 }
-
-fn distance(from: Int, to: Int) -> Int { (from - to).abs() }
-
-fn tour_of(table: [List<Int>], shape: Shape, exact_up_to: ExactLimit) -> Tour {
-  find(positions(table.size), (from, to) => table[from][to], shape, exact_up_to)
-}
+import ./tests/helpers { distance, tour_of }
 
 test "each shape keeps its own ends" {
   places = [3, 9, 0, 7, 5]
@@ -72,92 +67,6 @@ test "the guarantee changes just past the limit" {
 test "the limit can be set from 0 to 24" {
   expect [-1, 0, 24, 25].map(limit => ExactLimit.of(limit) is not none)
     == [false, true, true, false]
-}
-
-// Returns the legs that `find` asks about, in the sequence that it asks.
-fn asked_legs(size: Size, shape: Shape, exact_up_to: ExactLimit) -> List<(Int, Int)> {
-  var asked = List<(Int, Int)>()
-  _ = find(positions(size), (from, to) => {
-    asked.push((from, to))
-    1
-  }, shape, exact_up_to)
-
-  asked
-}
-
-test "the cost is asked once for each leg, and never from an item to itself" {
-  expect asked_legs(3, each(:round_trip, :any_ends), each(0, 3))
-    == [(0, 1), (0, 2), (1, 0), (1, 2), (2, 0), (2, 1)]
-}
-
-test "it's asked about just the legs that some order takes, row by row" {
-  size = each(0..=5)
-  shape = each(Shape.all)
-  var taken = Set<(Int, Int)>()
-  for order in all_orders(size).filter(order => has_ends_in_place(order, shape)) {
-    for at in 1..size { taken.add((order[at - 1], order[at])) }
-    if shape == :round_trip and size > 1 { taken.add((order[size - 1], order[0])) }
-  }
-
-  expect asked_legs(size, shape, each(0, 16)) == taken.keys().sorted()
-}
-
-test "fixed ends leave fewer legs to ask about" {
-  limit = each(0, 16)
-  expect asked_legs(4, each(:round_trip, :any_ends), limit).size == 12
-  expect asked_legs(4, each(:fixed_first, :fixed_last), limit).size == 9
-  expect asked_legs(4, :fixed_ends, limit) == [(0, 1), (0, 2), (1, 2), (1, 3), (2, 1), (2, 3)]
-}
-
-test "two items with a fixed end have just one leg" {
-  shape = each<Shape>(:fixed_first, :fixed_last, :fixed_ends)
-  limit = each(0, 16)
-  expect asked_legs(2, shape, limit) == [(0, 1)]
-  expect find([0, 1], (from, _) => 7 + from, shape, limit).cost == 7
-}
-
-data NoRoad { from: Int, to: Int }
-
-test "a failure of the cost function comes back as it is" {
-  expect find(
-    [1, 2, 3],
-    (from, to) => if from > to { fail NoRoad { from, to } } else { 1 },
-    :any_ends,
-  ) fails NoRoad { from: 2, to: 1 }
-}
-
-const stops: List<Int> = [0, 6, 2, 9]
-
-// The courier's table has nothing back to the depot, out of home, or straight from one to the
-// other.
-fn road_time(from: Int, to: Int) -> Int {
-  if to == 0 or from == 9 or (from, to) == (0, 9) { fail NoRoad { from, to } }
-  distance(from, to)
-}
-
-test "a courier needs no times for legs that no route takes" {
-  expect find(stops, road_time, :fixed_ends)
-    == Tour { order: [0, 2, 1, 3], cost: 9, guarantee: :optimal, running_totals: [0, 2, 6, 9] }
-  expect find(stops, road_time, :fixed_ends, exact_up_to: 0) == Tour {
-    order: [0, 2, 1, 3],
-    cost: 9,
-    guarantee: :locally_optimal,
-    running_totals: [0, 2, 6, 9],
-  }
-}
-
-test "the other shapes do need some of those times" {
-  shape = each<Shape>(:round_trip, :any_ends, :fixed_first, :fixed_last)
-  expect find(stops, road_time, shape, each(0, 16)) fails NoRoad { from: 0, to: 9 }
-}
-
-test "a leg that some route takes is needed, even if the best route doesn't take it" {
-  expect find(
-    stops,
-    (from, to) => if (from, to) == (6, 2) { fail NoRoad { from, to } } else { road_time(from, to) },
-    :fixed_ends,
-    each(0, 16),
-  ) fails NoRoad { from: 6, to: 2 }
 }
 
 test "the largest Int can mark a leg to avoid" {

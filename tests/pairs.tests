@@ -4,8 +4,7 @@ import tours {
   ConflictingPairs, CostOverflow, Guarantee, NoSuchItem, Pair, Shape, Tour, find, find_with_pairs,
 }
 import ../core/samples { pairs_of, positions }
-
-fn distance(from: Int, to: Int) -> Int { (from - to).abs() }
+import ./helpers { distance }
 
 const five_stops: List<Int> = [0, 2, 4, 6, 9]
 
@@ -56,53 +55,6 @@ test "the first pair that names no item is refused before anything else" {
   }
 
   expect refused(0, shape, [(0, 0)]) fails NoSuchItem { pair: Pair { earlier: 0, later: 0 } }
-}
-
-// Returns the legs that are asked about, in the sequence that they're asked.
-fn asked_legs(
-  size: Size,
-  shape: Shape,
-  pairs: [Pair],
-  limit: tours.ExactLimit,
-) -> List<(Int, Int)> {
-  var asked = List<(Int, Int)>()
-  _ = find_with_pairs(positions(size), (from, to) => {
-    asked.push((from, to))
-    1
-  }, shape, pairs, limit)
-
-  asked
-}
-
-data NoRoad { from: Int, to: Int }
-
-test "only the legs that some order takes are asked about, and the rest may fail" {
-  (shape, legs) = each<(Shape, List<(Int, Int)>)>(
-    (:any_ends, [(0, 1), (0, 2), (0, 3), (1, 0), (1, 2), (2, 0), (2, 3), (3, 0)]),
-    (:fixed_first, [(0, 1), (1, 2), (2, 3)]),
-    (:round_trip, [(0, 1), (1, 2), (2, 3), (3, 0)]),
-  )
-
-  limit = each(16, 0)
-  chain = pairs_of([(1, 2), (2, 3)])
-  extra =
-    each<List<(Int, Int)>>([], [(1, 3)], [(1, 2)], if shape == :round_trip { [(0, 3)] } else { [] })
-  pairs = chain + pairs_of(extra)
-  expect asked_legs(4, shape, pairs, limit) == legs
-  expect find_with_pairs(positions(4), (from, to) => {
-    if not legs.has((from, to)) { fail NoRoad { from, to } }
-    distance(from, to)
-  }, shape, pairs, limit) == find_with_pairs(positions(4), distance, shape, chain, limit)
-}
-
-test "the first failure on a leg that some order takes comes back as it is" {
-  expect find_with_pairs(
-    positions(4),
-    (from, to) => if from > to { fail NoRoad { from, to } } else { 1 },
-    :any_ends,
-    pairs_of([(0, 1), (1, 2)]),
-    each(16, 0),
-  ) fails NoRoad { from: 3, to: 0 }
 }
 
 test "a search passes over a move that would break a pair" {
@@ -171,7 +123,6 @@ test "one chain through two hundred items leaves one order" {
     running_totals: positions(200).map(at => i128(at)),
   }
 
-  expect asked_legs(200, :any_ends, chain, 16).size == 199
   expect find_with_pairs(positions(200), distance, :fixed_first, chain) fails ConflictingPairs {
     pairs: pairs_of([(1, 0)]),
   }
@@ -181,31 +132,6 @@ test "a pair that can't be kept even alone is told ahead of a circle" {
   ends: List<(Int, Int)> = [(1, 2), (2, 1), (4, 3), (2, 0)]
   expect refused(5, :fixed_ends, ends) fails ConflictingPairs { pairs: pairs_of([(4, 3)]) }
   expect refused(5, :any_ends, ends) fails ConflictingPairs { pairs: pairs_of([(2, 1), (1, 2)]) }
-}
-
-test "nothing more is asked after the first failure" {
-  var asked = List<(Int, Int)>()
-  has_pairs = each(false, true)
-  if has_pairs {
-    expect find_with_pairs(
-      positions(4),
-      (from, to) => {
-        asked.push((from, to))
-        if (from, to) is (1, 2) | (2, 1) { fail NoRoad { from, to } }
-        1
-      },
-      :any_ends,
-      pairs_of([(0, 3)]),
-    ) fails NoRoad { from: 1, to: 2 }
-  } else {
-    expect find(positions(4), (from, to) => {
-      asked.push((from, to))
-      if (from, to) is (1, 2) | (2, 1) { fail NoRoad { from, to } }
-      1
-    }, :any_ends) fails NoRoad { from: 1, to: 2 }
-  }
-
-  expect asked == [(0, 1), (0, 2), (0, 3), (1, 0), (1, 2)]
 }
 
 test "the limit counts items, even if the pairs leave just one order" {

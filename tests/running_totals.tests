@@ -2,8 +2,7 @@
 
 import tours { Pair, Shape, Tour, find, find_with_pairs }
 import ../core/samples { positions }
-
-fn distance(from: Int, to: Int) -> Int { (from - to).abs() }
+import ./helpers { distance }
 
 test "each shape's running totals follow its order" {
   (shape, order, cost, running_totals) = each<(Shape, List<Int>, Int, List<i128>)>(

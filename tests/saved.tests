@@ -2,6 +2,7 @@
 
 import json { Json }
 import tours
+import ./helpers { distance }
 
 data Record is Json { tour: tours.Tour }
 
@@ -15,7 +16,7 @@ const saved = `{"tour":{"order":[0,1,3,4,2],"cost":18,"guarantee":"optimal",`
 const saved_without_totals = `{"tour":{"order":[0,1,3,4,2],"cost":18,"guarantee":"optimal"}}`
 
 test "a tour is saved with its running totals in quotes, and loads as the same tour" {
-  tour = tours.find([3, 9, 0, 7, 4], (from, to) => (from - to).abs(), :round_trip)
+  tour = tours.find([3, 9, 0, 7, 4], distance, :round_trip)
   expect json.encode(Record { tour }) == saved
   expect json.decode<Record>(saved).tour == tour
 }
