@@ -1,4 +1,4 @@
-// Inputs that the tests share.
+// The inputs that the tests share, and slow, plain models of the rules to compare the code with.
 
 import random
 import ./shapes { Shape }
@@ -118,6 +118,19 @@ pub fn next_items(visited: [Int], size: Size, shape: Shape, pairs: [Pair]) -> Li
 pub fn plain_mended_order(size: Size, shape: Shape, pairs: [Pair]) -> List<Int> {
   var order = List<Int>()
   while order.size < size { order.push(next_items(order, size, shape, pairs)[0]) }
+
+  order
+}
+
+// Starts where the mended order does, and always goes to the nearest item that may come next. It's
+// only the package's own such order if no two legs from an item tie.
+pub fn plain_nearest_order(table: [List<Int>], shape: Shape, pairs: [Pair] = []) -> List<Int> {
+  var order = copy plain_mended_order(table.size, shape, pairs)[..1]
+  while order.size < table.size {
+    row = table[order[order.size - 1]]
+    choices = next_items(order, table.size, shape, pairs)
+    order.push(choices.min_by(to => row[to]) else panic("one is ready"))
+  }
 
   order
 }

@@ -1,10 +1,12 @@
 // The tours that keep pairs. refusals.tests has the pairs that no order keeps.
 
-import tours {
-  ConflictingPairs, CostOverflow, Guarantee, NoSuchItem, Pair, Shape, Tour, find, find_with_pairs,
-}
+import tours { ConflictingPairs, Guarantee, Pair, Shape, Tour, find, find_with_pairs }
 import ../core/samples { pairs_of, positions }
 import ./helpers { distance }
+
+fn blocks(from: (Int, Int), to: (Int, Int)) -> Int {
+  distance(from.0, to.0) + distance(from.1, to.1)
+}
 
 const five_stops: List<Int> = [0, 2, 4, 6, 9]
 
@@ -34,13 +36,7 @@ test "a search passes over a move that would break a pair" {
 
 test "a round trip's run may include the first item" {
   stops = [(1, 1), (1, 4), (0, 2), (9, 3), (7, 7), (5, 1)]
-  expect find_with_pairs(
-    stops,
-    (from, to) => distance(from.0, to.0) + distance(from.1, to.1),
-    :round_trip,
-    pairs_of([(1, 2), (3, 4)]),
-    exact_up_to: 0,
-  )
+  expect find_with_pairs(stops, blocks, :round_trip, pairs_of([(1, 2), (3, 4)]), exact_up_to: 0)
     == Tour {
       order: [0, 5, 3, 4, 1, 2],
       cost: 30,
@@ -69,10 +65,6 @@ test "the limit counts items, even if the pairs leave just one order" {
   tour = find_with_pairs(positions(size), distance, :any_ends, chain)
   expect tour.order == positions(size).reversed()
   expect tour.cost == size - 1 and tour.guarantee == guarantee
-}
-
-fn blocks(from: (Int, Int), to: (Int, Int)) -> Int {
-  distance(from.0, to.0) + distance(from.1, to.1)
 }
 
 test "300 scattered stops get their known tours, with and without parcels" {

@@ -1,21 +1,8 @@
-// What a caller sees of running totals. pairs.tests has them with pairs.
+// Running totals at their edges. Most tests of a whole tour in the other files check them too.
 
 import tours { Pair, Shape, Tour, find, find_with_pairs }
 import ../core/samples { positions }
 import ./helpers { distance }
-
-test "each shape's running totals follow its order" {
-  (shape, order, cost, running_totals) = each<(Shape, List<Int>, Int, List<i128>)>(
-    (:round_trip, [0, 1, 3, 4, 2], 18, [0, 6, 8, 11, 15]),
-    (:any_ends, [1, 3, 4, 0, 2], 9, [0, 2, 5, 6, 9]),
-    (:fixed_first, [0, 2, 4, 3, 1], 12, [0, 3, 7, 10, 12]),
-    (:fixed_last, [1, 3, 0, 2, 4], 13, [0, 2, 6, 9, 13]),
-    (:fixed_ends, [0, 2, 1, 3, 4], 17, [0, 3, 12, 14, 17]),
-  )
-
-  expect find([3, 9, 0, 7, 4], distance, shape)
-    == Tour { order, cost, guarantee: :optimal, running_totals }
-}
 
 test "no items have no running totals, and one has just 0" {
   shape = each(Shape.all)

@@ -1,4 +1,8 @@
+// The hard inputs that the scripts in test/ time, at sizes that are quick enough to check exactly.
+
 import random
+import tours { Pair }
+import ../test/support/orderly { Input, Trade, numbers, strands }
 
 test "with 10 items, each hard input gets its best order" {
   (trade, order, cost) = each<(Trade, List<Int>, Int)>(
