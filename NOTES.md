@@ -21,6 +21,8 @@ None.
 - No items, or one, make a tour that costs 0.
 - Of several optimal orders, the one whose positions come first in dictionary order is returned. So a given order that's already optimal is kept.
 - Or-opt makes no move that only ties. In a round trip, a run may include the first item or wrap around the end, and the result is read from the first item.
-- The nearest-item order leaves a fixed last item for last. Of equally near items that may come next, it takes the first of those that are left, which begin in the mended order. The one at their front then moves to the taken one's place.
+- If the starting orders tie, Or-opt takes my own, then the nearest-item order, then the insertion order.
+- The nearest-item order starts where my mended order does, even if the start is free, and leaves a fixed last item for last. Of equally near items that may come next, it takes the first of those that are left, which begin in the mended order. The one at their front then moves to the taken one's place.
+- The insertion order begins with just the fixed ends, or a round trip's first item. It takes the other items in the mended order, and puts each where the order so far keeps the pairs and costs least, or at the last such place. While it's being built, a leg that wasn't asked about counts as 0.
 - `cost` is asked about the legs out of the first item, then those out of the second, and so on, each in the order of their destinations. It's never asked about a position and itself. The first failure ends the call.
 - Where pairs conflict in several ways, I'm told the first pair that can't be kept even alone. If there's none, I'm told one circle, in the sequence that it runs. It needn't be the shortest.

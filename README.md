@@ -1,7 +1,8 @@
 # tours
-Finds a short order in which to visit some items, given the cost of going from one to another. Small inputs are solved exactly by Held-Karp, and larger ones are improved by Or-opt. The answer says which. You can also say that some items have to come before others.
+This package finds a short order in which to visit some items, such as a courier's stops or a factory's jobs. You give it the items, and a function for the cost of going from one to another. With up to 16 items you get the best order, and with more you get a good one. You can also say that some items have to come before others.
 
-Add it to a Stet project with `stet add PATH_TO_THIS_FOLDER acme/tours`, under any scope that you like.
+## Finding a tour
+Add the package to a Stet project with `stet add PATH_TO_THIS_FOLDER acme/tours`. Then save this program as main.stet, and run it with `stet run main.stet`.
 
 ```stet
 import acme/tours
@@ -27,10 +28,10 @@ fn main() {
   Console.print("{tour.cost} blocks, {tour.guarantee.name}")  // 14 blocks, optimal
 }
 ```
-demo/main.stet has a courier with real distances and with parcels, and a paint shop whose costs differ by direction.
 
-## The call
-`find(items, cost, shape, exact_up_to = 16)` returns a `Tour`. Its `order` lists the items' positions, its `cost` is the total, its `guarantee` is one of the two below, and its `running_totals` say how far along each item comes.
+For more examples, run `stet run demo/main.stet` in this folder.
+
+`find(items, cost, shape, exact_up_to = 16)` returns a `Tour`. Its `order` lists the items' positions, and its `cost` is the total. The shape says where it starts and finishes.
 
 | Shape | Starts at | Finishes at |
 |-|-|-|
@@ -40,27 +41,48 @@ demo/main.stet has a courier with real distances and with parcels, and a paint s
 | `:fixed_ends` | the first item | the last item |
 | `:any_ends` | any item | any item |
 
-| Guarantee | When | Meaning |
+The tour's `guarantee` says how good it is.
+- It's `:optimal` if there are at most `exact_up_to` items, or fewer than two. No order of that shape costs less. These small inputs are solved by Held-Karp.
+- Otherwise it's `:locally_optimal`, and may miss the best order. These large inputs are improved by Or-opt, until no move makes the tour cheaper. A move takes 1 to 3 neighbors and puts them elsewhere, in either direction.
+
+Or-opt starts from the cheapest of three orders: your own, the nearest-item order, which always goes to the nearest item that's left, and the insertion order, which puts each item in turn where it adds least. NOTES.md has their details.
+
+### Costs
+Costs are Ints, so round a real cost to a unit that's fine enough, such as meters or seconds. A cost may be negative, and may differ by direction.
+
+`cost` is called once for each leg that some order of your shape takes, even if the best one doesn't. So on an open path, it's never asked about a leg into a fixed first item, out of a fixed last one, or straight between the two when there are other items. If it fails, `find` passes its failure on. The only other failure is `CostOverflow`, when the total of the tour that was found doesn't fit in an Int.
+
+### Running totals
+The tour's `running_totals` say how far along each item comes, in the same sequence as `order`. The first is 0, and each later one adds the leg that arrives at its item. A round trip's way back shows only in `cost`.
+
+They're i128s, because huge legs of both signs can take one beyond an Int even though the total fits. You then still get the tour, and the exact numbers. If no cost is negative, `Int(total)` converts any of them. Otherwise use `Int.of(total)`, which is none if it doesn't fit.
+
+## One item before another
+`find_with_pairs(items, cost, shape, pairs, exact_up_to = 16)` only considers the orders that keep every pair. An order keeps `Pair { earlier: a, later: b }` if it lists position a anywhere ahead of b. A round trip is read from its first item.
+
+Here the stops lie along a road, and a parcel has to go from kilometer 9 to kilometer 2.
+
+```stet
+import acme/tours
+
+fn main() {
+  stops = [0, 2, 5, 9]
+  parcel = tours.Pair { earlier: 3, later: 1 }
+  tour = tours.find_with_pairs(stops, (from, to) => (from - to).abs(), :fixed_first, [parcel])
+  Console.print("{tour.order.map(at => stops[at])} for {tour.cost}")  // [0, 5, 9, 2] for 16
+}
+```
+
+An item may be in many pairs. Repeated pairs, pairs that follow from others, and the sequence of the list make no difference to the tour. An empty list gives `find`'s tour.
+
+It has two more failures than `find`, which come in this sequence, before any cost is asked for:
+
+| Failure | When | It holds |
 |-|-|-|
-| `:optimal` | At most `exact_up_to` items, or fewer than two | No order of that shape costs less. |
-| `:locally_optimal` | Otherwise | It costs no more than the order that the search starts from, and no Or-opt move makes it cheaper. It may miss the best order. |
+| `NoSuchItem` | A pair names a position that no item has. | The first such `pair`. |
+| `ConflictingPairs` | No order of your shape keeps them all. They run in a circle, or put an item before itself, before a fixed first item or after a fixed last one. | Some of your `pairs` that can't be kept together, though without any one of them the rest could. |
 
-An Or-opt move takes 1 to 3 neighbors and puts them elsewhere, in either direction. The search starts from the cheapest of three orders, and from the first of them if they tie:
-1. Your own.
-2. The nearest-item order, which always goes to the nearest item that's left.
-3. The insertion order, which begins with just the fixed ends, or a round trip's first item. It takes the other items in their given order, and puts each where the order so far then costs least, or at the last such place.
-
-**Costs are Ints,** so there's no rounding in the guarantees. Round a real cost to a unit that's fine enough, such as meters or seconds. A cost may be negative, and may differ by direction.
-
-**`cost` is called once for each leg that some order of your shape takes,** even if the best one doesn't. If it fails, `find` passes its failure on. The only other failure is `CostOverflow`, when the total of the tour that was found doesn't fit in an Int. `cost` is never asked about:
-- a leg into the first item, with `:fixed_first` or `:fixed_ends`;
-- a leg out of the last item, with `:fixed_last` or `:fixed_ends`;
-- the leg from the first item straight to the last, with `:fixed_ends` and more than two items.
-
-## Running totals
-`running_totals` has one number for each item, in the same sequence as `order`. So the third belongs to the third item visited, wherever that stood in your list. The first is 0, and each later one adds the leg that arrives at its item. On an open path, the last is the tour's `cost`. A round trip's way back has no entry, and shows only in `cost`. Your cost function isn't asked again for them.
-
-**They're i128s,** because huge legs of both signs can take one beyond an Int even though the total fits. You then still get the tour, and the exact numbers. If no cost is negative, they all fit, and `Int(total)` converts one. Otherwise use `Int.of(total)`, which is none if it doesn't fit.
+All that's said of `find` holds here too, counting only the orders and moves that keep the pairs. So `cost` is only asked about the legs that those orders take. `exact_up_to` still counts items. The three starting orders keep the pairs too, and for that your own is mended into the first order of your shape, in dictionary order, that does.
 
 ## Saving a tour
 You can keep a `Tour` inside a JSON record of your own. **Its running totals are written in quotes,** as every i128 is, while `order` and `cost` are plain numbers:
@@ -85,45 +107,28 @@ fn main() {
 }
 ```
 
-## One item before another
-`find_with_pairs(items, cost, shape, pairs, exact_up_to = 16)` only considers the orders that keep every pair. An order keeps `Pair { earlier: a, later: b }` if it lists position a anywhere ahead of b. A round trip is read from its first item, and its way back isn't a visit.
+## How far a large answer can be from the best
+No bound is promised. These figures are from 1,000 round trips of 17 random stops in a square, which is one more than the default limit. Each parcel is a pair, and the best tour was found with `exact_up_to: 17`.
 
-Here the courier above collects flour at the mill for the bakery, and bread there for the harbor:
+| 17 stops | Above the best, on average | At worst |
+|-|-:|-:|
+| Without pairs | 0.3% | 9% |
+| With 8 parcels | 3% | 28% |
 
-```stet
-flour = tours.Pair { earlier: 1, later: 2 }
-bread = tours.Pair { earlier: 2, later: 3 }
-tour = tours.find_with_pairs(stops, blocks, :round_trip, [flour, bread])
-for at in tour.order { Console.print(stops[at].name) }  // Depot, Mill, Bakery, Harbor
-Console.print("{tour.cost} blocks, {tour.guarantee.name}")  // 22 blocks, optimal
-```
-
-An item may be in many pairs. Repeated pairs, pairs that follow from others, and the sequence of the list make no difference to the tour. An empty list gives `find`'s tour.
-
-It has two more failures than `find`, which come in this sequence, before any cost is asked for:
-
-| Failure | When | It holds |
-|-|-|-|
-| `NoSuchItem` | A pair names a position that no item has. | The first such `pair`. |
-| `ConflictingPairs` | No order of your shape keeps them all. They run in a circle, or put an item before itself, before a fixed first item or after a fixed last one. | Some of your `pairs` that can't be kept together, though without any one of them the rest could. |
-
-All that's said of `find` above holds, with these changes:
-- `:optimal` means that no order which keeps the pairs costs less. The limit still counts items.
-- `:locally_optimal` means that no Or-opt move which keeps the pairs makes it cheaper. A round trip's run may include the first item, and the result is then read from that item.
-- Your own order is mended into the first order of your shape, in dictionary order, that keeps the pairs.
-- The nearest-item order starts where the mended one does, and goes to the nearest item that may come next.
-- The insertion order takes the items in the mended order, and only puts them where they keep the pairs. While it's being built, a leg that wasn't asked about counts as 0.
-- `cost` is only asked about the legs that some order takes while keeping the pairs. One chain through n items has just n − 1 of them on an open path.
-
-## Huge legs
+### Huge legs
 A huge cost, such as the largest Int, steers a tour away from a leg, but doesn't forbid it. Say that no cost is negative, and that one huge leg costs more than two ordinary ones for every item. Then you can count on an answer with no huge leg in these cases:
 - The input is small, and some order avoids them.
 - One of the three starting orders avoids them. So if you know such an order, give the items in it.
 - The shape is an open path, and any two items have an ordinary leg between them in at least one direction. That has to be the direction away from a fixed first item, and toward a fixed last one. A paint shop that may only go darker is such a case, however many jobs it has, so long as a fixed first job is a lightest one and a fixed last job is a darkest.
 
-Otherwise a large tour may still take a huge leg, or overflow, even though another order would fit. That can happen on a round trip, or when some pairs are huge in both directions, as on a map with few roads. tours.tests has an example with four items.
+**With pairs, only the first two cases hold,** and only of orders that keep the pairs. One pair that puts a darker job before a lighter one makes a paint shop go lighter. Even where the pairs leave a way around the huge legs, a large tour may miss it.
 
-**With pairs, only the first two cases hold,** and only of orders that keep the pairs. The third doesn't: one pair that puts a darker job before a lighter one makes a paint shop go lighter. Even where the pairs leave a way around the huge legs, a large tour may miss it.
+In any other case, a large tour may take a huge leg, or overflow, even though another order would fit. That can happen on a round trip, or when some legs are huge in both directions, as on a map with few roads. Take a round trip through 18 crossings in 3 rows of 6, with item i at crossing 5 × i modulo 18, counted row by row. A leg between neighbors in a row or a column costs 1.
+
+| Any other leg costs | By default | With `exact_up_to: 18` |
+|-|-|-|
+| 1,000,000 | The total is 1,000,017, by a road that isn't there. | The total is 18. |
+| The largest Int | The call fails with `CostOverflow`. | The total is 18. |
 
 ## Time and memory
 These were measured with bench/main.stet, on random points and one core.
@@ -137,7 +142,9 @@ These were measured with bench/main.stet, on random points and one core.
 | 5,000 | Or-opt | 6 s | 400 MB |
 | 10,000 | Or-opt | 29 s | 1.6 GB |
 
-Each fixed end halves Held-Karp's figures, which are for `:any_ends`. Or-opt keeps 16 × n² bytes of costs, and n² more in some long searches. It has no limit on n, so limit that yourself if the items come from strangers.
+Each fixed end halves Held-Karp's figures, which are for `:any_ends`. **Pairs don't make an exact answer cheaper to find.** One chain of pairs through 24 items leaves just one order, yet took the same 7 GB as no pairs, and over half as long (21 s against 34 s).
+
+Or-opt keeps 16 × n² bytes of costs, and n² more in some long searches. It has no limit on n, so limit that yourself if the items come from strangers.
 
 **No bound on Or-opt's time is promised, on any map, with or without pairs.** It depends on the costs, the pairs, the shape and the sequence of the items, and a small change to any of them can matter a lot. If a call mustn't run long, limit it with `tasks.isolated`.
 
@@ -159,48 +166,38 @@ These calls with pairs each had about 4,000 items. The times vary by a third fro
 | The numbers from 0, where a leg costs their product, with the first half in a chain | 3.8 s | 12 s | 0.3 |
 | The same, with each number before the one 20 places on | **81 s** | 14 s | 6 |
 
-The figures in bold are the worst known with pairs, and slower inputs may well exist. With ordinary distances, the spiral is the worst of these, but a review once saw a similar one take eight times as long. slow/hard_pairs.stet times the two roads, the oven, the batches and the half chain, and their mirror images, which took 1 to 3.3 s. Millions of pairs add about 20 bytes each.
+The figures in bold are the worst known with pairs, and slower inputs may well exist. With ordinary distances, spirals are the worst known, at up to eight times as long. Millions of pairs add about 20 bytes each.
 
 ## What's proved
-For `find`, with every shape, every size and every table of costs:
-- Every item appears exactly once, and fixed ends stay put.
-- The reported cost is the sum of the order's legs.
-- There's one running total for each item, which is exactly the sum of the legs from the start of the order to that item. The last one is the reported cost, less a round trip's way back.
-- No answer costs more than any of the three starting orders: your own, the nearest-item order and the insertion order.
-- An answer is called optimal exactly when the input is small: at most `exact_up_to` items, or fewer than two. Then no order of that shape is cheaper.
-- No Or-opt move improves a large input's answer.
-- `cost` is never asked about a leg that no order of the shape takes.
-- If `cost` fails for any other leg, `find` fails with one of those failures, unchanged.
-- Otherwise it fails, with `CostOverflow`, exactly when the total of the tour that was found doesn't fit in an Int.
-  - A small input gets its answer if its best total fits, whatever the other legs cost.
-  - A large input gets one if a starting order costs at most the largest Int, and no order costs less than the smallest Int. Otherwise it may fail even though some order fits.
-- An open path gets around huge legs, if no cost is negative and any two items that can be neighbors have an ordinary leg between them, in a direction that the shape allows. If an ordinary leg costs at most c, the path through n items costs at most 2 × c × n. It doesn't overflow if that number fits in an Int.
-- `find` ends and doesn't panic, if memory lasts. But passing an `exact_up_to` outside 0 to 24 panics at your call, so check a number from outside with `ExactLimit.of`.
+These hold for both calls, with every shape, size, table of costs and list of pairs. Only the orders and moves that keep the pairs count.
+- **The order.** Every item appears exactly once, fixed ends stay put, and every pair is kept.
+- **The totals.** The cost is the sum of the order's legs. Each item has one running total, which is the exact sum of the legs up to it, so the last is the cost less a round trip's way back.
+- **The guarantee.** Just the small inputs are called optimal, and no order is cheaper than their answers. No Or-opt move improves a large input's answer. No answer costs more than any of the three starting orders, and your own is mended as described above.
+- **Refused pairs.** `NoSuchItem` and `ConflictingPairs` come exactly when their table above says, and hold what it says. `cost` is then never called.
+- **Your cost function.** It's never asked about a leg that no order takes. If it fails for any other leg, the call fails with one of those failures, unchanged.
+- **Overflow.** Otherwise the call fails, with `CostOverflow`, exactly when the total of the tour that was found doesn't fit in an Int. So a small input gets its answer if its best total fits. A large one does if a starting order costs at most the largest Int, and no order costs less than the smallest.
+- **No hang or panic.** The call ends and doesn't panic, if memory lasts. But an `exact_up_to` outside 0 to 24 panics at your call, so check a number from outside with `ExactLimit.of`.
 
-For `find_with_pairs`, and every list of pairs:
-- Every answer keeps every pair.
-- It fails with `NoSuchItem` exactly when a pair names a position that no item has, and shows the first such pair.
-- Otherwise it fails with `ConflictingPairs` exactly when no order of the shape keeps them all. It shows some of your pairs that can't be kept together, though without any one of them the rest could.
-- `cost` is never asked about anything if the pairs are refused.
-- Your own order is mended into the first order of the shape, in dictionary order, that keeps the pairs.
-- If the pairs aren't refused, all that's listed for `find` holds, counting only the orders and moves that keep the pairs, and with the mended order in place of your own. The exception is that an open path may not get around huge legs.
+For `find` alone, it's also proved that an open path gets around huge legs. Say that no cost is negative, and that any two items that can be neighbors have a leg of at most c between them, in a direction that the shape allows. If 2 × c × n fits in an Int, a path through n items is found, and costs at most that.
 
-The claims are on `find` and `find_with_pairs` in tours.stet, in the terms that core/rules.stet defines. proved.stet applies them to any table of costs, and adds that both calls end, don't panic, ask about no needless leg, and pass a failure on unchanged.
-
-**Where the proofs stop:**
+The proofs stop here:
 - They assume that `cost` ends without a panic, and depends only on its two items.
-- They say nothing about time or memory, or how close a large answer comes to the best. REVIEWS.md has some bad cases.
-- They cover just one nearest-item order. It starts where your own order does, even if the start is free, and breaks ties as NOTES.md says. One that starts elsewhere, or breaks ties differently, may be cheaper than the answer.
+- They say nothing about time or memory, or how close a large answer comes to the best.
+- They cover just one nearest-item order, which starts where your own order does, and breaks ties as NOTES.md says. One that starts elsewhere, or breaks ties differently, may be cheaper than the answer.
 - A program that says `must not panic` can't be released with either call, though one that says `claim never panics` can.
 
-**Only tested:**
+The claims are in tours.stet, in the terms of promises.stet and core/rules.stet. proved.stet applies them to any table of costs, and adds the rest.
+
+## What's only tested
 - Which of several optimal orders is returned, and that Or-opt makes no move that only ties.
 - That `cost` is called just once for each leg, and in which sequence.
-- How a tour is saved as JSON and loaded, and what becomes of one without running totals.
+- How a tour is saved and loaded, and what becomes of one without running totals.
 - That `exact_up_to` is 16 by default, and may be 0 to 24.
 - That repeated pairs, pairs that follow from others and the sequence of the list make no difference, and that an empty list gives `find`'s tour.
 - Or-opt's time without pairs, for six kinds of cost on random points.
-- That 2,000 parcels or one chain take at most three times as long as no pairs, on one round trip of random stops.
-- That pairs take at most twenty times as long as none on the two roads, the oven and the batches above, and three times on the half chain, and the same for their mirror images. Twenty times also holds for 400 drawn inputs like those, of 700 items.
+- That with about 4,000 items, pairs take at most twenty times as long as none on the two roads, the oven and the batches above, and three times on the half chain. The same goes with the list, the legs and the pairs turned around. Twenty times also holds for 400 drawn inputs like them, of 700 items.
+- That the 2,000 parcels and the one chain take at most three times as long as no pairs.
 
 The tests also compare small answers with trying every order, and larger ones with trying every move.
+
+To check it all, run `stet prove --thorough` and `stet test --thorough --scripts`. The hard inputs have 2,000 items there, and 4,000 in slow/hard_pairs.stet. AGENTS.md says what's in each folder.

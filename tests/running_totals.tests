@@ -2,7 +2,6 @@
 
 import tours { Pair, Shape, Tour, find, find_with_pairs }
 import ../core/samples { positions }
-import ./helpers { distance }
 
 test "no items have no running totals, and one has just 0" {
   shape = each(Shape.all)
