@@ -17,11 +17,11 @@
 //    From then on, the `Watch` takes in a moved node's nearest partners, and a margin around each
 //    new leg, which doubles whenever another gets away.
 //
-// 4. Short moves begin when nearly all of the cascades' moves have been short for a while, which
-//    `Crawl` tells. Most nodes then have far to go, a few places at a time, and it's still cubic to
-//    go through the whole ring for each move. So while that lasts, short_moves goes on from each
-//    move. It doesn't begin sooner, since taking a short move where a long one is better gives
-//    worse tours.
+// 4. Short moves begin when nearly all of the moves since the last lap have been short for a while,
+//    which `Crawl` tells. Most nodes then have far to go, a few places at a time, and it's still
+//    cubic to go through the whole ring for each move. So while that lasts, short_moves goes on
+//    from each move. It doesn't begin sooner, since taking a short move where a long one is better
+//    gives worse tours.
 
 part proofs/or_opt
 

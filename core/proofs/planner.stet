@@ -20,6 +20,7 @@ proof fn cheapest_ring_beats_the_starts(nodes: Problem, ring: [Int]) {
 
   claim beats_the_starts(table, pairs, nodes.given, ring)
 
+  // Each of the three is a ring that keeps the pairs, so none is cheaper.
   start.both_are_orders(table, pairs, nodes.given)
   held_karp.no_ring_is_cheaper(table, pairs, nodes.given)
   held_karp.no_ring_is_cheaper(table, pairs, start.nearest_ring(table, pairs, nodes.given))
